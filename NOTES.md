@@ -1,0 +1,16 @@
+# Notes
+
+## Open questions
+SPEC.md is a short brief, so these were decided here.
+- **Who may call?** It names no users, so there's no sign-in. Anyone who can reach the address controls the one station that all callers share.
+- **Should a station outlive the server?** It's a rehearsal, so nothing is saved. A restart gives a new station with an empty pit, and new pumps that have never started.
+- **Is a manual start that isn't safe refused, or put off?** It's put off. The pump stays in manual, and starts as soon as it may.
+- **Is a pump that seems clogged still available?** Yes. The estimate is advice, and it's for the control room to switch that pump off.
+
+## Rules that must always hold
+1. No pump runs dry, even under manual control.
+2. No pump starts more often than it's allowed to in any hour, even under manual control. That's any 3,600 seconds in a row, and not just an hour on the clock.
+3. When the station starts a pump, it's the available one with the fewest running hours.
+4. Inflow equals the water pumped, stored and overflowed, to the liter.
+5. A pump that I've switched off doesn't run.
+6. A request that's refused changes nothing.
