@@ -1,0 +1,58 @@
+// A caller for the tests of main. It's written from PROTOCOL.md, and uses none of the server's
+// code.
+import cursor
+import server/scenarios { write_bytes }
+
+// Encodes numbers, each with its size in bytes.
+pub fn encode(fields: [(Int, Int)]) -> List<u8> {
+  fields.flat_map(((size, value)) => copy u64(value).be_bytes()[8 - size..])
+}
+
+pub fn frame(code: u8, fields: [(Int, Int)] = []) -> List<u8> {
+  body = encode(fields)
+  encode([(1, 0xA5), (1, code), (2, body.size)]) + body
+}
+
+// Sends a request on the named connection, which stays open, and returns the reply's whole frame.
+pub fn send(code: u8, fields: [(Int, Int)] = [], connection: Str = "panel") -> List<u8> {
+  copy write_bytes(connection, frame(code, fields), 1s).bytes()
+}
+
+// Sends a query, and splits its reply into rows of numbers that have these sizes.
+pub fn ask_rows(code: u8, sizes: [Int], fields: [(Int, Int)] = []) -> List<List<Int>> {
+  reply = send(code, fields)
+  expect reply[..4] == encode([(1, 0xA5), (1, 0), (2, reply.size - 4)])
+
+  var body = cursor.new(reply[4..]), rows = List<List<Int>>()
+  while not body.is_at_end() {
+    rows.push(sizes.map(size => if size == 8 { Int(body.be64()) } else { body.be_uint(size) }))
+  }
+
+  rows
+}
+
+pub fn ask(code: u8, sizes: [Int]) -> List<Int> {
+  [row] = ask_rows(code, sizes) else panic("the reply has the wrong size")
+  row
+}
+
+pub data Totals {
+  inflow: Int,
+  pumped: Int,
+  stored: Int,
+  overflowed: Int,
+  spills: Int,
+  spill_seconds: Int,
+}
+
+pub fn totals() -> Totals {
+  n = ask(0x02, [8; 6])
+  Totals {
+    inflow: n[0],
+    pumped: n[1],
+    stored: n[2],
+    overflowed: n[3],
+    spills: n[4],
+    spill_seconds: n[5],
+  }
+}

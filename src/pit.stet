@@ -1,0 +1,49 @@
+// The collecting pit, and the account of all the water that has entered it. Levels are in
+// millimeters above its floor, and volumes are in whole liters.
+
+pub const liters_per_mm = 200  // The floor is 200 square meters.
+pub const weir_level = 5_000   // Water above this overflows.
+pub const capacity = weir_level * liters_per_mm
+
+pub type Level = Int where 0 <= it <= weir_level
+pub type Liters = Int where it >= 0
+
+pub type Pit {
+  pub readonly inflow: Liters = 0,
+  pub readonly pumped: Liters = 0,
+  pub readonly stored: Int where 0 <= it <= capacity = 0,
+  pub readonly overflowed: Liters = 0,
+  pub readonly spill_count: Size = 0,
+  pub readonly spill_seconds: Size = 0,
+  pub readonly is_spilling: Bool = false,
+}
+  // **Balance.** Inflow equals the water pumped, stored and overflowed, to the liter.
+  claim @inflow == @pumped + @stored + @overflowed
+
+pub fn Pit.new() -> Pit { Pit {} }
+
+pub fn Pit.level(self) -> Level { @stored / liters_per_mm }
+
+// Takes in one second's inflow, and gives up what the pumps drew in that second.
+pub fn Pit.exchange(edit self, inflow: Liters, pumped: Liters) {
+  require pumped <= @stored
+  claim @inflow == old @inflow + inflow and @pumped == old @pumped + pumped
+
+  // Only a full pit overflows, and what has overflowed never comes back.
+  claim @overflowed >= old @overflowed
+  claim if @overflowed > old @overflowed { @stored == capacity }
+
+  water = @stored - pumped + inflow
+  spilled = max(water - capacity, 0)
+  @inflow += inflow
+  @pumped += pumped
+  @stored = water - spilled
+  @overflowed += spilled
+
+  if spilled > 0 {
+    @spill_seconds += 1
+    if not @is_spilling { @spill_count += 1 }
+  }
+
+  @is_spilling = spilled > 0
+}
