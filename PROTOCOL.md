@@ -16,10 +16,25 @@ Requests and replies are frames of the same shape. All numbers are unsigned and 
 | 1 | The frame doesn't begin with `A5`, or is too long. The connection is closed. |
 | 2 | There's no such request. The connection is closed. |
 | 3 | The body has the wrong size for this request. |
+| 4 | A value is out of range. |
 
 A refusal has no body, and changes nothing.
+
+Times are simulated seconds since the server started. Levels are millimeters above the pit's floor, flows are liters a second, and rain is in tenths of a millimeter an hour.
 
 ## Reading
 | Code | Request | Reply |
 |-|-|-|
+| `01` | STATUS | u64 time, u16 pit level, u16 sea level, u16 rain, u16 inflow |
 | `02` | TOTALS | Six u64s: the liters of inflow, pumped, stored and overflowed, the number of spills, and the seconds spent spilling |
+
+## Staging a storm
+These replies have no body.
+
+| Code | Request | Body | Effect |
+|-|-|-|-|
+| `20` | ADVANCE | u16 seconds, to 3,600 | That much time passes at once. |
+| `22` | STEADY_RAIN | u16 rain, to 5,000 | It rains like that from now on. |
+| `23` | STORM | u16 peak rain, to 5,000; u32 seconds, from 1 | A storm begins, peaks a third of the way through, and leaves dry weather. |
+| `24` | SHOWERS | u32 seed | A shower begins now and every six hours. Each lasts one to five hours and peaks at up to 60 mm an hour. The server starts with seed 1. |
+| `25` | SET_TIDE | u16 low; u16 high, from low to 20,000; u32 seconds until high water | The sea rises and falls every 12 h 25 min. The server starts with 5,000, 8,000 and three hours. |

@@ -8,18 +8,18 @@ pub fn encode(fields: [(Int, Int)]) -> List<u8> {
   fields.flat_map(((size, value)) => copy u64(value).be_bytes()[8 - size..])
 }
 
-pub fn frame(code: u8, fields: [(Int, Int)] = []) -> List<u8> {
+pub fn frame(code: Int, fields: [(Int, Int)] = []) -> List<u8> {
   body = encode(fields)
   encode([(1, 0xA5), (1, code), (2, body.size)]) + body
 }
 
 // Sends a request on the named connection, which stays open, and returns the reply's whole frame.
-pub fn send(code: u8, fields: [(Int, Int)] = [], connection: Str = "panel") -> List<u8> {
+pub fn send(code: Int, fields: [(Int, Int)] = [], connection: Str = "panel") -> List<u8> {
   copy write_bytes(connection, frame(code, fields), 1s).bytes()
 }
 
 // Sends a query, and splits its reply into rows of numbers that have these sizes.
-pub fn ask_rows(code: u8, sizes: [Int], fields: [(Int, Int)] = []) -> List<List<Int>> {
+pub fn ask_rows(code: Int, sizes: [Int], fields: [(Int, Int)] = []) -> List<List<Int>> {
   reply = send(code, fields)
   expect reply[..4] == encode([(1, 0xA5), (1, 0), (2, reply.size - 4)])
 
@@ -31,9 +31,31 @@ pub fn ask_rows(code: u8, sizes: [Int], fields: [(Int, Int)] = []) -> List<List<
   rows
 }
 
-pub fn ask(code: u8, sizes: [Int]) -> List<Int> {
+pub fn ask(code: Int, sizes: [Int]) -> List<Int> {
   [row] = ask_rows(code, sizes) else panic("the reply has the wrong size")
   row
+}
+
+// Sends a command, which has to be accepted.
+pub fn order(code: Int, fields: [(Int, Int)]) { expect send(code, fields) == frame(0) }
+
+pub fn advance(seconds: Int) { order(0x20, [(2, seconds)]) }
+
+pub fn advance_hours(hours: Int) {
+  for _ in 0..hours { advance(3_600) }
+}
+
+pub fn set_rain(rate: Int) { order(0x22, [(2, rate)]) }
+
+pub fn start_storm(peak: Int, seconds: Int) { order(0x23, [(2, peak), (4, seconds)]) }
+
+pub fn hold_sea_at(level: Int) { order(0x25, [(2, level), (2, level), (4, 0)]) }
+
+pub data Status { now: Int, level: Int, sea: Int, rain: Int, inflow: Int }
+
+pub fn status() -> Status {
+  n = ask(0x01, [8, 2, 2, 2, 2])
+  Status { now: n[0], level: n[1], sea: n[2], rain: n[3], inflow: n[4] }
 }
 
 pub data Totals {

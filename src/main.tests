@@ -1,6 +1,8 @@
 // These tests run the real main on a simulated network and clock.
 import server/scenarios { checkpoint, send_sigterm, write_bytes }
-import ./caller { frame, send, totals }
+import ./caller {
+  advance, advance_hours, frame, order, send, set_rain, start_storm, status, totals,
+}
 
 with scenarios
 
@@ -25,13 +27,15 @@ test "requests may arrive in pieces, or several at once" {
 test "a body of the wrong size is refused, and the connection carries on" {
   with_server(() => {
     expect send(0x02, [(1, 0)]) == frame(3)
-    expect totals().inflow == 0
+    expect send(0x20, [(1, 9)]) == frame(3)
+    expect send(0x20, [(2, 9), (1, 0)]) == frame(3)
+    expect status().now == 0
   })
 }
 
 test "a bad frame or an unknown request closes the connection, and nothing after it is run" {
   with_server(() => {
-    cases: List<(List<u8>, u8)> = [([0x5A, 2, 0, 0], 1), ([0xA5, 2, 1, 1], 1), (frame(0xFF), 2)]
+    cases: List<(List<u8>, Int)> = [([0x5A, 2, 0, 0], 1), ([0xA5, 2, 1, 1], 1), (frame(0xFF), 2)]
     for index, (bytes, code) in cases {
       reply = write_bytes("stranger-{index}", bytes + frame(0x02), 1s)
       expect reply.bytes() == frame(code)
@@ -47,5 +51,59 @@ test "a shutdown doesn't wait for an idle caller" {
     send_sigterm()
     expect since.exit_codes() == [0]
     expect checkpoint().at - since.at < 1000
+  })
+}
+
+// ## Weather
+
+test "steady rain reaches the pit at five liters a second for each unit" {
+  with_server(() => {
+    set_rain(100)
+    advance_hours(2)
+    expect status() is caller.Status { now: 7_200, rain: 100, inflow: 500, .. }
+  })
+}
+
+test "a storm and a tide are timed from when they're set" {
+  with_server(() => {
+    advance(500)
+    start_storm(800, 900)
+    order(0x25, [(2, 3_000), (2, 9_000), (4, 300)])
+    advance(300)
+    expect status() is caller.Status { now: 800, rain: 800, sea: 9_000, .. }
+  })
+}
+
+test "a seed plays the same showers again" {
+  with_server(() => {
+    rates = [7, 8, 7].map(seed => {
+      order(0x24, [(4, seed)])
+      advance(1_800)
+      status().rain
+    })
+
+    expect rates[0] == rates[2] and rates[0] != rates[1]
+  })
+}
+
+// ## Refusals
+
+fn everything() -> List<List<u8>> { [0x01, 0x02].map(code => send(code)) }
+
+test "a value that's out of range is refused, and changes nothing" {
+  with_server(() => {
+    advance(600)
+    before = everything()
+    requests: List<(Int, List<(Int, Int)>)> = [
+      (0x20, [(2, 3_601)]),
+      (0x22, [(2, 5_001)]),
+      (0x23, [(2, 5_001), (4, 60)]),
+      (0x23, [(2, 100), (4, 0)]),
+      (0x25, [(2, 7_001), (2, 7_000), (4, 0)]),
+      (0x25, [(2, 0), (2, 20_001), (4, 0)]),
+    ]
+    for (code, fields) in requests { expect send(code, fields) == frame(4) }
+
+    expect everything() == before
   })
 }

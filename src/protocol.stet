@@ -1,5 +1,6 @@
 // Frames and requests, as PROTOCOL.md describes them.
 import cursor { Cursor }
+import ./weather { Rain, RainRate, SeaLevel, Storm, StormSeconds, Tide }
 
 // Every frame begins with this byte, which no text protocol does.
 pub const marker: u8 = 0xA5
@@ -14,11 +15,17 @@ pub table Refusal | code: u8 | ends_connection: Bool {
   bad_frame       | 1        | true
   unknown_request | 2        | true
   wrong_size      | 3        | false
+  bad_value       | 4        | false
 }
 
-pub type Request = query(Query)
+pub type Request = query(Query) | command(Command)
 
-pub type Query = totals
+pub type Query = status | totals
+
+pub type Command = advance(AdvanceSeconds) | set_rain(Rain) | set_tide(Tide)
+
+// Other callers wait while time is advanced, so one request covers an hour at most.
+pub type AdvanceSeconds = Int where 0 <= it <= 3_600
 
 pub data Header { code: u8, body_size: Int where 0 <= it <= max_request_size }
 
@@ -31,16 +38,36 @@ pub fn parse_header(bytes: [u8]) -> Header {
 
 pub fn parse_request(code: u8, body: [u8]) -> Request {
   var fields = cursor.new(body)
-  request = read_request(code, edit fields)
+  request = read_request(code, edit fields) catch cursor.Error(_) { fail Refusal.wrong_size }
   if not fields.is_at_end() { fail Refusal.wrong_size }
   request
 }
 
-fn read_request(code: u8, edit _fields: Cursor) -> Request {
+fn read_request(code: u8, edit fields: Cursor) -> Request {
   match code {
+    0x01 => :query(:status)
     0x02 => :query(:totals)
+    0x20 => :command(:advance(valid(AdvanceSeconds.of(fields.be16()))))
+    0x22 => :command(:set_rain(:steady(valid(RainRate.of(fields.be16())))))
+    0x23 => :command(:set_rain(:storm(read_storm(edit fields))))
+    0x24 => :command(:set_rain(:showers(fields.be32())))
+    0x25 => :command(:set_tide(read_tide(edit fields)))
     else => fail Refusal.unknown_request
   }
+}
+
+fn valid<T>(take value: T?) -> T { value else fail Refusal.bad_value }
+
+fn read_storm(edit fields: Cursor) -> Storm {
+  peak = valid(RainRate.of(fields.be16()))
+  Storm { peak, seconds: valid(StormSeconds.of(fields.be32())) }
+}
+
+fn read_tide(edit fields: Cursor) -> Tide {
+  low = valid(SeaLevel.of(fields.be16()))
+  high = valid(SeaLevel.of(fields.be16()))
+  if low > high { fail Refusal.bad_value }
+  Tide { low, high, seconds_to_high: fields.be32() }
 }
 
 pub fn ok_frame(body: [u8]) -> List<u8> { frame(ok_code, body) }

@@ -37,6 +37,10 @@ fn receive_request(edit connection: listener.Connection) -> Request {
 fn carry_out(request: Request) -> List<u8> {
   match request {
     :query(query) => shared_state.read(Shared, state => queries.answer(state, query))
+    :command(command) => {
+      shared_state.change(Shared, (state, _) => state.apply(command))
+      []
+    }
   }
 }
 
