@@ -1,0 +1,65 @@
+// A pump's allowance of starts. Each start heats the motor, and counts against it for an hour.
+import ./weather { Second }
+
+const hour = 3_600
+
+pub type StartsPerHour = Int where 1 <= it <= 255
+
+pub type StartLog {
+  pub readonly allowed: StartsPerHour,
+  recent: List<Second> = [],  // The latest `allowed` starts, oldest first.
+  pub readonly history: ProofOnly<List<Second>> = proof_only([]),  // Every start there has been.
+}
+  // **Starts.** No hour has more starts than are allowed, whichever second it begins at.
+  claim every from: Int { starts_in_hour(@history, from) <= @allowed }
+  claim @recent.size == min(@history.size, @allowed)
+  claim @recent == @history[@history.size - @recent.size..]
+  claim every i in 0..@history.size {
+    every j in 0..i { @history[j] <= @history[i] }
+  }
+
+pub spec fn starts_in_hour(history: [Second], from: Int) -> Int {
+  history.count(start => from <= start < from + 3_600)
+}
+
+pub fn StartLog.new(allowed: StartsPerHour) -> StartLog {
+  claim result.history.size == 0 and result.allowed == allowed
+
+  StartLog { allowed }
+}
+
+// The earliest time at which another start is allowed.
+pub fn StartLog.next_allowed(self) -> Int {
+  if @recent.size < @allowed { 0 } else { @recent[0] + hour }
+}
+
+pub fn StartLog.left(self, now: Second) -> Int {
+  @allowed - @recent.count(start => now - start < hour)
+}
+
+pub fn StartLog.record(edit self, now: Second) {
+  proved require now >= @next_allowed()
+  proved require every start in @history { start <= now }
+  claim @history == old @history + [now] and @allowed == old @allowed
+
+  // Any hour that holds this start holds only the latest `allowed - 1` of the earlier ones.
+  spec expired = max(@history.size - @allowed + 1, 0)
+  prove every from: Int { starts_in_hour(@history + [now], from) <= @allowed } by {
+    if from <= now < from + hour { at_most_the_rest(@history, expired, from) }
+  }
+
+  if @recent.size == @allowed { @recent.remove(0) }
+  @recent.push(now)
+  @history = proof_only(@history + [now])
+}
+
+proof fn at_most_the_rest(history: [Second], expired: Int, from: Int) {
+  require 0 <= expired <= history.size
+  require every start in history[..expired] { start < from }
+  claim starts_in_hour(history, from) <= history.size - expired
+
+  prove starts_in_hour(history[..expired], from) == 0
+  prove history == history[..expired] + history[expired..]
+
+  count_join(history[..expired], history[expired..], start => from <= start < from + 3_600)
+}
