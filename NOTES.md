@@ -14,3 +14,8 @@ SPEC.md is a short brief, so these were decided here.
 4. Inflow equals the water pumped, stored and overflowed, to the liter.
 5. A pump that I've switched off doesn't run.
 6. A request that's refused changes nothing.
+
+## Other rules
+- The pumps' intakes are at 500 mm. Every pump stops below 700 mm, and none starts below 900 mm.
+- A pump that's running carries on when it has no starts left, and when the sea is too high for it to move any water.
+- The pipe's outlet is at 5,000 mm, so a sea that's lower than that is no further help.

@@ -17,6 +17,7 @@ Requests and replies are frames of the same shape. All numbers are unsigned and 
 | 2 | There's no such request. The connection is closed. |
 | 3 | The body has the wrong size for this request. |
 | 4 | A value is out of range. |
+| 5 | There's no such pump. Pumps are numbered from 0. |
 
 A refusal has no body, and changes nothing.
 
@@ -25,8 +26,18 @@ Times are simulated seconds since the server started. Levels are millimeters abo
 ## Reading
 | Code | Request | Reply |
 |-|-|-|
-| `01` | STATUS | u64 time, u16 pit level, u16 sea level, u16 rain, u16 inflow |
+| `01` | STATUS | u64 time, u16 pit level, u16 sea level, u16 rain, u16 inflow, u16 discharge |
 | `02` | TOTALS | Six u64s: the liters of inflow, pumped, stored and overflowed, the number of spills, and the seconds spent spilling |
+| `03` | PUMPS | For each pump: u8 mode, u8 1 if it's running, u8 hold, u8 starts left, u64 running seconds |
+
+A hold says why a stopped pump may not start: 0 is nothing, 1 is low water, and 2 is no starts left.
+
+## Controlling the station
+These replies have no body. A setting takes effect in the next simulated second.
+
+| Code | Request | Body | Effect |
+|-|-|-|-|
+| `10` | SET_MODE | u8 pump; u8 mode | Mode 0 is automatic, 1 is on and 2 is off. A pump that's on runs whenever it safely can. |
 
 ## Staging a storm
 These replies have no body.

@@ -39,6 +39,10 @@ pub fn ask(code: Int, sizes: [Int]) -> List<Int> {
 // Sends a command, which has to be accepted.
 pub fn order(code: Int, fields: [(Int, Int)]) { expect send(code, fields) == frame(0) }
 
+pub type Mode = auto | on | off
+
+pub fn set_mode(pump: Int, mode: Mode) { order(0x10, [(1, pump), (1, Int(mode))]) }
+
 pub fn advance(seconds: Int) { order(0x20, [(2, seconds)]) }
 
 pub fn advance_hours(hours: Int) {
@@ -51,11 +55,11 @@ pub fn start_storm(peak: Int, seconds: Int) { order(0x23, [(2, peak), (4, second
 
 pub fn hold_sea_at(level: Int) { order(0x25, [(2, level), (2, level), (4, 0)]) }
 
-pub data Status { now: Int, level: Int, sea: Int, rain: Int, inflow: Int }
+pub data Status { now: Int, level: Int, sea: Int, rain: Int, inflow: Int, discharge: Int }
 
 pub fn status() -> Status {
-  n = ask(0x01, [8, 2, 2, 2, 2])
-  Status { now: n[0], level: n[1], sea: n[2], rain: n[3], inflow: n[4] }
+  n = ask(0x01, [8, 2, 2, 2, 2, 2])
+  Status { now: n[0], level: n[1], sea: n[2], rain: n[3], inflow: n[4], discharge: n[5] }
 }
 
 pub data Totals {
@@ -77,4 +81,16 @@ pub fn totals() -> Totals {
     spills: n[4],
     spill_seconds: n[5],
   }
+}
+
+pub data Pump { mode: Mode, is_running: Bool, hold: Int, starts_left: Int, seconds: Int }
+
+pub fn pumps() -> List<Pump> {
+  ask_rows(0x03, [1, 1, 1, 1, 8]).map(n => Pump {
+    mode: Mode.all[n[0]],
+    is_running: n[1] == 1,
+    hold: n[2],
+    starts_left: n[3],
+    seconds: n[4],
+  })
 }

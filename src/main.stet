@@ -6,6 +6,7 @@ import net
 import tasks
 import server/listener
 import ./state { Shared }
+import ./station
 import ./talk
 
 data Options is cli.Cli {
@@ -16,7 +17,7 @@ data Options is cli.Cli {
 fn main() {
   options = cli.read<Options>("pump-station")
   address = options.listen
-  with Shared = state.new() {
+  with Shared = state.new(station.usual_designs) {
     has_listened = listener.serve(
       address.host,
       address.port,

@@ -1,7 +1,9 @@
 // These tests run the real main on a simulated network and clock.
+import tasks
 import server/scenarios { checkpoint, send_sigterm, write_bytes }
 import ./caller {
-  advance, advance_hours, frame, order, send, set_rain, start_storm, status, totals,
+  advance, advance_hours, frame, hold_sea_at, order, Pump, pumps, send, set_mode, set_rain,
+  start_storm, status, totals,
 }
 
 with scenarios
@@ -86,15 +88,74 @@ test "a seed plays the same showers again" {
   })
 }
 
+// ## Manual control
+
+test "a pump that's switched on in an empty pit waits for water" {
+  with_server(() => {
+    set_mode(1, :on)
+    advance(10)
+    expect pumps()[1] == Pump { mode: :on, is_running: false, hold: 1, starts_left: 6, seconds: 0 }
+
+    set_rain(200)
+    advance(900)
+    expect pumps()[1] is Pump { is_running: true, hold: 0, starts_left: 5, .. }
+    expect status().discharge > 500
+  })
+}
+
+test "with every pump off the pit overflows, and the totals add up" {
+  with_server(() => {
+    for pump in 0..4 { set_mode(pump, :off) }
+    set_rain(100)
+    advance_hours(1)
+    set_rain(0)
+    advance_hours(2)
+    expect totals() is caller.Totals {
+      inflow: 1_800_000,
+      pumped: 0,
+      stored: 1_000_000,
+      overflowed: 800_000,
+      spills: 1,
+      ..,
+    }
+  })
+}
+
+// With `only: []` there are no faults, and just the order of the server's tasks changes.
+test "callers who work one pump at once can't get extra starts from it, and lose no time" {
+  with_server(() => {
+    set_rain(300)
+    hold_sea_at(20_000)
+    advance(900)
+    set_mode(0, :off)
+    advance(1)
+    before = pumps()[0]
+
+    simulate(only: [], () => {
+      _ = tasks.map_index(3, index => {
+        for mode in [1, 2, 1, 2, 1, 2, 1, 2, 1, 2, 1, 2, 1, 2] {
+          expect send(0x10, [(1, 0), (1, mode)], "panel-{index}") == frame(0)
+          expect send(0x20, [(2, 1)], "panel-{index}") == frame(0)
+        }
+      })
+    })
+
+    expect status().now == 901 + 3 * 14
+    expect before.starts_left > 0
+    expect pumps()[0] is Pump { is_running: false, hold: 2, starts_left: 0, .. }
+  })
+}
+
 // ## Refusals
 
-fn everything() -> List<List<u8>> { [0x01, 0x02].map(code => send(code)) }
+fn everything() -> List<List<u8>> { [0x01, 0x02, 0x03].map(code => send(code)) }
 
 test "a value that's out of range is refused, and changes nothing" {
   with_server(() => {
     advance(600)
     before = everything()
     requests: List<(Int, List<(Int, Int)>)> = [
+      (0x10, [(1, 0), (1, 3)]),
       (0x20, [(2, 3_601)]),
       (0x22, [(2, 5_001)]),
       (0x23, [(2, 5_001), (4, 60)]),
@@ -104,6 +165,7 @@ test "a value that's out of range is refused, and changes nothing" {
     ]
     for (code, fields) in requests { expect send(code, fields) == frame(4) }
 
+    expect send(0x10, [(1, 4), (1, 1)]) == frame(5)
     expect everything() == before
   })
 }

@@ -1,5 +1,6 @@
 // Frames and requests, as PROTOCOL.md describes them.
 import cursor { Cursor }
+import ./pump { Mode }
 import ./weather { Rain, RainRate, SeaLevel, Storm, StormSeconds, Tide }
 
 // Every frame begins with this byte, which no text protocol does.
@@ -16,13 +17,18 @@ pub table Refusal | code: u8 | ends_connection: Bool {
   unknown_request | 2        | true
   wrong_size      | 3        | false
   bad_value       | 4        | false
+  no_such_pump    | 5        | false
 }
 
 pub type Request = query(Query) | command(Command)
 
-pub type Query = status | totals
+pub type Query = status | totals | pumps
 
-pub type Command = advance(AdvanceSeconds) | set_rain(Rain) | set_tide(Tide)
+pub type Command =
+  | set_mode(pump: u8, mode: Mode)
+  | advance(AdvanceSeconds)
+  | set_rain(Rain)
+  | set_tide(Tide)
 
 // Other callers wait while time is advanced, so one request covers an hour at most.
 pub type AdvanceSeconds = Int where 0 <= it <= 3_600
@@ -47,6 +53,8 @@ fn read_request(code: u8, edit fields: Cursor) -> Request {
   match code {
     0x01 => :query(:status)
     0x02 => :query(:totals)
+    0x03 => :query(:pumps)
+    0x10 => :command(:set_mode(fields.u8(), valid(Mode.all.get(fields.u8()))))
     0x20 => :command(:advance(valid(AdvanceSeconds.of(fields.be16()))))
     0x22 => :command(:set_rain(:steady(valid(RainRate.of(fields.be16())))))
     0x23 => :command(:set_rain(:storm(read_storm(edit fields))))

@@ -1,30 +1,51 @@
 // The requests that only read. Each returns the body of its reply.
+import ./pit { Pit }
 import ./protocol { Query }
 import ./state { State }
+import ./station { Station }
 
 pub fn answer(state: State, query: Query) -> List<u8> {
   match query {
     :status => status(state)
-    :totals => totals(state)
+    :totals => totals(state.station.pit)
+    :pumps => pumps(state.station)
   }
 }
 
 fn status(state: State) -> List<u8> {
   var body = List<u8>()
-  body.put_be64(u64(state.now))
-  body.put_be16(u16(state.pit.level()))
+  body.put_be64(u64(state.station.now))
+  body.put_be16(u16(state.station.pit.level()))
   body.put_be16(u16(state.weather.sea_level()))
   body.put_be16(u16(state.weather.rain_rate()))
-  body.put_be16(u16(state.inflow))
+  body.put_be16(u16(state.station.inflow))
+  body.put_be16(u16(state.station.discharge))
   body
 }
 
-fn totals(state: State) -> List<u8> {
-  pit = state.pit
+fn totals(pit: Pit) -> List<u8> {
   var body = List<u8>()
   for liters in [pit.inflow, pit.pumped, pit.stored, pit.overflowed] { body.put_be64(u64(liters)) }
 
   body.put_be64(u64(pit.spill_count))
   body.put_be64(u64(pit.spill_seconds))
+  body
+}
+
+fn pumps(station: Station) -> List<u8> {
+  var body = List<u8>()
+  for pump in station.pumps {
+    body.push(u8(Int(pump.mode)))
+    body.push(if pump.is_running { 1 } else { 0 })
+    body.push(match pump.hold(station.pit.level(), station.now) {
+      none => 0
+      some(:low_water) => 1
+      some(:no_starts_left) => 2
+    })
+
+    body.push(u8(pump.starts.left(station.now)))
+    body.put_be64(u64(pump.running_seconds))
+  }
+
   body
 }

@@ -1,31 +1,37 @@
 // The simulation that all connections share. A change runs on a draft, so if it fails or panics,
 // the state stays as it was and the other connections carry on.
 import shared_state { SharedState }
-import ./pit { Liters, Pit }
-import ./protocol { Command }
-import ./weather { Second, Weather }
+import ./protocol { Command, Refusal }
+import ./station { Designs, Station }
+import ./weather { Weather }
 
 pub shared port Shared = SharedState<State>
 
-pub type State {
-  pub readonly now: Second = 0,
-  pub readonly weather: Weather = Weather.new(),
-  pub readonly pit: Pit = Pit.new(),
-  pub readonly inflow: Liters = 0,  // In the latest second.
+pub type State { pub readonly station: Station, pub readonly weather: Weather = Weather.new() }
+
+pub fn new(designs: Designs) -> SharedState<State> {
+  shared_state.new(State { station: Station.new(designs) })
 }
 
-pub fn new() -> SharedState<State> { shared_state.new(State {}) }
-
 pub fn State.apply(edit self, command: Command) {
+  // **Refusals.** A command that's refused changes nothing.
+  claim if fails { identical(self, old self) }
+
   match command {
+    :set_mode(pump, mode) => @station.set_mode(@pump_index(pump), mode)
     :advance(seconds) => for _ in 0..seconds { @tick() }
     :set_rain(rain) => @weather.set_rain(rain)
     :set_tide(tide) => @weather.set_tide(tide)
   }
 }
 
+fn State.pump_index(self, pump: u8) -> Size {
+  if pump >= @station.pumps.size { fail Refusal.no_such_pump }
+  pump
+}
+
 fn State.tick(edit self) {
-  @inflow = @weather.tick()
-  @pit.exchange(@inflow, 0)
-  @now += 1
+  sea = @weather.sea_level()
+  inflow = @weather.tick()
+  @station.tick(inflow, sea)
 }

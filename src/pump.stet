@@ -1,0 +1,56 @@
+// One pump, and the two interlocks that protect it in every mode: low water and too many starts.
+import ./hydraulics { Curve, Impeller }
+import ./pit { Level }
+import ./starts { StartLog, StartsPerHour }
+import ./weather { Second }
+
+// Below this, a pump would draw air.
+pub const intake_level = 500
+
+// Pumps stop below this, which leaves more above the intake than they can all draw in a second.
+const cutout_level = 700
+
+// This is above the cutout, so that a trickle doesn't use up the starts of a pump that's left on.
+const restart_level = 900
+
+pub data Design { curve: Curve, starts_per_hour: StartsPerHour }
+
+pub type Mode = auto | on | off
+
+// Why a pump may not start.
+pub type Hold = low_water | no_starts_left
+
+pub type Pump {
+  pub readonly impeller: Impeller,
+  pub readonly starts: StartLog,
+  pub mode: Mode = :auto,
+  pub readonly is_running: Bool = false,
+  pub readonly running_seconds: Size = 0,
+}
+
+pub fn Pump.new(design: Design) -> Pump {
+  Pump { impeller: Impeller { curve: design.curve }, starts: StartLog.new(design.starts_per_hour) }
+}
+
+pub fn Pump.hold(self, level: Level, now: Second) -> Hold? {
+  if @is_running { return none }
+  if level < restart_level { return :low_water }
+  if now < @starts.next_allowed() { return :no_starts_left }
+  none
+}
+
+// Whether it will run in the coming second.
+pub fn Pump.will_run(self, level: Level, now: Second) -> Bool {
+  is_wanted = @mode is :on
+  is_wanted and level >= cutout_level and @hold(level, now) is none
+}
+
+// Starts or stops as `will_run` says, and lets one second pass.
+pub fn Pump.tick(edit self, level: Level, now: Second) {
+  proved require every start in @starts.history { start <= now }
+
+  will_run = @will_run(level, now)
+  if will_run and not @is_running { @starts.record(now) }
+  @is_running = will_run
+  if will_run { @running_seconds += 1 }
+}

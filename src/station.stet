@@ -1,0 +1,74 @@
+// The pit and its pumps. Settings take effect in the next second, so `tick` is the only place where
+// a pump starts or stops.
+import ./hydraulics { Curve, Flow, max_pumps }
+import ./pit { Liters, Pit }
+import ./pump { Design, Mode, Pump }
+import ./weather { SeaLevel, Second }
+
+pub type Designs = List<Design> where 1 <= it.size <= max_pumps
+
+pub const usual_designs: Designs =
+  List.filled(4, Design { curve: Curve { shutoff: 12_000, free_flow: 850 }, starts_per_hour: 6 })
+
+pub type Station {
+  pub readonly now: Second = 0,
+  pub readonly pit: Pit = Pit.new(),
+  pub readonly pumps: List<Pump>,
+  pub readonly inflow: Liters = 0,   // In the latest second.
+  pub readonly discharge: Flow = 0,  // In the latest second.
+} where 1 <= pumps.size <= max_pumps
+  // **Dry running.** While any pump runs, the water covers its intake.
+  claim every each in @pumps {
+    if each.is_running { @pit.level() >= pump.intake_level }
+  }
+
+  claim every each in @pumps {
+    every start in each.starts.history { start < @now }
+  }
+
+  // **Starts.** Whatever is done to a station, every start goes in that pump's log, which limits
+  // them. A pump only starts as the clock moves on by one second.
+  claim every method {
+    @pumps.size == old @pumps.size
+      and @now >= old @now
+      and every i in 0..@pumps.size { is_logged((old @pumps)[i], @pumps[i], old @now, @now) }
+  }
+
+spec fn is_logged(before: Pump, after: Pump, then: Second, now: Second) -> Bool {
+  after.starts.allowed == before.starts.allowed
+    and if after.is_running and not before.is_running {
+      now == then + 1 and after.starts.history == before.starts.history + [then]
+    } else {
+      after.starts.history == before.starts.history
+    }
+}
+
+pub fn Station.new(designs: Designs) -> Station {
+  Station { pumps: designs.map(design => Pump.new(design)) }
+}
+
+pub fn Station.set_mode(edit self, index: Size, mode: Mode) {
+  require index < @pumps.size
+
+  @pumps[index].mode = mode
+}
+
+// Lets one second pass.
+pub fn Station.tick(edit self, inflow: Liters, sea: SeaLevel) {
+  claim @now == old @now + 1
+  claim @pit.inflow == old @pit.inflow + inflow and @pit.pumped == old @pit.pumped + @discharge
+
+  // **Switched off.** A pump that's off doesn't run.
+  claim every i, each in @pumps {
+    each.mode == (old @pumps)[i].mode and if each.mode is :off { not each.is_running }
+  }
+
+  level = @pit.level()
+  for edit each in @pumps { each.tick(level, @now) }
+
+  running = @pumps.filter(each => each.is_running).map(each => each.impeller)
+  @inflow = inflow
+  @discharge = hydraulics.combined_flow(running, hydraulics.lift(level, sea))
+  @pit.exchange(inflow, @discharge)
+  @now += 1
+}
