@@ -29,6 +29,7 @@ Times are simulated seconds since the server started. Levels are millimeters abo
 | `01` | STATUS | u64 time, u16 pit level, u16 sea level, u16 rain, u16 inflow, u16 discharge |
 | `02` | TOTALS | Six u64s: the liters of inflow, pumped, stored and overflowed, the number of spills, and the seconds spent spilling |
 | `03` | PUMPS | For each pump: u8 mode, u8 1 if it's running, u8 hold, u8 starts left, u64 running seconds |
+| `04` | LEVELS | For each stage: u16 start level, u16 stop level |
 
 A hold says why a stopped pump may not start: 0 is nothing, 1 is low water, and 2 is no starts left.
 
@@ -38,6 +39,9 @@ These replies have no body. A setting takes effect in the next simulated second.
 | Code | Request | Body | Effect |
 |-|-|-|-|
 | `10` | SET_MODE | u8 pump; u8 mode | Mode 0 is automatic, 1 is on and 2 is off. A pump that's on runs whenever it safely can. |
+| `11` | SET_LEVELS | For each stage: u16 start level, u16 stop level | Replaces all the levels. |
+
+There are as many stages as pumps. The first says when one pump runs, the second when two do, and so on, whichever pumps those are. A stop level is below its start level, and a start level is no lower than the one before it and at most 5,000. The server starts with 2,000 and 1,000, and each further stage adds 400 and 300.
 
 ## Staging a storm
 These replies have no body.

@@ -43,6 +43,11 @@ pub type Mode = auto | on | off
 
 pub fn set_mode(pump: Int, mode: Mode) { order(0x10, [(1, pump), (1, Int(mode))]) }
 
+// Each stage is a start level and a stop level.
+pub fn stage_fields(stages: [(Int, Int)]) -> List<(Int, Int)> {
+  stages.flat_map(((start, stop)) => [(2, start), (2, stop)])
+}
+
 pub fn advance(seconds: Int) { order(0x20, [(2, seconds)]) }
 
 pub fn advance_hours(hours: Int) {

@@ -2,8 +2,8 @@
 import tasks
 import server/scenarios { checkpoint, send_sigterm, write_bytes }
 import ./caller {
-  advance, advance_hours, frame, hold_sea_at, order, Pump, pumps, send, set_mode, set_rain,
-  start_storm, status, totals,
+  advance, advance_hours, ask_rows, frame, hold_sea_at, order, Pump, pumps, send, set_mode,
+  set_rain, stage_fields, start_storm, status, totals,
 }
 
 with scenarios
@@ -146,9 +146,42 @@ test "callers who work one pump at once can't get extra starts from it, and lose
   })
 }
 
+// ## Automatic control
+
+test "start levels are read back, and decide when pumps start" {
+  with_server(() => {
+    expect ask_rows(0x04, [2, 2])[1] == [2_400, 1_300]
+    order(0x11, stage_fields([(4_000, 0), (4_100, 10), (4_200, 20), (4_200, 30)]))
+    expect ask_rows(0x04, [2, 2]) == [[4_000, 0], [4_100, 10], [4_200, 20], [4_200, 30]]
+
+    set_rain(40)
+    advance_hours(1)
+    expect status().level > 2_900 and totals().pumped == 0
+
+    advance(1_200)
+    expect pumps().map(pump => pump.is_running) == [true, false, false, false]
+  })
+}
+
+test "the same storm overflows against a high tide, and not against a low one" {
+  with_server(() => {
+    spills = [5_000, 10_000].map(sea => {
+      hold_sea_at(sea)
+      start_storm(450, 7_200)
+      advance_hours(4)
+      totals().spills
+    })
+
+    expect spills == [0, 1]
+
+    sums = totals()
+    expect sums.inflow == sums.pumped + sums.stored + sums.overflowed
+  })
+}
+
 // ## Refusals
 
-fn everything() -> List<List<u8>> { [0x01, 0x02, 0x03].map(code => send(code)) }
+fn everything() -> List<List<u8>> { [0x01, 0x02, 0x03, 0x04].map(code => send(code)) }
 
 test "a value that's out of range is refused, and changes nothing" {
   with_server(() => {
@@ -156,6 +189,9 @@ test "a value that's out of range is refused, and changes nothing" {
     before = everything()
     requests: List<(Int, List<(Int, Int)>)> = [
       (0x10, [(1, 0), (1, 3)]),
+      (0x11, stage_fields([(10, 5), (20, 5), (30, 5), (5_001, 5)])),
+      (0x11, stage_fields([(10, 5), (20, 5), (30, 5), (40, 40)])),
+      (0x11, stage_fields([(10, 5), (30, 5), (20, 5), (40, 5)])),
       (0x20, [(2, 3_601)]),
       (0x22, [(2, 5_001)]),
       (0x23, [(2, 5_001), (4, 60)]),
@@ -166,6 +202,7 @@ test "a value that's out of range is refused, and changes nothing" {
     for (code, fields) in requests { expect send(code, fields) == frame(4) }
 
     expect send(0x10, [(1, 4), (1, 1)]) == frame(5)
+    expect send(0x11, stage_fields([(10, 5), (20, 5), (30, 5)])) == frame(3)
     expect everything() == before
   })
 }

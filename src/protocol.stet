@@ -1,5 +1,7 @@
 // Frames and requests, as PROTOCOL.md describes them.
 import cursor { Cursor }
+import ./duty { Stage, Stages }
+import ./pit { Level }
 import ./pump { Mode }
 import ./weather { Rain, RainRate, SeaLevel, Storm, StormSeconds, Tide }
 
@@ -22,10 +24,11 @@ pub table Refusal | code: u8 | ends_connection: Bool {
 
 pub type Request = query(Query) | command(Command)
 
-pub type Query = status | totals | pumps
+pub type Query = status | totals | pumps | levels
 
 pub type Command =
   | set_mode(pump: u8, mode: Mode)
+  | set_levels(Stages)
   | advance(AdvanceSeconds)
   | set_rain(Rain)
   | set_tide(Tide)
@@ -54,7 +57,9 @@ fn read_request(code: u8, edit fields: Cursor) -> Request {
     0x01 => :query(:status)
     0x02 => :query(:totals)
     0x03 => :query(:pumps)
+    0x04 => :query(:levels)
     0x10 => :command(:set_mode(fields.u8(), valid(Mode.all.get(fields.u8()))))
+    0x11 => :command(:set_levels(read_stages(edit fields)))
     0x20 => :command(:advance(valid(AdvanceSeconds.of(fields.be16()))))
     0x22 => :command(:set_rain(:steady(valid(RainRate.of(fields.be16())))))
     0x23 => :command(:set_rain(:storm(read_storm(edit fields))))
@@ -65,6 +70,18 @@ fn read_request(code: u8, edit fields: Cursor) -> Request {
 }
 
 fn valid<T>(take value: T?) -> T { value else fail Refusal.bad_value }
+
+fn read_stages(edit fields: Cursor) -> Stages {
+  var stages = List<Stage>()
+  while not fields.is_at_end() {
+    start = valid(Level.of(fields.be16()))
+    stop = valid(Level.of(fields.be16()))
+    if stop >= start { fail Refusal.bad_value }
+    stages.push(Stage { start, stop })
+  }
+
+  valid(Stages.of(stages))
+}
 
 fn read_storm(edit fields: Cursor) -> Storm {
   peak = valid(RainRate.of(fields.be16()))

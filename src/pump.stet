@@ -39,17 +39,22 @@ pub fn Pump.hold(self, level: Level, now: Second) -> Hold? {
   none
 }
 
-// Whether it will run in the coming second.
-pub fn Pump.will_run(self, level: Level, now: Second) -> Bool {
-  is_wanted = @mode is :on
+// Whether it will run in the coming second. `is_on_duty` is what automatic control wants of it.
+pub fn Pump.will_run(self, is_on_duty: Bool, level: Level, now: Second) -> Bool {
+  is_wanted = match @mode {
+    :auto => is_on_duty
+    :on => true
+    :off => false
+  }
+
   is_wanted and level >= cutout_level and @hold(level, now) is none
 }
 
 // Starts or stops as `will_run` says, and lets one second pass.
-pub fn Pump.tick(edit self, level: Level, now: Second) {
+pub fn Pump.tick(edit self, is_on_duty: Bool, level: Level, now: Second) {
   proved require every start in @starts.history { start <= now }
 
-  will_run = @will_run(level, now)
+  will_run = @will_run(is_on_duty, level, now)
   if will_run and not @is_running { @starts.record(now) }
   @is_running = will_run
   if will_run { @running_seconds += 1 }

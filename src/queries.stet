@@ -9,6 +9,7 @@ pub fn answer(state: State, query: Query) -> List<u8> {
     :status => status(state)
     :totals => totals(state.station.pit)
     :pumps => pumps(state.station)
+    :levels => levels(state.station)
   }
 }
 
@@ -45,6 +46,16 @@ fn pumps(station: Station) -> List<u8> {
 
     body.push(u8(pump.starts.left(station.now)))
     body.put_be64(u64(pump.running_seconds))
+  }
+
+  body
+}
+
+fn levels(station: Station) -> List<u8> {
+  var body = List<u8>()
+  for stage in station.stages {
+    body.put_be16(u16(stage.start))
+    body.put_be16(u16(stage.stop))
   }
 
   body

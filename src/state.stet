@@ -19,6 +19,10 @@ pub fn State.apply(edit self, command: Command) {
 
   match command {
     :set_mode(pump, mode) => @station.set_mode(@pump_index(pump), mode)
+    :set_levels(stages) => {
+      if stages.size != @station.pumps.size { fail Refusal.wrong_size }
+      @station.set_stages(stages)
+    }
     :advance(seconds) => for _ in 0..seconds { @tick() }
     :set_rain(rain) => @weather.set_rain(rain)
     :set_tide(tide) => @weather.set_tide(tide)

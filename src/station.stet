@@ -1,5 +1,6 @@
 // The pit and its pumps. Settings take effect in the next second, so `tick` is the only place where
 // a pump starts or stops.
+import ./duty { Stages }
 import ./hydraulics { Curve, Flow, max_pumps }
 import ./pit { Liters, Pit }
 import ./pump { Design, Mode, Pump }
@@ -14,9 +15,10 @@ pub type Station {
   pub readonly now: Second = 0,
   pub readonly pit: Pit = Pit.new(),
   pub readonly pumps: List<Pump>,
+  pub readonly stages: Stages,
   pub readonly inflow: Liters = 0,   // In the latest second.
   pub readonly discharge: Flow = 0,  // In the latest second.
-} where 1 <= pumps.size <= max_pumps
+} where 1 <= pumps.size <= max_pumps and stages.size == pumps.size
   // **Dry running.** While any pump runs, the water covers its intake.
   claim every each in @pumps {
     if each.is_running { @pit.level() >= pump.intake_level }
@@ -44,13 +46,22 @@ spec fn is_logged(before: Pump, after: Pump, then: Second, now: Second) -> Bool 
 }
 
 pub fn Station.new(designs: Designs) -> Station {
-  Station { pumps: designs.map(design => Pump.new(design)) }
+  Station {
+    pumps: designs.map(design => Pump.new(design)),
+    stages: duty.usual_stages(designs.size),
+  }
 }
 
 pub fn Station.set_mode(edit self, index: Size, mode: Mode) {
   require index < @pumps.size
 
   @pumps[index].mode = mode
+}
+
+pub fn Station.set_stages(edit self, stages: Stages) {
+  require stages.size == @pumps.size
+
+  @stages = stages
 }
 
 // Lets one second pass.
@@ -64,7 +75,8 @@ pub fn Station.tick(edit self, inflow: Liters, sea: SeaLevel) {
   }
 
   level = @pit.level()
-  for edit each in @pumps { each.tick(level, @now) }
+  change = duty.decide(@pumps, @stages, level, @now)
+  for index, edit each in @pumps { each.tick(change.calls_for(index, each), level, @now) }
 
   running = @pumps.filter(each => each.is_running).map(each => each.impeller)
   @inflow = inflow

@@ -51,3 +51,68 @@ test "a seventh start in an hour is put off until the first is an hour old" {
   station.run(1, 0)
   expect station.running() == [0]
 }
+
+// ## Automatic control
+
+// Runs the station, and returns the pumps that start, in order.
+fn Station.starts_during(edit self, seconds: Int, inflow: Liters) -> List<Int> {
+  var started = List<Int>()
+  for _ in 0..seconds {
+    before = @running()
+    @tick(inflow, sea)
+    started += @running().filter(index => not before.has(index))
+  }
+
+  started
+}
+
+test "a pump starts at its stage's start level, and runs down to the stop level" {
+  var station = filled_to(1_999)
+  expect station.starts_during(201, 1) == [0]
+
+  station.run(1_000, 0)
+  expect station.running().is_empty() and 997 <= station.pit.level() <= 1_000
+}
+
+test "duty rotates in light rain, and passes over a pump that's off" {
+  var station = filled_to(1_000)
+  expect station.starts_during(6_000, 300) == [0, 1, 2, 3, 0]
+
+  station = filled_to(1_000)
+  station.set_mode(1, :off)
+  expect station.starts_during(4_500, 300) == [0, 2, 3, 0]
+}
+
+test "hours run by hand put a pump at the back of the line" {
+  var station = filled_to(1_000)
+  station.set_mode(0, :on)
+  station.run(1_000, 620)
+  station.set_mode(0, :off)
+  station.run(1, 0)
+  station.set_mode(0, :auto)
+  expect station.starts_during(4_000, 300) == [1, 2, 3]
+  expect station.pumps.map(each => each.running_seconds) == [1_000, 600, 599, 600]
+  expect station.starts_during(2_000, 300) == [2, 1]
+}
+
+test "a pump that's on by hand fills a stage" {
+  var station = filled_to(2_300)
+  station.set_mode(3, :on)
+  expect station.starts_during(2_000, 0) == [3]
+}
+
+test "as the water falls, the pump with the most hours stops first" {
+  var station = filled_to(1_000)
+  expect station.starts_during(1_000, 1_000) == [0, 1]
+
+  while station.running().size == 2 { station.tick(0, sea) }
+  expect station.running() == [1]
+}
+
+test "levels that are too close use up every pump's starts, and then the pit overflows" {
+  var station = filled_to(1_000)
+  station.set_stages(List.filled(4, duty.Stage { start: 1_010, stop: 1_000 }))
+  expect station.starts_during(3_600, 400).size == 24
+  expect station.pit.is_spilling
+  expect station.starts_during(600, 400).size > 0 and not station.pit.is_spilling
+}
