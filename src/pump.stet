@@ -35,7 +35,7 @@ pub fn Pump.new(design: Design) -> Pump {
 pub fn Pump.hold(self, level: Level, now: Second) -> Hold? {
   if @is_running { return none }
   if level < restart_level { return :low_water }
-  if now < @starts.next_allowed() { return :no_starts_left }
+  if not @starts.has_room(now) { return :no_starts_left }
   none
 }
 

@@ -28,9 +28,23 @@ pub fn StartLog.new(allowed: StartsPerHour) -> StartLog {
   StartLog { allowed }
 }
 
-// The earliest time at which another start is allowed.
-pub fn StartLog.next_allowed(self) -> Int {
-  if @recent.size < @allowed { 0 } else { @recent[0] + hour }
+pub fn StartLog.has_room(self, now: Second) -> Bool {
+  // A start is only held back if the past hour is full.
+  claim if every start in @history { start <= now } {
+    result == (starts_in_hour(@history, now - 3_599) < @allowed)
+  } by {
+    if @recent.size == @allowed {
+      oldest = @history.size - @allowed
+      prove @recent[0] == @history[oldest]
+      if now - @recent[0] >= hour {
+        at_most_the_rest(@history, oldest + 1, now - 3_599)
+      } else {
+        at_least_the_rest(@history, oldest, now - 3_599)
+      }
+    }
+  }
+
+  @recent.size < @allowed or now - @recent[0] >= hour
 }
 
 pub fn StartLog.left(self, now: Second) -> Int {
@@ -38,7 +52,7 @@ pub fn StartLog.left(self, now: Second) -> Int {
 }
 
 pub fn StartLog.record(edit self, now: Second) {
-  proved require now >= @next_allowed()
+  proved require @has_room(now)
   proved require every start in @history { start <= now }
   claim @history == old @history + [now] and @allowed == old @allowed
 
@@ -62,4 +76,15 @@ proof fn at_most_the_rest(history: [Second], expired: Int, from: Int) {
   prove history == history[..expired] + history[expired..]
 
   count_join(history[..expired], history[expired..], start => from <= start < from + 3_600)
+}
+
+proof fn at_least_the_rest(history: [Second], first: Int, from: Int) {
+  require 0 <= first <= history.size
+  require every start in history[first..] { from <= start < from + 3_600 }
+  claim starts_in_hour(history, from) >= history.size - first
+
+  prove starts_in_hour(history[first..], from) == history.size - first
+  prove history == history[..first] + history[first..]
+
+  count_join(history[..first], history[first..], start => from <= start < from + 3_600)
 }

@@ -4,6 +4,7 @@ import ./duty { Stages }
 import ./hydraulics { Curve, Flow, max_pumps }
 import ./pit { Liters, Pit }
 import ./pump { Design, Mode, Pump }
+import ./starts { starts_in_hour }
 import ./weather { SeaLevel, Second }
 
 pub type Designs = List<Design> where 1 <= it.size <= max_pumps
@@ -45,6 +46,12 @@ spec fn is_logged(before: Pump, after: Pump, then: Second, now: Second) -> Bool 
     }
 }
 
+spec fn is_available(candidate: Pump, now: Second) -> Bool {
+  candidate.mode is :auto
+    and not candidate.is_running
+    and starts_in_hour(candidate.starts.history, now - 3_599) < candidate.starts.allowed
+}
+
 pub fn Station.new(designs: Designs) -> Station {
   Station {
     pumps: designs.map(design => Pump.new(design)),
@@ -74,9 +81,35 @@ pub fn Station.tick(edit self, inflow: Liters, sea: SeaLevel) {
     each.mode == (old @pumps)[i].mode and if each.mode is :off { not each.is_running }
   }
 
+  // **Duty.** A pump that starts by itself was available, and none that was had fewer hours.
+  claim every i, chosen in old @pumps {
+    if chosen.mode is :auto and not chosen.is_running and @pumps[i].is_running {
+      is_available(chosen, old @now) and every other in old @pumps {
+        if is_available(other, old @now) { chosen.running_seconds <= other.running_seconds }
+      }
+    }
+  }
+
+  // Running hours count exactly the seconds in which a pump runs.
+  claim every i, each in @pumps {
+    each.running_seconds == (old @pumps)[i].running_seconds + Int(each.is_running)
+  }
+
+  // **High water.** Once the water is at the last start level, the station never leaves all of its
+  // available pumps standing.
+  claim if old @pit.level() >= max(@stages[@stages.size - 1].start, 900)
+      and any each in old @pumps { is_available(each, old @now) } {
+    any i in 0..@pumps.size {
+      is_available((old @pumps)[i], old @now) and @pumps[i].is_running
+    }
+  }
+
   level = @pit.level()
   change = duty.decide(@pumps, @stages, level, @now)
   for index, edit each in @pumps { each.tick(change.calls_for(index, each), level, @now) }
+  prove if change is :start(chosen) {
+    is_available((old @pumps)[chosen], @now) and @pumps[chosen].is_running
+  }
 
   running = @pumps.filter(each => each.is_running).map(each => each.impeller)
   @inflow = inflow
