@@ -30,8 +30,22 @@ Times are simulated seconds since the server started. Levels are millimeters abo
 | `02` | TOTALS | Six u64s: the liters of inflow, pumped, stored and overflowed, the number of spills, and the seconds spent spilling |
 | `03` | PUMPS | For each pump: u8 mode, u8 1 if it's running, u8 hold, u8 starts left, u64 running seconds |
 | `04` | LEVELS | For each stage: u16 start level, u16 stop level |
+| `05` | EVENTS, whose body is the u64 number of the last event seen, or 0 | For each later event, up to 1,000: u64 number, u64 time, u8 kind, u8 pump or 255, u64 value |
 
 A hold says why a stopped pump may not start: 0 is nothing, 1 is low water, and 2 is no starts left.
+
+Events are numbered from 1. The latest 100,000 are kept, so a gap in the numbers means that a caller fell further behind than that.
+
+| Kind | Event | Value |
+|-|-|-|
+| 1 | A pump started. | 0 |
+| 2 | A pump stopped. | 0 |
+| 3 | A pump was cut out by low water. | 0 |
+| 4 | A pump used its last start for now. | 0 |
+| 5 | A spill began. | the liters overflowed before it |
+| 6 | A spill ended. | the liters overflowed, including it |
+| 7 | A caller set a pump's mode. | the mode |
+| 8 | A caller set the levels. | 0 |
 
 ## Controlling the station
 These replies have no body. A setting takes effect in the next simulated second.

@@ -99,3 +99,10 @@ pub fn pumps() -> List<Pump> {
     seconds: n[4],
   })
 }
+
+pub data Event { number: Int, time: Int, kind: Int, pump: Int, value: Int }
+
+pub fn events(after: Int = 0) -> List<Event> {
+  ask_rows(0x05, [8, 8, 1, 1, 8], [(8, after)])
+    .map(n => Event { number: n[0], time: n[1], kind: n[2], pump: n[3], value: n[4] })
+}

@@ -2,8 +2,8 @@
 import tasks
 import server/scenarios { checkpoint, send_sigterm, write_bytes }
 import ./caller {
-  advance, advance_hours, ask_rows, frame, hold_sea_at, order, Pump, pumps, send, set_mode,
-  set_rain, stage_fields, start_storm, status, totals,
+  advance, advance_hours, ask_rows, Event, events, frame, hold_sea_at, order, Pump, pumps, send,
+  set_mode, set_rain, stage_fields, start_storm, status, totals,
 }
 
 with scenarios
@@ -179,9 +179,47 @@ test "the same storm overflows against a high tide, and not against a low one" {
   })
 }
 
+// ## Events
+
+test "every caller's settings are in the log, which is read on from a number" {
+  with_server(() => {
+    advance(5)
+    expect send(0x10, [(1, 3), (1, 2)], "another-panel") == frame(0)
+    order(0x11, stage_fields([(2_000, 1_000); 4]))
+    expect events() == [
+      Event { number: 1, time: 5, kind: 7, pump: 3, value: 2 },
+      Event { number: 2, time: 5, kind: 8, pump: 255, value: 0 },
+    ]
+    expect events(after: 1) == events()[1..] and events(after: 2).is_empty()
+  })
+}
+
+test "a storm's events tell of its pumps and its spill" {
+  with_server(() => {
+    start_storm(900, 3_600)
+    advance_hours(2)
+    log = events()
+    expect log.map(event => event.kind)[..10] == [1, 1, 1, 1, 5, 6, 2, 2, 2, 2]
+    expect log.map(event => event.pump)[..5] == [0, 1, 2, 3, 255]
+    expect log[4].value == 0 and log[5].value == totals().overflowed
+    expect log[5].time - log[4].time == totals().spill_seconds
+  })
+}
+
+test "events come a thousand at a time" {
+  with_server(() => {
+    request = frame(0x10, [(1, 0), (1, 0)])
+    _ = write_bytes("panel", List.filled(1_001, request).flat_map(bytes => bytes), 1s)
+    expect events().size == 1_000
+    expect events(after: 1_000).map(event => event.number) == [1_001]
+  })
+}
+
 // ## Refusals
 
-fn everything() -> List<List<u8>> { [0x01, 0x02, 0x03, 0x04].map(code => send(code)) }
+fn everything() -> List<List<u8>> {
+  [0x01, 0x02, 0x03, 0x04].map(code => send(code)) + [send(0x05, [(8, 0)])]
+}
 
 test "a value that's out of range is refused, and changes nothing" {
   with_server(() => {

@@ -24,7 +24,7 @@ pub table Refusal | code: u8 | ends_connection: Bool {
 
 pub type Request = query(Query) | command(Command)
 
-pub type Query = status | totals | pumps | levels
+pub type Query = status | totals | pumps | levels | events(after: u64)
 
 pub type Command =
   | set_mode(pump: u8, mode: Mode)
@@ -58,6 +58,7 @@ fn read_request(code: u8, edit fields: Cursor) -> Request {
     0x02 => :query(:totals)
     0x03 => :query(:pumps)
     0x04 => :query(:levels)
+    0x05 => :query(:events(fields.be64()))
     0x10 => :command(:set_mode(fields.u8(), valid(Mode.all.get(fields.u8()))))
     0x11 => :command(:set_levels(read_stages(edit fields)))
     0x20 => :command(:advance(valid(AdvanceSeconds.of(fields.be16()))))

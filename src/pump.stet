@@ -28,6 +28,8 @@ pub type Pump {
   pub readonly running_seconds: Size = 0,
 }
 
+pub fn is_low_water(level: Level) -> Bool { level < cutout_level }
+
 pub fn Pump.new(design: Design) -> Pump {
   Pump { impeller: Impeller { curve: design.curve }, starts: StartLog.new(design.starts_per_hour) }
 }
@@ -47,7 +49,7 @@ pub fn Pump.will_run(self, is_on_duty: Bool, level: Level, now: Second) -> Bool 
     :off => false
   }
 
-  is_wanted and level >= cutout_level and @hold(level, now) is none
+  is_wanted and not is_low_water(level) and @hold(level, now) is none
 }
 
 // Starts or stops as `will_run` says, and lets one second pass.

@@ -1,8 +1,12 @@
 // The requests that only read. Each returns the body of its reply.
+import ./events { Event, EventLog }
 import ./pit { Pit }
 import ./protocol { Query }
 import ./state { State }
 import ./station { Station }
+
+const events_per_page = 1_000
+const no_pump = 255
 
 pub fn answer(state: State, query: Query) -> List<u8> {
   match query {
@@ -10,6 +14,7 @@ pub fn answer(state: State, query: Query) -> List<u8> {
     :totals => totals(state.station.pit)
     :pumps => pumps(state.station)
     :levels => levels(state.station)
+    :events(after) => page_of_events(state.log, after)
   }
 }
 
@@ -59,4 +64,31 @@ fn levels(station: Station) -> List<u8> {
   }
 
   body
+}
+
+fn page_of_events(log: EventLog, after: u64) -> List<u8> {
+  var body = List<u8>()
+  for entry in log.after(after, events_per_page) {
+    (kind, pump, value) = event_fields(entry.event)
+    body.put_be64(u64(entry.number))
+    body.put_be64(u64(entry.time))
+    body.push(kind)
+    body.push(u8(pump))
+    body.put_be64(u64(value))
+  }
+
+  body
+}
+
+fn event_fields(event: Event) -> (u8, Int, Int) {
+  match event {
+    :started(pump) => (1, pump, 0)
+    :stopped(pump) => (2, pump, 0)
+    :cut_out(pump) => (3, pump, 0)
+    :starts_used_up(pump) => (4, pump, 0)
+    :spill_began(overflowed) => (5, no_pump, overflowed)
+    :spill_ended(overflowed) => (6, no_pump, overflowed)
+    :mode_set(pump, mode) => (7, pump, Int(mode))
+    :levels_set => (8, no_pump, 0)
+  }
 }

@@ -1,16 +1,23 @@
 // The simulation that all connections share. A change runs on a draft, so if it fails or panics,
 // the state stays as it was and the other connections carry on.
-import shared_state { SharedState }
+import shared_state { SharedState, Visitor }
+import ./events { EventLog }
 import ./protocol { Command, Refusal }
 import ./station { Designs, Station }
 import ./weather { Weather }
 
 pub shared port Shared = SharedState<State>
 
-pub type State { pub readonly station: Station, pub readonly weather: Weather = Weather.new() }
+pub type State {
+  pub readonly station: Station,
+  pub readonly weather: Weather = Weather.new(),
+  pub readonly log: EventLog = EventLog.new(),
+}
+
+fn State.visit_tables(edit self, edit visitor: Visitor) { @log.visit(edit visitor) }
 
 pub fn new(designs: Designs) -> SharedState<State> {
-  shared_state.new(State { station: Station.new(designs) })
+  shared_state.new(State { station: Station.new(designs) }, State.visit_tables)
 }
 
 pub fn State.apply(edit self, command: Command) {
@@ -18,10 +25,14 @@ pub fn State.apply(edit self, command: Command) {
   claim if fails { identical(self, old self) }
 
   match command {
-    :set_mode(pump, mode) => @station.set_mode(@pump_index(pump), mode)
+    :set_mode(pump, mode) => {
+      @station.set_mode(@pump_index(pump), mode)
+      @log.add(@station.now, :mode_set(pump, mode))
+    }
     :set_levels(stages) => {
       if stages.size != @station.pumps.size { fail Refusal.wrong_size }
       @station.set_stages(stages)
+      @log.add(@station.now, :levels_set)
     }
     :advance(seconds) => for _ in 0..seconds { @tick() }
     :set_rain(rain) => @weather.set_rain(rain)
@@ -37,5 +48,7 @@ fn State.pump_index(self, pump: u8) -> Size {
 fn State.tick(edit self) {
   sea = @weather.sea_level()
   inflow = @weather.tick()
+  before = @station
   @station.tick(inflow, sea)
+  for event in events.between(before, @station) { @log.add(before.now, event) }
 }

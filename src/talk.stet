@@ -12,6 +12,7 @@ pub const options: listener.Options = listener.Options {
   request_read_timeout: 30s,
   shutdown_timeout: 4s,
   files_per_connection: 0,
+  memory_per_connection: 128 << 10,  // For pages of events that are waiting to be sent.
   limits: tasks.Limits { cpu: :per_slice(10s), memory: 2 << 20 },
 }
 
