@@ -1,0 +1,79 @@
+// Shares out a shortfall in flow among the pumps that were running, with a Kalman filter.
+//
+// A reading only gives the sum of what several pumps have lost. The filter remembers how its doubts
+// about them are linked, so a later reading with different pumps can settle which one it was.
+
+const unknown_variance = 0.5 * 0.5    // The doubt about a pump that may be in any state.
+const drift_variance = 0.005 * 0.005  // How much a running pump may change between two readings.
+const surprise_deviations = 3.0
+
+// Flows are in liters a second.
+pub data Reading {
+  clean_flows: List<F64>,  // What each pump should have moved, which is 0 if it was stopped.
+  shortfall: F64,          // How much less than that they moved together.
+  noise: F64,              // How far off the shortfall may be, which is more than 0.
+}
+
+pub type Blame {
+  clogs: List<F64>,  // The share of its flow that each pump is thought to have lost.
+  covariance: List<List<F64>>,
+}
+
+pub fn Blame.new(pump_count: Size) -> Blame {
+  var blame = Blame {
+    clogs: List.filled(pump_count, 0.0),
+    covariance: List.filled(pump_count, List.filled(pump_count, 0.0)),
+  }
+
+  for pump in 0..pump_count { blame.doubt(pump) }
+  blame
+}
+
+// Noise can take this a little below 0 or above 1.
+pub fn Blame.clog(self, pump: Size) -> F64 { @clogs[pump] }
+
+// Two standard deviations.
+pub fn Blame.margin(self, pump: Size) -> F64 { 2.0 * @covariance[pump][pump].sqrt() }
+
+// Keeps the estimate for a pump, but stops trusting it.
+pub fn Blame.doubt(edit self, pump: Size) {
+  for other in 0..@clogs.size {
+    @covariance[pump][other] = 0.0
+    @covariance[other][pump] = 0.0
+  }
+
+  @covariance[pump][pump] = unknown_variance
+}
+
+pub fn Blame.learn(edit self, reading: Reading) {
+  unexplained = reading.shortfall - dot(reading.clean_flows, @clogs)
+
+  // A surprise means that a running pump has changed, and there's no telling yet which.
+  is_surprise = unexplained.abs() > surprise_deviations * @expected_variance(reading).sqrt()
+  for pump, flow in reading.clean_flows {
+    if flow == 0.0 { continue }
+    if is_surprise { @doubt(pump) } else { @covariance[pump][pump] += drift_variance }
+  }
+
+  links = @links(reading)
+  variance = @expected_variance(reading)
+  for pump, link in links {
+    @clogs[pump] += link * unexplained / variance
+    for other, other_link in links { @covariance[pump][other] -= link * other_link / variance }
+  }
+}
+
+// How each pump's clog varies with this reading's shortfall.
+fn Blame.links(self, reading: Reading) -> List<F64> {
+  @covariance.map(row => dot(row, reading.clean_flows))
+}
+
+fn Blame.expected_variance(self, reading: Reading) -> F64 {
+  dot(reading.clean_flows, @links(reading)) + reading.noise * reading.noise
+}
+
+fn dot(left: [F64], right: [F64]) -> F64 {
+  var sum = 0.0
+  for index, value in left { sum += value * right[index] }
+  sum
+}

@@ -1,0 +1,33 @@
+fn Blame.see(edit self, clean_flows: List<F64>, shortfall: F64) {
+  @learn(Reading { clean_flows, shortfall, noise: 5.0 })
+}
+
+fn Blame.is_sure_of(self, pump: Size, clog: F64) -> Bool {
+  (@clog(pump) - clog).abs() < 0.01 and @margin(pump) < 0.05
+}
+
+test "a pump that runs alone takes all the blame, and says nothing of the others" {
+  var blame = Blame.new(2)
+  blame.see([600.0, 0.0], 240.0)
+  expect blame.is_sure_of(0, 0.4)
+  expect (blame.clog(1), blame.margin(1)) == (0.0, 1.0)
+}
+
+test "two pumps share the blame, until one of them runs alone" {
+  var blame = Blame.new(2)
+  blame.see([500.0, 500.0], 200.0)
+  expect blame.clog(0) == blame.clog(1) and blame.margin(0) > 0.5
+
+  blame.see([600.0, 0.0], 0.0)
+  expect blame.is_sure_of(0, 0.0) and blame.is_sure_of(1, 0.4)
+}
+
+test "a sudden shortfall puts the running pumps back in doubt, and only those" {
+  var blame = Blame.new(3)
+  for pump in 0..3 {
+    blame.see(List.filled_by(3, index => if index == pump { 600.0 } else { 0.0 }), 0.0)
+  }
+
+  blame.see([500.0, 500.0, 0.0], 200.0)
+  expect blame.margin(0) > 0.5 and blame.margin(1) > 0.5 and blame.is_sure_of(2, 0.0)
+}
