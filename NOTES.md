@@ -24,3 +24,5 @@ SPEC.md is a short brief, so these were decided here.
 - Automatic control starts or stops one pump a second at most. A pump that's on by hand counts as one of those that the level calls for.
 - A running pump that's put back in automatic runs on to its stop level. One that's switched off is replaced only once the water is at that stage's start level.
 - Levels that are unwise are accepted, so that they can be rehearsed. The interlocks win, even if the pit then overflows.
+- A clog is estimated from the level, the inflow, the tide and which pumps run, over a minute at a time. Nothing is learned during a spill or from a run of under ten seconds, and a stopped pump keeps its last estimate.
+- If flow is lost while several pumps run, they share the estimate with a wide margin, and none is reported until they've run apart. But a loss that comes just as a pump starts is put down to that pump, until it or the real culprit stops.

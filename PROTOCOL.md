@@ -31,6 +31,7 @@ Times are simulated seconds since the server started. Levels are millimeters abo
 | `03` | PUMPS | For each pump: u8 mode, u8 1 if it's running, u8 hold, u8 starts left, u64 running seconds |
 | `04` | LEVELS | For each stage: u16 start level, u16 stop level |
 | `05` | EVENTS, whose body is the u64 number of the last event seen, or 0 | For each later event, up to 1,000: u64 number, u64 time, u8 kind, u8 pump or 255, u64 value |
+| `06` | CLOGS | For each pump: u8 percent of its flow that it seems to have lost, u8 margin of error, u8 1 if it's reported as clogged |
 
 A hold says why a stopped pump may not start: 0 is nothing, 1 is low water, and 2 is no starts left.
 
@@ -46,6 +47,8 @@ Events are numbered from 1. The latest 100,000 are kept, so a gap in the numbers
 | 6 | A spill ended. | the liters overflowed, including it |
 | 7 | A caller set a pump's mode. | the mode |
 | 8 | A caller set the levels. | 0 |
+| 9 | A pump has surely lost 15% of its flow, and is reported as clogged. | the estimate |
+| 10 | That pump has now surely lost less than 10%. | the estimate |
 
 ## Controlling the station
 These replies have no body. A setting takes effect in the next simulated second.
@@ -67,3 +70,4 @@ These replies have no body.
 | `23` | STORM | u16 peak rain, to 5,000; u32 seconds, from 1 | A storm begins, peaks a third of the way through, and leaves dry weather. |
 | `24` | SHOWERS | u32 seed | A shower begins now and every six hours. Each lasts one to five hours and peaks at up to 60 mm an hour. The server starts with seed 1. |
 | `25` | SET_TIDE | u16 low; u16 high, from low to 20,000; u32 seconds until high water | The sea rises and falls every 12 h 25 min. The server starts with 5,000, 8,000 and three hours. |
+| `26` | SET_CLOG | u8 pump; u8 percent, to 100 | The pump loses that share of its flow, and 0 cleans it. No event gives this away. |

@@ -3,9 +3,12 @@
 // A reading only gives the sum of what several pumps have lost. The filter remembers how its doubts
 // about them are linked, so a later reading with different pumps can settle which one it was.
 
-const unknown_variance = 0.5 * 0.5    // The doubt about a pump that may be in any state.
-const drift_variance = 0.005 * 0.005  // How much a running pump may change between two readings.
+const unknown_variance = 0.5 * 0.5  // The doubt about a pump that may be in any state.
 const surprise_deviations = 3.0
+
+// How many liters a second a pump's loss may change by between readings. Without this, a long run
+// would make the filter sure of a loss that's only rounding.
+const drift = 3.0
 
 // Flows are in liters a second.
 pub data Reading {
@@ -52,7 +55,11 @@ pub fn Blame.learn(edit self, reading: Reading) {
   is_surprise = unexplained.abs() > surprise_deviations * @expected_variance(reading).sqrt()
   for pump, flow in reading.clean_flows {
     if flow == 0.0 { continue }
-    if is_surprise { @doubt(pump) } else { @covariance[pump][pump] += drift_variance }
+    if is_surprise {
+      @doubt(pump)
+    } else {
+      @covariance[pump][pump] += min((drift / flow).powi(2), unknown_variance)
+    }
   }
 
   links = @links(reading)

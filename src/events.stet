@@ -1,5 +1,6 @@
 // What has happened at the station, in a numbered log that each caller reads at its own pace.
 import shared_state { Queue, Visitor }
+import ./hydraulics { Percent }
 import ./pump { Mode, is_low_water }
 import ./station { Station }
 import ./weather { Second }
@@ -15,6 +16,8 @@ pub type Event =
   | spill_ended(overflowed: Int)  // The total after it.
   | mode_set(pump: Size, mode: Mode)
   | levels_set
+  | clog_found(pump: Size, estimate: Percent)
+  | clog_cleared(pump: Size, estimate: Percent)
 
 // Returns what happened in one second, given the station on each side of it.
 pub fn between(before: Station, after: Station) -> List<Event> {

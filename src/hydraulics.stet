@@ -30,7 +30,7 @@ pub data Impeller { curve: Curve, clog: Percent = 0 }
 pub fn lift(level: Level, sea: SeaLevel) -> Lift { max(sea, outlet_level) - level }
 
 // The head that it takes to push this flow through the pipe.
-pub fn pipe_head(lift: Lift, flow: Int) -> Size { 1_000 * lift + pipe_friction * flow * flow }
+pub fn pipe_head(lift: Size, flow: Int) -> Size { 1_000 * lift + pipe_friction * flow * flow }
 
 // Returns milliliters a second. A check valve stops a pump that's too weak from flowing backward.
 pub fn Impeller.delivery(self, head: Size) -> Size {

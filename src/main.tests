@@ -215,10 +215,30 @@ test "events come a thousand at a time" {
   })
 }
 
+// ## Clogs
+
+test "a staged clog isn't shown until the pump has run, and is cleared once it's gone" {
+  with_server(() => {
+    order(0x26, [(1, 1), (1, 40)])
+    expect ask_rows(0x06, [1, 1, 1])[1] == [0, 100, 0] and events().is_empty()
+
+    set_rain(50)
+    advance_hours(3)
+    estimates = ask_rows(0x06, [1, 1, 1])
+    expect estimates.map(row => row[2]) == [0, 1, 0, 0]
+    expect (estimates[1][0] - 40).abs() <= estimates[1][1] <= 3
+
+    order(0x26, [(1, 1), (1, 0)])
+    advance_hours(3)
+    expect events().filter(event => event.kind >= 9).map(event => (event.kind, event.pump))
+      == [(9, 1), (10, 1)]
+  })
+}
+
 // ## Refusals
 
 fn everything() -> List<List<u8>> {
-  [0x01, 0x02, 0x03, 0x04].map(code => send(code)) + [send(0x05, [(8, 0)])]
+  [0x01, 0x02, 0x03, 0x04, 0x06].map(code => send(code)) + [send(0x05, [(8, 0)])]
 }
 
 test "a value that's out of range is refused, and changes nothing" {
@@ -236,10 +256,11 @@ test "a value that's out of range is refused, and changes nothing" {
       (0x23, [(2, 100), (4, 0)]),
       (0x25, [(2, 7_001), (2, 7_000), (4, 0)]),
       (0x25, [(2, 0), (2, 20_001), (4, 0)]),
+      (0x26, [(1, 0), (1, 101)]),
     ]
     for (code, fields) in requests { expect send(code, fields) == frame(4) }
 
-    expect send(0x10, [(1, 4), (1, 1)]) == frame(5)
+    for code in [0x10, 0x26] { expect send(code, [(1, 4), (1, 1)]) == frame(5) }
     expect send(0x11, stage_fields([(10, 5), (20, 5), (30, 5)])) == frame(3)
     expect everything() == before
   })

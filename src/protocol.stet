@@ -1,6 +1,7 @@
 // Frames and requests, as PROTOCOL.md describes them.
 import cursor { Cursor }
 import ./duty { Stage, Stages }
+import ./hydraulics { Percent }
 import ./pit { Level }
 import ./pump { Mode }
 import ./weather { Rain, RainRate, SeaLevel, Storm, StormSeconds, Tide }
@@ -24,7 +25,7 @@ pub table Refusal | code: u8 | ends_connection: Bool {
 
 pub type Request = query(Query) | command(Command)
 
-pub type Query = status | totals | pumps | levels | events(after: u64)
+pub type Query = status | totals | pumps | levels | events(after: u64) | clogs
 
 pub type Command =
   | set_mode(pump: u8, mode: Mode)
@@ -32,6 +33,7 @@ pub type Command =
   | advance(AdvanceSeconds)
   | set_rain(Rain)
   | set_tide(Tide)
+  | set_clog(pump: u8, clog: Percent)
 
 // Other callers wait while time is advanced, so one request covers an hour at most.
 pub type AdvanceSeconds = Int where 0 <= it <= 3_600
@@ -59,6 +61,7 @@ fn read_request(code: u8, edit fields: Cursor) -> Request {
     0x03 => :query(:pumps)
     0x04 => :query(:levels)
     0x05 => :query(:events(fields.be64()))
+    0x06 => :query(:clogs)
     0x10 => :command(:set_mode(fields.u8(), valid(Mode.all.get(fields.u8()))))
     0x11 => :command(:set_levels(read_stages(edit fields)))
     0x20 => :command(:advance(valid(AdvanceSeconds.of(fields.be16()))))
@@ -66,6 +69,7 @@ fn read_request(code: u8, edit fields: Cursor) -> Request {
     0x23 => :command(:set_rain(:storm(read_storm(edit fields))))
     0x24 => :command(:set_rain(:showers(fields.be32())))
     0x25 => :command(:set_tide(read_tide(edit fields)))
+    0x26 => :command(:set_clog(fields.u8(), valid(Percent.of(fields.u8()))))
     else => fail Refusal.unknown_request
   }
 }

@@ -1,5 +1,5 @@
 // One pump, and the two interlocks that protect it in every mode: low water and too many starts.
-import ./hydraulics { Curve, Impeller }
+import ./hydraulics { Curve, Impeller, Percent }
 import ./pit { Level }
 import ./starts { StartLog, StartsPerHour }
 import ./weather { Second }
@@ -33,6 +33,8 @@ pub fn is_low_water(level: Level) -> Bool { level < cutout_level }
 pub fn Pump.new(design: Design) -> Pump {
   Pump { impeller: Impeller { curve: design.curve }, starts: StartLog.new(design.starts_per_hour) }
 }
+
+pub fn Pump.set_clog(edit self, clog: Percent) { @impeller.clog = clog }
 
 pub fn Pump.hold(self, level: Level, now: Second) -> Hold? {
   if @is_running { return none }

@@ -1,4 +1,5 @@
 // The requests that only read. Each returns the body of its reply.
+import ./clogs { Detector }
 import ./events { Event, EventLog }
 import ./pit { Pit }
 import ./protocol { Query }
@@ -15,6 +16,7 @@ pub fn answer(state: State, query: Query) -> List<u8> {
     :pumps => pumps(state.station)
     :levels => levels(state.station)
     :events(after) => page_of_events(state.log, after)
+    :clogs => estimates(state.detector)
   }
 }
 
@@ -90,5 +92,18 @@ fn event_fields(event: Event) -> (u8, Int, Int) {
     :spill_ended(overflowed) => (6, no_pump, overflowed)
     :mode_set(pump, mode) => (7, pump, Int(mode))
     :levels_set => (8, no_pump, 0)
+    :clog_found(pump, estimate) => (9, pump, estimate)
+    :clog_cleared(pump, estimate) => (10, pump, estimate)
   }
+}
+
+fn estimates(detector: Detector) -> List<u8> {
+  var body = List<u8>()
+  for estimate in detector.estimates() {
+    body.push(u8(estimate.clog))
+    body.push(u8(estimate.margin))
+    body.push(if estimate.is_clogged { 1 } else { 0 })
+  }
+
+  body
 }

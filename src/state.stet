@@ -1,23 +1,33 @@
 // The simulation that all connections share. A change runs on a draft, so if it fails or panics,
 // the state stays as it was and the other connections carry on.
 import shared_state { SharedState, Visitor }
+import ./clogs { Detector, Gauges }
 import ./events { EventLog }
+import ./hydraulics
 import ./protocol { Command, Refusal }
 import ./station { Designs, Station }
-import ./weather { Weather }
+import ./weather { SeaLevel, Weather }
 
 pub shared port Shared = SharedState<State>
 
 pub type State {
   pub readonly station: Station,
+  pub readonly detector: Detector,
   pub readonly weather: Weather = Weather.new(),
   pub readonly log: EventLog = EventLog.new(),
+}
+
+pub fn State.new(designs: Designs) -> State {
+  State {
+    station: Station.new(designs),
+    detector: Detector.new(designs.map(design => design.curve)),
+  }
 }
 
 fn State.visit_tables(edit self, edit visitor: Visitor) { @log.visit(edit visitor) }
 
 pub fn new(designs: Designs) -> SharedState<State> {
-  shared_state.new(State { station: Station.new(designs) }, State.visit_tables)
+  shared_state.new(State.new(designs), State.visit_tables)
 }
 
 pub fn State.apply(edit self, command: Command) {
@@ -37,6 +47,7 @@ pub fn State.apply(edit self, command: Command) {
     :advance(seconds) => for _ in 0..seconds { @tick() }
     :set_rain(rain) => @weather.set_rain(rain)
     :set_tide(tide) => @weather.set_tide(tide)
+    :set_clog(pump, clog) => @station.set_clog(@pump_index(pump), clog)
   }
 }
 
@@ -50,5 +61,17 @@ fn State.tick(edit self) {
   inflow = @weather.tick()
   before = @station
   @station.tick(inflow, sea)
-  for event in events.between(before, @station) { @log.add(before.now, event) }
+  alarms = @detector.observe(read_gauges(before, @station, sea))
+  for event in events.between(before, @station) + alarms { @log.add(before.now, event) }
+}
+
+fn read_gauges(before: Station, after: Station, sea: SeaLevel) -> Gauges {
+  Gauges {
+    running: after.pumps.map(pump => pump.is_running),
+    level_before: before.pit.level(),
+    level_after: after.pit.level(),
+    lift: hydraulics.lift(before.pit.level(), sea),
+    inflow: after.inflow,
+    is_spilling: after.pit.is_spilling,
+  }
 }

@@ -1,7 +1,7 @@
 // The pit and its pumps. Settings take effect in the next second, so `tick` is the only place where
 // a pump starts or stops.
 import ./duty { Stages }
-import ./hydraulics { Curve, Flow, max_pumps }
+import ./hydraulics { Curve, Flow, max_pumps, Percent }
 import ./pit { Liters, Pit }
 import ./pump { Design, Mode, Pump }
 import ./starts { starts_in_hour }
@@ -63,6 +63,12 @@ pub fn Station.set_mode(edit self, index: Size, mode: Mode) {
   require index < @pumps.size
 
   @pumps[index].mode = mode
+}
+
+pub fn Station.set_clog(edit self, index: Size, clog: Percent) {
+  require index < @pumps.size
+
+  @pumps[index].set_clog(clog)
 }
 
 pub fn Station.set_stages(edit self, stages: Stages) {

@@ -1,0 +1,158 @@
+// Spots a clog from how slowly the water falls. It knows the pumps' curves, and reads only what a
+// real station's gauges would show, so it never sees a pump's real clog or the real discharge.
+import ./blame { Blame, Reading }
+import ./events { Event }
+import ./hydraulics { Curve, Impeller, Lift, Percent, pipe_head }
+import ./pit { Level, Liters, liters_per_mm }
+
+const longest_window = 60
+const shortest_window = 10  // In less time than this, the level moves too little to read.
+
+// A pump is reported once it has surely lost the first share of its flow, and until it has surely
+// lost less than the second.
+const alarm_share = 0.15
+const all_clear_share = 0.10
+
+// What the gauges showed over one second.
+pub data Gauges {
+  running: List<Bool>,
+  level_before: Level,
+  level_after: Level,
+  lift: Lift,
+  inflow: Liters,
+  is_spilling: Bool,
+}
+
+pub data Estimate { clog: Percent, margin: Percent, is_clogged: Bool }
+
+// A stretch of time in which the same pumps ran.
+type Window {
+  running: List<Bool>,
+  seconds: Size = 0,
+  outflow: Int = 0,  // The inflow, and the water that the fall in level stands for.
+  lift_sum: Int = 0,
+  lowest_lift: Lift,
+  highest_lift: Lift,
+}
+
+pub type Detector {
+  curves: List<Curve>,
+  blame: Blame,
+  window: Window? = none,
+  watched: List<Bool>,  // The pumps that have been read without a break until now.
+  clogged: List<Bool>,
+}
+
+pub fn Detector.new(curves: List<Curve>) -> Detector {
+  nobody = List.filled(curves.size, false)
+  Detector { curves, blame: Blame.new(curves.size), watched: nobody, clogged: nobody }
+}
+
+pub fn Detector.estimates(self) -> List<Estimate> {
+  List.filled_by(@curves.size, pump => Estimate {
+    clog: nearest_percent(@blame.clog(pump)),
+    margin: nearest_percent(@blame.margin(pump)),
+    is_clogged: @clogged[pump],
+  })
+}
+
+fn nearest_percent(share: F64) -> Percent { (100.0 * share).round().to_int_clamped(0, 100) }
+
+// Takes in one second, and returns the clogs that have just been found or cleared.
+pub fn Detector.observe(edit self, gauges: Gauges) -> List<Event> {
+  if @window is some(window)
+      and (window.seconds == longest_window
+        or window.running != gauges.running
+        or gauges.is_spilling) {
+    if window.seconds >= shortest_window { @read(window) }
+    @window = none
+  }
+
+  if gauges.is_spilling {
+    // The level is stuck at the weir, so it says nothing about the pumps.
+    for edit is_watched in @watched { is_watched = false }
+  } else {
+    var window = @window.take()
+      else Window { running: gauges.running, lowest_lift: gauges.lift, highest_lift: gauges.lift }
+    window.add(gauges)
+    @window = window
+  }
+
+  @update_alarms()
+}
+
+fn Window.add(edit self, gauges: Gauges) {
+  @seconds += 1
+  @outflow += gauges.inflow + (gauges.level_before - gauges.level_after) * liters_per_mm
+  @lift_sum += gauges.lift
+  @lowest_lift = min(@lowest_lift, gauges.lift)
+  @highest_lift = max(@highest_lift, gauges.lift)
+}
+
+fn Detector.read(edit self, window: Window) {
+  // Anything may have happened to a pump while it wasn't being watched.
+  for pump, is_running in window.running {
+    if is_running and not @watched[pump] { @blame.doubt(pump) }
+  }
+
+  @watched = window.running
+  @blame.learn(window.reading(@curves))
+}
+
+// The outflow gives the pressure in the pipe, and that gives what each pump should have moved.
+fn Window.reading(self, curves: [Curve]) -> Reading {
+  flow = @outflow / @seconds
+  lift = @lift_sum / @seconds
+
+  // The level is read to a millimeter, flows are rounded, and the lift doesn't hold still.
+  flow_error = liters_per_mm.ceil_div(@seconds) + 2
+  lift_error = (@highest_lift - @lowest_lift) / 4 + 1
+  most = @clean_flows(curves, max(flow - flow_error, 0), max(lift - lift_error, 0)).sum()
+  least = @clean_flows(curves, flow + flow_error, lift + lift_error).sum()
+  clean_flows = @clean_flows(curves, flow, lift)
+
+  Reading {
+    clean_flows,
+    shortfall: clean_flows.sum() - F64(flow),
+    noise: F64(flow_error) + (most - least) / 2.0 + @shutoff_noise(curves, flow, flow_error),
+  }
+}
+
+// Near its shutoff a curve bends sharply, so the average lift doesn't give a pump's average flow.
+// Returns how far the flows of such pumps may have ranged.
+fn Window.shutoff_noise(self, curves: [Curve], flow: Int, flow_error: Int) -> F64 {
+  highest = @clean_flows(curves, max(flow - flow_error, 0), @lowest_lift)
+  var noise = 0.0
+  for pump, lowest in @clean_flows(curves, flow + flow_error, @highest_lift) {
+    if highest[pump] > 1.5 * lowest { noise += highest[pump] - lowest }
+  }
+
+  noise
+}
+
+fn Window.clean_flows(self, curves: [Curve], flow: Int, lift: Size) -> List<F64> {
+  head = pipe_head(lift, flow)
+  List.filled_by(curves.size, pump => {
+    if @running[pump] {
+      F64(Impeller { curve: curves[pump] }.delivery(head)) / 1_000.0
+    } else {
+      0.0
+    }
+  })
+}
+
+fn Detector.update_alarms(edit self) -> List<Event> {
+  var events = List<Event>()
+  for pump, edit is_clogged in @clogged {
+    (clog, margin) = (@blame.clog(pump), @blame.margin(pump))
+    if not is_clogged and clog - margin >= alarm_share {
+      is_clogged = true
+      events.push(:clog_found(pump, nearest_percent(clog)))
+    } else if is_clogged and clog + margin < all_clear_share {
+      is_clogged = false
+      events.push(:clog_cleared(pump, nearest_percent(clog)))
+    }
+  }
+
+  events
+}

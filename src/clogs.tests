@@ -1,0 +1,111 @@
+// These tests play a whole station, and the detector sees it only through its gauges.
+import ./protocol { Command }
+import ./pump { Design, Mode }
+import ./state { State }
+import ./station { Designs, usual_designs }
+import ./weather { Rain, Storm, Tide }
+
+fn State.play(edit self, commands: [Command], hours: Int) {
+  for command in commands { @apply(command) }
+  for _ in 0..hours { @apply(:advance(3_600)) }
+}
+
+fn State.clogged(self) -> List<Bool> { @detector.estimates().map(each => each.is_clogged) }
+
+// The pumps that have ever been reported as clogged.
+fn State.accused(self) -> Set<Size> {
+  Set.of(@log.after(0, events.max_kept).filter_map(entry => {
+    if entry.event is :clog_found(pump, _) { pump } else { none }
+  }))
+}
+
+test "nothing is known of a pump that hasn't run" {
+  expect State.new(usual_designs).detector.estimates()
+    == List.filled(4, Estimate { clog: 0, margin: 100, is_clogged: false })
+}
+
+test "the clogged pump is found and measured, in rain that takes one, two or three pumps" {
+  (clogged, clog, rate) = (each(0..4), each(25, 60, 100), each(60, 160, 250))
+  var state = State.new(usual_designs)
+  state.play([:set_clog(u8(clogged), clog), :set_rain(:steady(rate))], hours: 2)
+  state.play([:set_rain(:steady(60))], hours: 6)
+
+  expect state.accused() == Set.of([Size(clogged)])
+  for pump, estimate in state.detector.estimates() {
+    expect (estimate.clog - if pump == clogged { clog } else { 0 }).abs() <= 3
+  }
+}
+
+test "a clog that comes while all the pumps run is pinned on nobody until they stop" {
+  var state = State.new(usual_designs)
+  state.play([:set_tide(Tide { low: 7_000, high: 7_000, seconds_to_high: 0 })], hours: 0)
+  state.play([:set_rain(:steady(320))], hours: 2)
+  expect state.station.pumps.all(each => each.is_running)
+
+  state.play([:set_clog(2, 40)], hours: 1)
+  expect not state.station.pit.is_spilling and state.accused().is_empty()
+  expect state.detector.estimates().all(each => each.clog > 5 and each.margin > 50)
+
+  state.play([:set_rain(:steady(0))], hours: 1)
+  expect state.accused() == Set.of([Size(2)])
+}
+
+test "two clogs are both found, and one that's removed is cleared" {
+  var state = State.new(usual_designs)
+  state.play([:set_clog(0, 30), :set_clog(3, 50), :set_rain(:steady(50))], hours: 4)
+  expect state.clogged() == [true, false, false, true]
+
+  // It ran so long while it was clogged that its turn doesn't come, so it needs a trial by hand.
+  state.play([:set_clog(3, 0)], hours: 4)
+  expect state.clogged() == [true, false, false, true]
+
+  state.play([:set_mode(3, :on)], hours: 1)
+  expect state.clogged() == [true, false, false, false]
+}
+
+test "neither a spill nor a sea that stops the pumps is taken for a clog" {
+  var state = State.new(usual_designs)
+  tide = Tide { low: 5_000, high: each(8_000, 16_000, 20_000), seconds_to_high: 7_200 }
+  state.play([:set_tide(tide), :set_rain(:storm(Storm { peak: 900, seconds: 14_400 }))], hours: 8)
+  expect state.station.pit.spill_count > 0 and state.accused().is_empty()
+}
+
+fn design(shutoff: hydraulics.ShutoffHead, free_flow: hydraulics.FreeFlow) -> Design {
+  Design { curve: Curve { shutoff, free_flow }, starts_per_hour: 6 }
+}
+
+test "a weak pump that comes to life as the sea drops isn't taken for clogged" {
+  var state = State.new([design(1_719, 314), design(20_076, 7), design(49_973, 31)])
+  ebb = Tide { low: 0, high: 0, seconds_to_high: 0 }
+  state.play([:set_rain(:steady(200)), :advance(1_200), :set_tide(ebb)], hours: 1)
+  expect state.accused().is_empty()
+}
+
+test "rounding isn't taken for a clog in a tiny pump, however long it runs" {
+  var state = State.new([design(12_000, each(1..=8))])
+  state.play([:set_mode(0, :on), :set_rain(:steady(2))], hours: 24)
+  expect state.accused().is_empty()
+}
+
+type Pause = Int where 0 <= it <= 600
+type Step = rain(Rain) | tide(Tide) | mode(u8, Mode) | pass(Pause)
+type Steps = List<Step> where it.size <= 24
+
+test "a clean pump is never reported, whatever the pumps, the weather and the callers" (
+  designs: Designs,
+  clog: Percent,
+  steps: Steps,
+) {
+  var state = State.new(designs)
+  state.play([:set_clog(0, clog), :set_rain(:steady(200)), :advance(1_200)], hours: 0)
+  for step in steps {
+    state.apply(match step {
+      :rain(rain) => :set_rain(rain)
+      :tide(tide) => :set_tide(tide)
+      :mode(pump, mode) => :set_mode(pump % u8(designs.size), mode)
+      :pass(seconds) => :advance(seconds)
+    })
+  }
+
+  expect state.accused().all(pump => pump == 0 and clog >= 15)
+}
