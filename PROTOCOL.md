@@ -26,7 +26,7 @@ Times are simulated seconds since the server started. Levels are millimeters abo
 ## Reading
 | Code | Request | Reply |
 |-|-|-|
-| `01` | STATUS | u64 time, u16 pit level, u16 sea level, u16 rain, u16 inflow, u16 discharge |
+| `01` | STATUS | u64 time, u16 pit level, u16 sea level, u16 rain, u16 inflow, u16 discharge, u16 speed |
 | `02` | TOTALS | Six u64s: the liters of inflow, pumped, stored and overflowed, the number of spills, and the seconds spent spilling |
 | `03` | PUMPS | For each pump: u8 mode, u8 1 if it's running, u8 hold, u8 starts left, u64 running seconds |
 | `04` | LEVELS | For each stage: u16 start level, u16 stop level |
@@ -66,6 +66,7 @@ These replies have no body.
 | Code | Request | Body | Effect |
 |-|-|-|-|
 | `20` | ADVANCE | u16 seconds, to 3,600 | That much time passes at once. |
+| `21` | SET_SPEED | u16 speed, to 3,600 | That many seconds pass in each real one, and 0 pauses. |
 | `22` | STEADY_RAIN | u16 rain, to 5,000 | It rains like that from now on. |
 | `23` | STORM | u16 peak rain, to 5,000; u32 seconds, from 1 | A storm begins, peaks a third of the way through, and leaves dry weather. |
 | `24` | SHOWERS | u32 seed | A shower begins now and every six hours. Each lasts one to five hours and peaks at up to 60 mm an hour. The server starts with seed 1. |

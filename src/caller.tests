@@ -60,11 +60,27 @@ pub fn start_storm(peak: Int, seconds: Int) { order(0x23, [(2, peak), (4, second
 
 pub fn hold_sea_at(level: Int) { order(0x25, [(2, level), (2, level), (4, 0)]) }
 
-pub data Status { now: Int, level: Int, sea: Int, rain: Int, inflow: Int, discharge: Int }
+pub data Status {
+  now: Int,
+  level: Int,
+  sea: Int,
+  rain: Int,
+  inflow: Int,
+  discharge: Int,
+  speed: Int,
+}
 
 pub fn status() -> Status {
-  n = ask(0x01, [8, 2, 2, 2, 2, 2])
-  Status { now: n[0], level: n[1], sea: n[2], rain: n[3], inflow: n[4], discharge: n[5] }
+  n = ask(0x01, [8, 2, 2, 2, 2, 2, 2])
+  Status {
+    now: n[0],
+    level: n[1],
+    sea: n[2],
+    rain: n[3],
+    inflow: n[4],
+    discharge: n[5],
+    speed: n[6],
+  }
 }
 
 pub data Totals {

@@ -1,6 +1,6 @@
 // These tests run the real main on a simulated network and clock.
 import tasks
-import server/scenarios { checkpoint, send_sigterm, write_bytes }
+import server/scenarios { checkpoint, send_sigterm, wait, write_bytes }
 import ./caller {
   advance, advance_hours, ask_rows, Event, events, frame, hold_sea_at, order, Pump, pumps, send,
   set_mode, set_rain, stage_fields, start_storm, status, totals,
@@ -8,8 +8,9 @@ import ./caller {
 
 with scenarios
 
+// The server starts paused, so that only the test moves its time.
 fn with_server(scenario: fn()) {
-  scenarios.run(main, settings: ["--listen", "127.0.0.1:8090"], scenario)
+  scenarios.run(main, settings: ["--listen", "127.0.0.1:8090", "--speed", "0"], scenario)
 }
 
 // ## Frames and connections
@@ -53,6 +54,25 @@ test "a shutdown doesn't wait for an idle caller" {
     send_sigterm()
     expect since.exit_codes() == [0]
     expect checkpoint().at - since.at < 1000
+  })
+}
+
+// ## Time
+
+// The clock moves every 100 ms, and each request takes the test as long again.
+test "time passes by itself at the speed that's set, and stops at 0" {
+  scenarios.run(main, settings: ["--listen", "127.0.0.1:8090"], () => {
+    wait(10.5s)
+    expect status() is caller.Status { now: 10, speed: 1, .. }
+
+    order(0x21, [(2, 600)])
+    wait(5s)
+    order(0x21, [(2, 0)])
+    paused_at = status().now
+    expect 3_010 <= paused_at <= 3_010 + 2 * 60 + 1
+
+    wait(5s)
+    expect status().now == paused_at
   })
 }
 
@@ -251,6 +271,7 @@ test "a value that's out of range is refused, and changes nothing" {
       (0x11, stage_fields([(10, 5), (20, 5), (30, 5), (40, 40)])),
       (0x11, stage_fields([(10, 5), (30, 5), (20, 5), (40, 5)])),
       (0x20, [(2, 3_601)]),
+      (0x21, [(2, 3_601)]),
       (0x22, [(2, 5_001)]),
       (0x23, [(2, 5_001), (4, 60)]),
       (0x23, [(2, 100), (4, 0)]),

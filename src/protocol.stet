@@ -2,6 +2,7 @@
 import cursor { Cursor }
 import ./duty { Stage, Stages }
 import ./hydraulics { Percent }
+import ./pace { Speed }
 import ./pit { Level }
 import ./pump { Mode }
 import ./weather { Rain, RainRate, SeaLevel, Storm, StormSeconds, Tide }
@@ -31,6 +32,7 @@ pub type Command =
   | set_mode(pump: u8, mode: Mode)
   | set_levels(Stages)
   | advance(AdvanceSeconds)
+  | set_speed(Speed)
   | set_rain(Rain)
   | set_tide(Tide)
   | set_clog(pump: u8, clog: Percent)
@@ -65,6 +67,7 @@ fn read_request(code: u8, edit fields: Cursor) -> Request {
     0x10 => :command(:set_mode(fields.u8(), valid(Mode.all.get(fields.u8()))))
     0x11 => :command(:set_levels(read_stages(edit fields)))
     0x20 => :command(:advance(valid(AdvanceSeconds.of(fields.be16()))))
+    0x21 => :command(:set_speed(valid(Speed.of(fields.be16()))))
     0x22 => :command(:set_rain(:steady(valid(RainRate.of(fields.be16())))))
     0x23 => :command(:set_rain(:storm(read_storm(edit fields))))
     0x24 => :command(:set_rain(:showers(fields.be32())))

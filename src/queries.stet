@@ -28,6 +28,7 @@ fn status(state: State) -> List<u8> {
   body.put_be16(u16(state.weather.rain_rate()))
   body.put_be16(u16(state.station.inflow))
   body.put_be16(u16(state.station.discharge))
+  body.put_be16(u16(state.pace.speed))
   body
 }
 

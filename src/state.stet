@@ -4,6 +4,7 @@ import shared_state { SharedState, Visitor }
 import ./clogs { Detector, Gauges }
 import ./events { EventLog }
 import ./hydraulics
+import ./pace { Pace, Speed }
 import ./protocol { Command, Refusal }
 import ./station { Designs, Station }
 import ./weather { SeaLevel, Weather }
@@ -13,21 +14,23 @@ pub shared port Shared = SharedState<State>
 pub type State {
   pub readonly station: Station,
   pub readonly detector: Detector,
+  pub readonly pace: Pace,
   pub readonly weather: Weather = Weather.new(),
   pub readonly log: EventLog = EventLog.new(),
 }
 
-pub fn State.new(designs: Designs) -> State {
+pub fn State.new(designs: Designs, speed: Speed = 0) -> State {
   State {
     station: Station.new(designs),
     detector: Detector.new(designs.map(design => design.curve)),
+    pace: Pace.new(speed),
   }
 }
 
 fn State.visit_tables(edit self, edit visitor: Visitor) { @log.visit(edit visitor) }
 
-pub fn new(designs: Designs) -> SharedState<State> {
-  shared_state.new(State.new(designs), State.visit_tables)
+pub fn new(designs: Designs, speed: Speed) -> SharedState<State> {
+  shared_state.new(State.new(designs, speed), State.visit_tables)
 }
 
 pub fn State.apply(edit self, command: Command) {
@@ -44,7 +47,8 @@ pub fn State.apply(edit self, command: Command) {
       @station.set_stages(stages)
       @log.add(@station.now, :levels_set)
     }
-    :advance(seconds) => for _ in 0..seconds { @tick() }
+    :advance(seconds) => @advance(seconds)
+    :set_speed(speed) => @pace.speed = speed
     :set_rain(rain) => @weather.set_rain(rain)
     :set_tide(tide) => @weather.set_tide(tide)
     :set_clog(pump, clog) => @station.set_clog(@pump_index(pump), clog)
@@ -54,6 +58,12 @@ pub fn State.apply(edit self, command: Command) {
 fn State.pump_index(self, pump: u8) -> Size {
   if pump >= @station.pumps.size { fail Refusal.no_such_pump }
   pump
+}
+
+pub fn State.pass_real_time(edit self, elapsed: Duration) { @advance(@pace.seconds_due(elapsed)) }
+
+fn State.advance(edit self, seconds: Int) {
+  for _ in 0..seconds { @tick() }
 }
 
 fn State.tick(edit self) {
