@@ -1,4 +1,4 @@
-// pump-station --listen HOST:PORT [--speed N]
+// pump-station --listen HOST:PORT [--speed N] [--pump SHUTOFF FLOW STARTS]...
 //
 // Plays a stormwater pump station for a control room. PROTOCOL.md lists the requests.
 import cli
@@ -6,14 +6,31 @@ import net
 import shared_state
 import tasks
 import server/listener
+import ./hydraulics { Curve, FreeFlow, max_pumps, ShutoffHead }
 import ./pace { Speed }
+import ./pump { Design }
+import ./starts { StartsPerHour }
 import ./state { Shared }
-import ./station
+import ./station { Designs, usual_designs }
 import ./talk
 
-data Options is cli.Cli {
+data Options {
   listen: net.Address,  // where callers connect
   speed: Speed = 1,     // simulated seconds for each real one, or 0 to start paused
+
+  // a pump's shutoff head (1000 to 50000 mm), flow at no head (1 to 5000 liters a second)
+  // and starts an hour (1 to 255); by default there are four of 12000 850 6
+  pump: List<(ShutoffHead, FreeFlow, StartsPerHour)>,
+} where pump.size <= max_pumps, "a station has at most 8 pumps"
+
+Options is cli.Cli { pump as "--pump SHUTOFF FLOW STARTS" }
+
+fn Options.designs(self) -> Designs {
+  if @pump.is_empty() { return usual_designs }
+  @pump.map(((shutoff, free_flow, starts_per_hour)) => Design {
+    curve: Curve { shutoff, free_flow },
+    starts_per_hour,
+  })
 }
 
 fn keep_time() {
@@ -29,7 +46,7 @@ fn keep_time() {
 fn main() {
   options = cli.read<Options>("pump-station")
   address = options.listen
-  with Shared = state.new(station.usual_designs, options.speed) {
+  with Shared = state.new(options.designs(), options.speed) {
     has_listened = listener.serve(
       address.host,
       address.port,

@@ -166,6 +166,36 @@ test "callers who work one pump at once can't get extra starts from it, and lose
   })
 }
 
+test "each pump has the curve and the starts that it was given" {
+  words = "--listen 127.0.0.1:8090 --speed 0 --pump 9000 400 2 --pump 15000 1200 10"
+  scenarios.run(main, settings: words.words().list(), () => {
+    expect pumps().map(pump => pump.starts_left) == [2, 10]
+
+    // The pit is full, so the lift is 3,000 mm.
+    hold_sea_at(8_000)
+    set_rain(1_000)
+    advance(900)
+    flows = [(caller.Mode.on, caller.Mode.off), (:off, :on)].map(((first, second)) => {
+      set_mode(0, first)
+      set_mode(1, second)
+      advance(1)
+      status().discharge
+    })
+
+    expect flows == [320, 983]
+  })
+}
+
+test "a pump that's out of range, or a ninth one, is refused" {
+  nine = "--pump 9000 400 2 ".repeat(9)
+  scenarios.run(main, autostart: false, () => {
+    for bad in ["--pump 999 400 2", "--pump 9000 0 2", "--pump 9000 400 0", nine.trim()] {
+      outcome = scenarios.run_command("--listen 127.0.0.1:8090 {bad}")
+      expect outcome.exit_code == 2 and outcome.stderr.contains("pump")
+    }
+  })
+}
+
 // ## Automatic control
 
 test "start levels are read back, and decide when pumps start" {
