@@ -1,19 +1,102 @@
-// Checks the built server for what a simulation can't show, such as real sockets and signals.
+// Checks the built server for what a simulation can't show: real sockets, the real clock, and the
+// largest station under load. Tests of behavior go in src/main.tests.
 import exec
 import net
 import settings
+import tasks
+
+const event_size = 26
+
+type Caller { socket: net.Conn, received: List<u8> = [] }
+
+fn Caller.new(port: net.Port) -> Caller { Caller { socket: net.connect("127.0.0.1", port) } }
+
+fn Caller.send(self, code: u8, body: [u8] = []) {
+  @socket.add(concat([[0xA5, code], u16(body.size).be_bytes(), body]))
+}
+
+fn Caller.read(edit self, size: Size) -> List<u8> {
+  while @received.size < size { @received += @socket.next() else panic("the server hung up") }
+
+  rest = @received.split_off(size)
+  replace(edit @received, rest)
+}
+
+// Returns the body of the next reply.
+fn Caller.receive(edit self) -> List<u8> {
+  header = @read(4)
+  check(header[0] == 0xA5 and header[1] == 0, "a request was refused")
+  @read(header.be16(2) else panic("a header has four bytes"))
+}
+
+fn Caller.ask(edit self, code: u8, body: [u8] = []) -> List<u8> {
+  @send(code, body)
+  @receive()
+}
+
+fn Caller.now(edit self) -> Int { number_at(@ask(0x01), 0) }
+
+fn number_at(body: [u8], at: Int) -> Int { Int(body.be64(at) else panic("a reply is too short")) }
+
+fn shorts(numbers: [u16]) -> List<u8> { numbers.flat_map(number => copy number.be_bytes()[..]) }
+
+fn check(holds: Bool, problem: Str) {
+  if not holds { panic("{problem}") }
+}
+
+// Levels a millimeter apart keep the pumps starting and stopping, which soon fills the event log.
+fn check_many_callers(port: net.Port, edit panel: Caller) {
+  _ = panel.ask(0x22, shorts([400]))
+  _ = panel.ask(0x11, List.filled(8, shorts([1_001, 1_000])).flat_map(stage => stage))
+
+  var callers = List<Caller>()
+  for _ in 0..200 { callers.push(Caller(port)) }
+  for caller in callers { caller.send(0x20, shorts([3_600])) }
+  for edit caller in callers { _ = caller.receive() }
+
+  check(panel.now() == 200 * 3_600, "an hour was lost")
+}
+
+fn check_full_log(edit panel: Caller) {
+  var seen = 0, count = 0
+  loop {
+    page = panel.ask(0x05, u64(seen).be_bytes())
+    if page.is_empty() { break }
+    for event in page.chunks(event_size) {
+      check(count == 0 or number_at(event, 0) == seen + 1, "the events have a gap")
+      seen = number_at(event, 0)
+      count += 1
+    }
+  }
+
+  check(count == 100_000 and seen > count, "the log didn't keep its latest 100,000 events")
+}
+
+fn check_top_speed_in_heaviest_rain(edit panel: Caller) {
+  began = panel.now()
+  _ = panel.ask(0x22, shorts([5_000]))
+  _ = panel.ask(0x21, shorts([3_600]))
+  while panel.now() < began + 3_600 { _ = tasks.sleep(50ms) }
+
+  totals = panel.ask(0x02)
+  [inflow, pumped, stored, overflowed] =
+    [0, 8, 16, 24].map(at => number_at(totals, at)) else panic("there are four")
+  check(overflowed > 0 and inflow == pumped + stored + overflowed, "the water doesn't add up")
+}
 
 fn main() {
   program = Env.get("PROGRAM") else panic("PROGRAM isn't set")
   port = settings.port("PORT") else panic("PORT isn't set")
-  command = exec.any_program(program, ["--listen", "127.0.0.1:{port}"])
+  words = "--listen 127.0.0.1:{port} --speed 0" + " --pump 50000 5000 255".repeat(8)
+  command = exec.any_program(program, words.words().map(word => "{word}"))
   :started(server) = exec.start(command, exec.Start { output: :pipe, error: :inherit })
     else panic("the server didn't start")
   if Exec.stream(server, :output)?.next() is none { panic("the server didn't start") }
 
-  caller = net.connect("127.0.0.1", port)
-  caller.add([0xA5, 0x02, 0, 0])
-  if (caller.next() else []).size != 52 { panic("no totals") }
+  var panel = Caller(port)
+  check_many_callers(port, edit panel)
+  check_full_log(edit panel)
+  check_top_speed_in_heaviest_rain(edit panel)
 
-  if exec.stop(server, :term, 10s) is not :exited(0) { panic("the server didn't stop cleanly") }
+  check(exec.stop(server, :term, 10s) is :exited(0), "the server didn't stop cleanly")
 }
