@@ -26,7 +26,7 @@ pub fn Pit.level(self) -> Level { @stored / liters_per_mm }
 
 // Takes in one second's inflow, and gives up what the pumps drew in that second.
 pub fn Pit.exchange(edit self, inflow: Liters, pumped: Liters) {
-  require pumped <= @stored
+  proved require pumped <= @stored
   claim @inflow == old @inflow + inflow and @pumped == old @pumped + pumped
 
   // Only a full pit overflows, and what has overflowed never comes back.

@@ -47,9 +47,11 @@ spec fn is_logged(before: Pump, after: Pump, then: Second, now: Second) -> Bool 
 }
 
 spec fn is_available(candidate: Pump, now: Second) -> Bool {
-  candidate.mode is :auto
-    and not candidate.is_running
-    and starts_in_hour(candidate.starts.history, now - 3_599) < candidate.starts.allowed
+  candidate.mode is :auto and not candidate.is_running and has_start_left(candidate, now)
+}
+
+spec fn has_start_left(candidate: Pump, now: Second) -> Bool {
+  starts_in_hour(candidate.starts.history, now - 3_599) < candidate.starts.allowed
 }
 
 pub fn Station.new(designs: Designs) -> Station {
@@ -81,6 +83,23 @@ pub fn Station.set_stages(edit self, stages: Stages) {
 pub fn Station.tick(edit self, inflow: Liters, sea: SeaLevel) {
   claim @now == old @now + 1
   claim @pit.inflow == old @pit.inflow + inflow and @pit.pumped == old @pit.pumped + @discharge
+
+  // **Dry running.** Only running pumps move water, and they'd leave their intakes covered even if
+  // nothing flowed in.
+  claim if @pumps.any(each => each.is_running) {
+    old @pit.stored - @discharge >= pump.intake_level * pit.liters_per_mm
+  } else {
+    @discharge == 0
+  }
+
+  // **Switched on.** A pump that's on runs, if there's water for it and it has a start left.
+  claim every i, each in old @pumps {
+    if each.mode is :on
+        and old @pit.level() >= 900
+        and (each.is_running or has_start_left(each, old @now)) {
+      @pumps[i].is_running
+    }
+  }
 
   // **Switched off.** A pump that's off doesn't run.
   claim every i, each in @pumps {
