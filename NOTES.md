@@ -25,5 +25,5 @@ SPEC.md is a short brief, so these were decided here.
 - A running pump that's put back in automatic runs on to its stop level. One that's switched off is replaced only once the water is at that stage's start level.
 - Levels that are unwise are accepted, so that they can be rehearsed. The interlocks win, even if the pit then overflows.
 - A clog is estimated from the level, the inflow, the tide and which pumps run, over a minute at a time. Nothing is learned during a spill or from a run of under ten seconds, and a stopped pump keeps its last estimate.
-- If flow is lost while several pumps run, they share the estimate with a wide margin, and none is reported until they've run apart. But a loss that comes just as a pump starts is put down to that pump, until it or the real culprit stops.
+- If flow is lost while several pumps run, they share the estimate with a wide margin, and none is reported until they've run apart. But a loss that comes just as a pump starts is put down to that pump, until it has run without the real culprit.
 - If the server is held up for more than a second, simulated time resumes from there and doesn't catch up.

@@ -63,6 +63,16 @@ test "two clogs are both found, and one that's removed is cleared" {
   expect state.clogged() == [true, false, false, false]
 }
 
+test "a clog that comes just as another pump starts is blamed on it, until they've run apart" {
+  var state = State.new(usual_designs)
+  state.play([:set_rain(:steady(160)), :set_mode(0, :on), :advance(1_200)], hours: 0)
+  state.play([:set_clog(0, 50), :set_mode(1, :on), :advance(120)], hours: 0)
+  expect state.clogged() == [false, true, false, false]
+
+  state.play([:set_mode(0, :auto), :set_mode(1, :auto), :set_rain(:steady(40))], hours: 12)
+  expect state.clogged() == [true, false, false, false]
+}
+
 test "neither a spill nor a sea that stops the pumps is taken for a clog" {
   var state = State.new(usual_designs)
   tide = Tide { low: 5_000, high: each(8_000, 16_000, 20_000), seconds_to_high: 7_200 }
