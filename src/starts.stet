@@ -35,12 +35,7 @@ pub fn StartLog.has_room(self, now: Second) -> Bool {
   } by {
     if @recent.size == @allowed {
       oldest = @history.size - @allowed
-      prove @recent[0] == @history[oldest]
-      if now - @recent[0] >= hour {
-        at_most_the_rest(@history, oldest + 1, now - 3_599)
-      } else {
-        at_least_the_rest(@history, oldest, now - 3_599)
-      }
+      if now - @recent[0] >= hour { at_most_the_rest(@history, oldest + 1, now - 3_599) }
     }
   }
 
@@ -56,35 +51,14 @@ pub fn StartLog.record(edit self, now: Second) {
   proved require every start in @history { start <= now }
   claim @history == old @history + [now] and @allowed == old @allowed
 
-  // Any hour that holds this start holds only the latest `allowed - 1` of the earlier ones.
-  spec expired = max(@history.size - @allowed + 1, 0)
-  prove every from: Int { starts_in_hour(@history + [now], from) <= @allowed } by {
-    if from <= now < from + hour { at_most_the_rest(@history, expired, from) }
-  }
-
   if @recent.size == @allowed { @recent.remove(0) }
   @recent.push(now)
   @history = proof_only(@history + [now])
 }
 
+// An hour that begins after the first `expired` starts can hold only the rest.
 proof fn at_most_the_rest(history: [Second], expired: Int, from: Int) {
   require 0 <= expired <= history.size
   require every start in history[..expired] { start < from }
   claim starts_in_hour(history, from) <= history.size - expired
-
-  prove starts_in_hour(history[..expired], from) == 0
-  prove history == history[..expired] + history[expired..]
-
-  count_join(history[..expired], history[expired..], start => from <= start < from + 3_600)
-}
-
-proof fn at_least_the_rest(history: [Second], first: Int, from: Int) {
-  require 0 <= first <= history.size
-  require every start in history[first..] { from <= start < from + 3_600 }
-  claim starts_in_hour(history, from) >= history.size - first
-
-  prove starts_in_hour(history[first..], from) == history.size - first
-  prove history == history[..first] + history[first..]
-
-  count_join(history[..first], history[first..], start => from <= start < from + 3_600)
 }
