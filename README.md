@@ -24,7 +24,7 @@ These hold for any pumps, inflow, tide and settings. The claims are in src/stati
 - A pump that starts automatically was available, and no available pump had fewer running hours. Once the water is at the last start level, and at least 900 mm deep, an available pump does start.
 - Inflow equals the water pumped, stored and overflowed, to the liter. Only running pumps move water, and only a full pit overflows.
 - A pump that's off doesn't run. One that's on does, if there's 900 mm of water and it's running already or has a start left.
-- A command that names a missing pump, or the wrong number of stages, changes nothing.
+- A command that the station refuses changes nothing. Which ones it refuses is only tested.
 
 ## What's only tested
 - The combined flow, against a plain model in floating point.
