@@ -86,6 +86,20 @@ test "steady rain reaches the pit at five liters a second for each unit" {
   })
 }
 
+test "every liter of the heaviest rain reaches the pit" {
+  with_server(() => {
+    set_rain(5_000)
+    advance_hours(2)
+    expect status().inflow == 25_000
+
+    set_rain(0)
+    advance_hours(3)
+    sums = totals()
+    expect sums.inflow == 7_200 * 25_000
+    expect sums.inflow == sums.pumped + sums.stored + sums.overflowed
+  })
+}
+
 test "a storm and a tide are timed from when they're set" {
   with_server(() => {
     advance(500)

@@ -22,7 +22,11 @@ pub type Pit {
 
 pub fn Pit.new() -> Pit { Pit {} }
 
-pub fn Pit.level(self) -> Level { @stored / liters_per_mm }
+pub fn Pit.level(self) -> Level {
+  claim 200 * result <= @stored < 200 * (result + 1)
+
+  @stored / liters_per_mm
+}
 
 // Takes in one second's inflow, and gives up what the pumps drew in that second.
 pub fn Pit.exchange(edit self, inflow: Liters, pumped: Liters) {
@@ -31,7 +35,7 @@ pub fn Pit.exchange(edit self, inflow: Liters, pumped: Liters) {
 
   // Only a full pit overflows, and what has overflowed never comes back.
   claim @overflowed >= old @overflowed
-  claim if @overflowed > old @overflowed { @stored == capacity }
+  claim if @overflowed > old @overflowed { @stored == 1_000_000 }
 
   water = @stored - pumped + inflow
   spilled = max(water - capacity, 0)

@@ -18,6 +18,10 @@ pub type State {
   pub readonly weather: Weather = Weather.new(),
   pub readonly log: EventLog = EventLog.new(),
 }
+  // **Balance.** All the rain that has fallen is on the streets, or was pumped, stored or
+  // overflowed.
+  claim @weather.fallen.liters
+    == @weather.on_streets + @station.pit.pumped + @station.pit.stored + @station.pit.overflowed
 
 pub fn State.new(designs: Designs, speed: Speed = 0) -> State {
   State {
@@ -67,6 +71,9 @@ fn State.advance(edit self, seconds: Int) {
 }
 
 fn State.tick(edit self) {
+  // The rain that's counted is what a caller was shown for this second.
+  claim @weather.fallen.liters == old @weather.fallen.liters + 5 * (old @weather).rain_rate()
+
   sea = @weather.sea_level()
   inflow = @weather.tick()
   before = @station

@@ -59,12 +59,16 @@ fn Tide.level(self, elapsed: Second) -> SeaLevel {
 
 // ## Both together
 
+pub spec data Rainfall { liters: Int }
+
 pub type Weather {
   rain: Rain = :showers(1),
   rain_seconds: Second = 0,
   tide: Tide = Tide { low: 5_000, high: 8_000, seconds_to_high: 3 * hour },
   tide_seconds: Second = 0,
-  on_streets: Liters = 0,  // Rain that has fallen, but hasn't reached the pit.
+  pub readonly on_streets: Liters = 0,  // Rain that has fallen, but hasn't reached the pit.
+  // All there's been.
+  pub readonly fallen: ProofOnly<Rainfall> = proof_only(Rainfall { liters: 0 }),
 }
 
 pub fn Weather.new() -> Weather { Weather {} }
@@ -85,7 +89,15 @@ pub fn Weather.set_tide(edit self, tide: Tide) {
 
 // Lets one second pass, and returns the water that runs into the pit.
 pub fn Weather.tick(edit self) -> Liters {
-  @on_streets += @rain_rate() * liters_per_rate
+  claim @fallen.liters == old @fallen.liters + 5 * (old self).rain_rate()
+  claim result + @on_streets == old @on_streets + 5 * (old self).rain_rate()
+
+  // The streets don't hold water back: at least a 600th of it runs off in each second.
+  claim 600 * result >= result + @on_streets
+
+  rainfall = @rain_rate() * liters_per_rate
+  @fallen = proof_only(Rainfall { liters: @fallen.liters + rainfall })
+  @on_streets += rainfall
   runoff = @on_streets.ceil_div(runoff_seconds)
   @on_streets -= runoff
   @rain_seconds += 1
