@@ -20,7 +20,7 @@ SPEC.md is a short brief, so these were decided here.
 - A pump that's running carries on when it has no starts left, and when the sea is too high for it to move any water.
 - The pipe's outlet is at 5,000 mm, so a sea that's lower than that is no further help.
 - A pump is available if it's in automatic, is stopped and has a start left. Running hours are counted to the second, including those under manual control, and a tie goes to the lowest number.
-- When the level calls for one pump fewer, the automatic one with the most running hours stops.
+- When the level calls for one pump fewer, the automatic one with the most running hours stops, and a tie goes to the lowest number.
 - Automatic control starts or stops one pump a second at most. A pump that's on by hand counts as one of those that the level calls for.
 - A running pump that's put back in automatic runs on to its stop level. One that's switched off is replaced only once the water is at that stage's start level.
 - Levels that are unwise are accepted, so that they can be rehearsed. The interlocks win, even if the pit then overflows.

@@ -2,6 +2,7 @@
 import ./hydraulics { max_pumps }
 import ./pit { Level }
 import ./pump { Pump }
+import ./rules
 import ./weather { Second }
 
 // A stage's levels belong to a place in the order, and not to a pump: the second stage says when a
@@ -20,11 +21,36 @@ pub fn usual_stages(count: Size) -> Stages {
   List.filled_by(count, index => Stage { start: 2_000 + 400 * index, stop: 1_000 + 300 * index })
 }
 
-pub fn decide(pumps: [Pump], stages: [Stage], level: Level, now: Second) -> Change {
+pub fn decide(pumps: [Pump], stages: Stages, level: Level, now: Second) -> Change {
   require stages.size == pumps.size
+  proved require every pump in pumps { rules.is_up_to_date(pump, now) }
+  claim every i in 0..pumps.size {
+    (result is :start(chosen) and chosen == i)
+      == (level >= 900
+        and rules.needs_one_more(pumps, stages, level, now)
+        and rules.is_next_to_start(pumps, i, now))
+  }
+
+  claim every i in 0..pumps.size {
+    (result is :stop(chosen) and chosen == i)
+      == (rules.needs_one_fewer(pumps, stages, level, now) and rules.is_next_to_stop(pumps, i))
+  }
+
+  // When the level calls for a change, some pump makes it if any can.
+  claim if level >= 900
+      and rules.needs_one_more(pumps, stages, level, now)
+      and any pump in pumps { rules.is_available(pump, now) } {
+    result is :start(chosen) and chosen < pumps.size
+  }
+
+  claim if rules.needs_one_fewer(pumps, stages, level, now)
+      and any pump in pumps { pump.mode is :auto and pump.is_running } {
+    result is :stop(chosen) and chosen < pumps.size
+  }
 
   // Pumps that are on by hand count too, since they move the same water.
   running = pumps.count(pump => pump.will_run(pump.is_running, level, now))
+  prove running == rules.in_service(pumps, level, now)
   if running < stages.size and level >= stages[running].start {
     return :start(next_to_start(pumps, level, now) else return :keep)
   }
@@ -46,11 +72,22 @@ fn is_available(pump: Pump, level: Level, now: Second) -> Bool {
 }
 
 fn next_to_start(pumps: [Pump], level: Level, now: Second) -> Size? {
+  proved require every pump in pumps { rules.is_up_to_date(pump, now) }
+  claim match result {
+    some(index) => level >= 900 and rules.is_next_to_start(pumps, index, now)
+    none => level < 900 or every pump in pumps { not rules.is_available(pump, now) }
+  }
+
   indexes_where(pumps, pump => is_available(pump, level, now))
     .min_by(index => pumps[index].running_seconds)
 }
 
 fn next_to_stop(pumps: [Pump]) -> Size? {
+  claim match result {
+    some(index) => rules.is_next_to_stop(pumps, index)
+    none => every pump in pumps { not (pump.mode is :auto and pump.is_running) }
+  }
+
   indexes_where(pumps, pump => pump.mode is :auto and pump.is_running)
     .max_by(index => pumps[index].running_seconds)
 }

@@ -4,7 +4,10 @@ import ./duty { Stages }
 import ./hydraulics { Curve, Flow, max_pumps, Percent }
 import ./pit { Liters, Pit }
 import ./pump { Design, Mode, Pump }
-import ./starts { starts_in_hour }
+import ./rules {
+  has_start_left, is_available, is_in_service, is_next_to_start, is_next_to_stop, needs_one_fewer,
+  needs_one_more,
+}
 import ./weather { SeaLevel, Second }
 
 pub type Designs = List<Design> where 1 <= it.size <= max_pumps
@@ -46,14 +49,6 @@ spec fn is_logged(before: Pump, after: Pump, then: Second, now: Second) -> Bool 
     }
 }
 
-spec fn is_available(candidate: Pump, now: Second) -> Bool {
-  candidate.mode is :auto and not candidate.is_running and has_start_left(candidate, now)
-}
-
-spec fn has_start_left(candidate: Pump, now: Second) -> Bool {
-  starts_in_hour(candidate.starts.history, now - 3_599) < candidate.starts.allowed
-}
-
 pub fn Station.new(designs: Designs) -> Station {
   Station {
     pumps: designs.map(design => Pump.new(design)),
@@ -81,7 +76,7 @@ pub fn Station.set_stages(edit self, stages: Stages) {
 
 // Lets one second pass.
 pub fn Station.tick(edit self, inflow: Liters, sea: SeaLevel) {
-  claim @now == old @now + 1
+  claim @now == old @now + 1 and @stages == old @stages
   claim @pit.inflow == old @pit.inflow + inflow and @pit.pumped == old @pit.pumped + @discharge
 
   // **Dry running.** Only running pumps move water, and they'd leave their intakes covered even if
@@ -115,6 +110,52 @@ pub fn Station.tick(edit self, inflow: Liters, sea: SeaLevel) {
     }
   }
 
+  // **Manual control.** A pump that's on or off does exactly as it's told, within the interlocks.
+  claim every i, each in old @pumps {
+    if each.mode is not :auto {
+      @pumps[i].is_running == is_in_service(each, old @pit.level(), old @now)
+    }
+  }
+
+  // **Start levels.** An automatic pump starts exactly when there's water for it, the level calls
+  // for one more, and it's the next in line.
+  claim every i, each in old @pumps {
+    if each.mode is :auto and not each.is_running {
+      @pumps[i].is_running
+        == (old @pit.level() >= 900
+          and needs_one_more(old @pumps, @stages, old @pit.level(), old @now)
+          and is_next_to_start(old @pumps, i, old @now))
+    }
+  }
+
+  // **Stop levels.** It stops exactly when the water is low, or when the level calls for one fewer
+  // and it's the next in line.
+  claim every i, each in old @pumps {
+    if each.mode is :auto and each.is_running {
+      @pumps[i].is_running
+        != (old @pit.level() < 700
+          or (needs_one_fewer(old @pumps, @stages, old @pit.level(), old @now)
+            and is_next_to_stop(old @pumps, i)))
+    }
+  }
+
+  // **Falling water.** Once the water is down to every stop level, the station never leaves all of
+  // its automatic pumps running.
+  claim if (every stage in @stages { old @pit.level() <= stage.stop })
+      and any each in old @pumps { each.mode is :auto and each.is_running } {
+    any i, each in old @pumps {
+      each.mode is :auto and each.is_running and not @pumps[i].is_running
+    }
+  }
+
+  // While the water is above every stop level and the cutout, no pump stops unless it's switched
+  // off.
+  claim if old @pit.level() >= 700 and every stage in @stages { old @pit.level() > stage.stop } {
+    every i, each in old @pumps {
+      if each.is_running and each.mode is not :off { @pumps[i].is_running }
+    }
+  }
+
   // Running hours count exactly the seconds in which a pump runs.
   claim every i, each in @pumps {
     each.running_seconds == (old @pumps)[i].running_seconds + Int(each.is_running)
@@ -131,10 +172,20 @@ pub fn Station.tick(edit self, inflow: Liters, sea: SeaLevel) {
 
   level = @pit.level()
   change = duty.decide(@pumps, @stages, level, @now)
+  prove if any each in @pumps { is_available(each, @now) } {
+    rules.in_service(@pumps, level, @now) < @pumps.size
+  }
+
+  prove if level >= 700 and any each in @pumps { each.mode is :auto and each.is_running } {
+    rules.in_service(@pumps, level, @now) > 0
+  }
+
   for index, edit each in @pumps { each.tick(change.calls_for(index, each), level, @now) }
   prove if change is :start(chosen) {
     is_available((old @pumps)[chosen], @now) and @pumps[chosen].is_running
   }
+
+  prove if change is :stop(chosen) and chosen < @pumps.size { not @pumps[chosen].is_running }
 
   running = @pumps.filter(each => each.is_running).map(each => each.impeller)
   @inflow = inflow

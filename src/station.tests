@@ -109,6 +109,39 @@ test "as the water falls, the pump with the most hours stops first" {
   expect station.running() == [1]
 }
 
+test "each stage starts and stops at its own level, to the millimeter" {
+  // The sea is too high for these pumps, so the water rises by a millimeter a second.
+  var station = Station.new(usual_designs), start_levels = List<Int>(), stop_levels = List<Int>()
+  while station.running().size < 4 {
+    (level, count) = (station.pit.level(), station.running().size)
+    station.tick(200, 20_000)
+    if station.running().size > count { start_levels.push(level) }
+  }
+
+  // The pumps are held back, so that the water falls by less than a millimeter a second.
+  for index in 0..4 { station.set_clog(index, 95) }
+  while not station.running().is_empty() {
+    (level, count) = (station.pit.level(), station.running().size)
+    station.tick(0, sea)
+    if station.running().size < count { stop_levels.push(level) }
+  }
+
+  expect start_levels == [2_000, 2_400, 2_800, 3_200]
+  expect stop_levels == [1_900, 1_600, 1_300, 1_000]
+}
+
+test "an automatic pump stops at its level, though one that's on by hand has more hours" {
+  var station = filled_to(1_000)
+  station.set_mode(3, :on)
+  expect station.starts_during(1_000, 1_000) == [3, 0]
+
+  while station.pit.level() > 1_300 { station.tick(0, sea) }
+  expect station.running() == [0, 3]
+
+  station.run(1, 0)
+  expect station.running() == [3]
+}
+
 test "levels that are too close use up every pump's starts, and then the pit overflows" {
   var station = filled_to(1_000)
   station.set_stages(List.filled(4, duty.Stage { start: 1_010, stop: 1_000 }))
