@@ -4,10 +4,8 @@ import ./pit { Level }
 import ./starts { StartLog, StartsPerHour }
 import ./weather { Second }
 
-// Below this, a pump would draw air.
-pub const intake_level = 500
-
-// Pumps stop below this, which leaves more above the intake than they can all draw in a second.
+// Pumps stop below this, which leaves more above their intakes, at 500 mm, than they can all draw
+// in a second.
 const cutout_level = 700
 
 // This is above the cutout, so that a trickle doesn't use up the starts of a pump that's left on.

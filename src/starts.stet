@@ -43,6 +43,10 @@ pub fn StartLog.has_room(self, now: Second) -> Bool {
 }
 
 pub fn StartLog.left(self, now: Second) -> Int {
+  claim if every start in @history { start <= now } {
+    result == @allowed - starts_in_hour(@history, now - 3_599)
+  }
+
   @allowed - @recent.count(start => now - start < hour)
 }
 

@@ -41,6 +41,31 @@ pub fn State.apply(edit self, command: Command) {
   // **Refusals.** A command that's refused changes nothing.
   claim if fails { identical(self, old self) }
 
+  // It's only refused if it doesn't fit this station's pumps.
+  claim fails == match command {
+    :set_mode(pump, _) | :set_clog(pump, _) => pump >= old @station.pumps.size
+    :set_levels(stages) => stages.size != old @station.pumps.size
+    else => false
+  }
+
+  // A pump's mode changes only when a caller sets it, and then to the one that was asked for.
+  claim if succeeds {
+    @station.pumps.size == old @station.pumps.size and every i, each in @station.pumps {
+      each.mode
+        == if command is :set_mode(pump, mode) and pump == i {
+          mode
+        } else {
+          (old @station.pumps)[i].mode
+        }
+    }
+  }
+
+  claim if succeeds {
+    @station.stages == if command is :set_levels(stages) { stages } else { old @station.stages }
+  }
+
+  claim @station.now == old @station.now + if command is :advance(seconds) { seconds } else { 0 }
+
   match command {
     :set_mode(pump, mode) => {
       @station.set_mode(@pump_index(pump), mode)
@@ -64,13 +89,38 @@ fn State.pump_index(self, pump: u8) -> Size {
   pump
 }
 
-pub fn State.pass_real_time(edit self, elapsed: Duration) { @advance(@pace.seconds_due(elapsed)) }
+pub fn State.pass_real_time(edit self, elapsed: Duration) {
+  claim has_same_settings(old @station, @station)
+
+  @advance(@pace.seconds_due(elapsed))
+}
+
+spec fn has_same_settings(before: Station, after: Station) -> Bool {
+  after.stages == before.stages
+    and after.pumps.size == before.pumps.size
+    and every i, pump in after.pumps { pump.mode == before.pumps[i].mode }
+}
 
 fn State.advance(edit self, seconds: Int) {
-  for _ in 0..seconds { @tick() }
+  claim @station.now == old @station.now + max(seconds, 0)
+  claim has_same_settings(old @station, @station)
+
+  for passed in 0..seconds {
+    invariant @station.now == old @station.now + passed
+    invariant has_same_settings(old @station, @station)
+
+    @tick()
+  }
 }
 
 fn State.tick(edit self) {
+  claim @station.now == old @station.now + 1 and has_same_settings(old @station, @station)
+
+  // A pump that's off doesn't run.
+  claim every pump in @station.pumps {
+    if pump.mode is :off { not pump.is_running }
+  }
+
   // The rain that's counted is what a caller was shown for this second.
   claim @weather.fallen.liters == old @weather.fallen.liters + 5 * (old @weather).rain_rate()
 

@@ -1,7 +1,7 @@
 // The pit and its pumps. Settings take effect in the next second, so `tick` is the only place where
 // a pump starts or stops.
 import ./duty { Stages }
-import ./hydraulics { Curve, Flow, max_pumps, Percent }
+import ./hydraulics { Curve, Flow, Impeller, max_pumps, Percent }
 import ./pit { Liters, Pit }
 import ./pump { Design, Mode, Pump }
 import ./rules {
@@ -23,9 +23,9 @@ pub type Station {
   pub readonly inflow: Liters = 0,   // In the latest second.
   pub readonly discharge: Flow = 0,  // In the latest second.
 } where 1 <= pumps.size <= max_pumps and stages.size == pumps.size
-  // **Dry running.** While any pump runs, the water covers its intake.
+  // **Dry running.** While any pump runs, the water covers its intake, which is at 500 mm.
   claim every each in @pumps {
-    if each.is_running { @pit.level() >= pump.intake_level }
+    if each.is_running { @pit.level() >= 500 }
   }
 
   claim every each in @pumps {
@@ -40,6 +40,13 @@ pub type Station {
       and every i in 0..@pumps.size { is_logged((old @pumps)[i], @pumps[i], old @now, @now) }
   }
 
+  // **Running hours.** Whatever is done to a station, they only grow as its clock moves on.
+  claim every method {
+    every i in 0..min(@pumps.size, old @pumps.size) {
+      0 <= @pumps[i].running_seconds - (old @pumps)[i].running_seconds <= @now - old @now
+    }
+  }
+
 spec fn is_logged(before: Pump, after: Pump, then: Second, now: Second) -> Bool {
   after.starts.allowed == before.starts.allowed
     and if after.is_running and not before.is_running {
@@ -50,6 +57,19 @@ spec fn is_logged(before: Pump, after: Pump, then: Second, now: Second) -> Bool 
 }
 
 pub fn Station.new(designs: Designs) -> Station {
+  // Each pump is held to the starts that it was given.
+  claim result.pumps.size == designs.size and every i, each in result.pumps {
+    each.starts.allowed == designs[i].starts_per_hour
+      and each.impeller == Impeller { curve: designs[i].curve }
+  }
+
+  claim every each in result.pumps {
+    each.mode is :auto
+      and not each.is_running
+      and each.running_seconds == 0
+      and each.starts.history.size == 0
+  }
+
   Station {
     pumps: designs.map(design => Pump.new(design)),
     stages: duty.usual_stages(designs.size),
@@ -82,7 +102,7 @@ pub fn Station.tick(edit self, inflow: Liters, sea: SeaLevel) {
   // **Dry running.** Only running pumps move water, and they'd leave their intakes covered even if
   // nothing flowed in.
   claim if @pumps.any(each => each.is_running) {
-    old @pit.stored - @discharge >= pump.intake_level * pit.liters_per_mm
+    old @pit.stored - @discharge >= 500 * 200
   } else {
     @discharge == 0
   }
