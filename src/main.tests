@@ -110,6 +110,27 @@ test "a storm and a tide are timed from when they're set" {
   })
 }
 
+test "a new server has the tide, the showers and the levels that PROTOCOL.md gives" {
+  with_server(() => {
+    expect ask_rows(0x04, [2, 2])
+      == [[2_000, 1_000], [2_400, 1_300], [2_800, 1_600], [3_200, 1_900]]
+
+    advance(1_800)
+    first_rain = status().rain
+    advance(1_800)
+    advance_hours(2)
+    expect status().sea == 8_000
+
+    advance_hours(6)
+    advance(756)
+    expect status().sea == 5_000
+
+    order(0x24, [(4, 1)])
+    advance(1_800)
+    expect first_rain > 0 and status().rain == first_rain
+  })
+}
+
 test "a seed plays the same showers again" {
   with_server(() => {
     rates = [7, 8, 7].map(seed => {

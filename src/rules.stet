@@ -1,6 +1,7 @@
 // NOTES.md's rules for which pumps run, in the form that claims use. They share no helper or
 // constant with the code that they judge, so that one slip can't change both.
 import ./duty { Stage }
+import ./hydraulics
 import ./pump { Pump }
 import ./starts { starts_in_hour }
 
@@ -59,4 +60,13 @@ pub spec fn is_next_to_stop(pumps: [Pump], index: Int) -> Bool {
           or (chosen.running_seconds == other.running_seconds and index <= i)
       }
     }
+}
+
+// This one does use the code's hydraulics, which hydraulics.tests checks against a plain model. It
+// says which pumps and what lift they're given.
+pub fn flow_of(pumps: [Pump], level: Int, sea: Int) -> Int {
+  hydraulics.combined_flow(
+    pumps.filter(pump => pump.is_running).map(pump => pump.impeller),
+    max(sea, 5_000) - level,
+  )
 }

@@ -6,6 +6,7 @@ import ./events { EventLog }
 import ./hydraulics
 import ./pace { Pace, Speed }
 import ./protocol { Command, Refusal }
+import ./rules
 import ./station { Designs, Station }
 import ./weather { SeaLevel, Weather }
 
@@ -121,7 +122,9 @@ fn State.tick(edit self) {
     if pump.mode is :off { not pump.is_running }
   }
 
-  // The rain that's counted is what a caller was shown for this second.
+  // The rain that's counted, and the sea that the pumps face, are what a caller was shown.
+  claim @station.discharge
+    == rules.flow_of(@station.pumps, old @station.pit.level(), (old @weather).sea_level())
   claim @weather.fallen.liters == old @weather.fallen.liters + 5 * (old @weather).rain_rate()
 
   sea = @weather.sea_level()

@@ -107,6 +107,10 @@ pub fn Station.tick(edit self, inflow: Liters, sea: SeaLevel) {
     @discharge == 0
   }
 
+  // **Flow.** The discharge is that of all the running pumps, as clogged as they are, against the
+  // sea.
+  claim @discharge == rules.flow_of(@pumps, old @pit.level(), sea) and @inflow == inflow
+
   // **Switched on.** A pump that's on runs, if there's water for it and it has a start left.
   claim every i, each in old @pumps {
     if each.mode is :on

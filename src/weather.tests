@@ -14,6 +14,14 @@ test "showers differ from each other and by seed, with dry spells between them" 
   expect Rain.showers(1).rate(each(0..9) * 6 * hour + 5 * hour) == 0
 }
 
+test "a shower lasts one to five hours, and peaks at up to 60 mm an hour" (seed: u32) {
+  for index in 0..100 {
+    storm = shower(seed, index)
+    expect 3_600 <= storm.seconds <= 18_000 and 0 < storm.peak <= 600
+    expect Rain.showers(seed).rate(index * 21_600 + 1_000) == storm.rate(1_000)
+  }
+}
+
 test "the tide is high when it was asked to be, and low half a period later" {
   tide = Tide { low: 4_000, high: 9_000, seconds_to_high: 100 }
   expect [0, 1, 2, 4].map(quarter => tide.level(100 + quarter * 11_178))
