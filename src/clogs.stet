@@ -142,17 +142,30 @@ fn Window.clean_flows(self, curves: [Curve], flow: Int, lift: Size) -> List<F64>
 }
 
 fn Detector.update_alarms(edit self) -> List<Event> {
+  claim @clogged.size == old @clogged.size and every pump, is_clogged in @clogged {
+    is_clogged == is_reported((old @clogged)[pump], @blame.clog(pump), @blame.margin(pump))
+  }
+
   var events = List<Event>()
   for pump, edit is_clogged in @clogged {
-    (clog, margin) = (@blame.clog(pump), @blame.margin(pump))
-    if not is_clogged and clog - margin >= alarm_share {
-      is_clogged = true
+    clog = @blame.clog(pump)
+    was_clogged = is_clogged
+    is_clogged = is_reported(was_clogged, clog, @blame.margin(pump))
+    if is_clogged and not was_clogged {
       events.push(:clog_found(pump, nearest_percent(clog)))
-    } else if is_clogged and clog + margin < all_clear_share {
-      is_clogged = false
+    } else if was_clogged and not is_clogged {
       events.push(:clog_cleared(pump, nearest_percent(clog)))
     }
   }
 
   events
+}
+
+fn is_reported(was_reported: Bool, clog: F64, margin: F64) -> Bool {
+  // **Alarms.** One is raised exactly when the loss is surely 15%, and cleared exactly when it's
+  // surely under 10%.
+  claim if not was_reported { result == (clog - margin >= 0.15) }
+  claim if was_reported { result != (clog + margin < 0.10) }
+
+  if was_reported { not (clog + margin < all_clear_share) } else { clog - margin >= alarm_share }
 }

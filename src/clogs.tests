@@ -36,6 +36,33 @@ test "the clogged pump is found and measured, in rain that takes one, two or thr
   }
 }
 
+test is_reported {
+  false, 0.151, 0.0  => true
+  false, 0.149, 0.0  => false
+  false, 0.50, 0.349 => true
+  false, 0.50, 0.351 => false
+  true, 0.099, 0.0   => false
+  true, 0.101, 0.0   => true
+  true, 0.02, 0.079  => false
+  true, 0.02, 0.081  => true
+}
+
+// With one pump left on, the estimate's margin is between 1% and 2%.
+test "a clog that grows is reported just past 15%, and cleared as it shrinks just under 10%" {
+  var state = State.new(usual_designs[..1])
+  state.play([:set_mode(0, :on), :set_rain(:steady(110))], hours: 1)
+
+  var changes = List<Int>()
+  for step in -20..=20 {
+    clog = 20 - step.abs()
+    before = state.clogged()
+    state.play([:set_clog(0, clog), :advance(600)], hours: 0)
+    if state.clogged() != before { changes.push(clog) }
+  }
+
+  expect changes == [17, 8]
+}
+
 test "a clog that comes while all the pumps run is pinned on nobody until they stop" {
   var state = State.new(usual_designs)
   state.play([:set_tide(Tide { low: 7_000, high: 7_000, seconds_to_high: 0 })], hours: 0)
