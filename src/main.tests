@@ -291,6 +291,41 @@ test "a storm's events tell of its pumps and its spill" {
   })
 }
 
+test "a pump's events tell a stop from a cut-out, and say when its starts are used up" {
+  words = "--listen 127.0.0.1:8090 --speed 0 --pump 12000 850 6 --pump 12000 850 2"
+  scenarios.run(main, settings: words.words().list(), () => {
+    set_rain(20)
+    advance(2_700)
+    set_rain(0)
+    for (mode, seconds) in [(caller.Mode.on, 5), (:off, 5), (:on, 900)] {
+      set_mode(1, mode)
+      advance(seconds)
+    }
+
+    log = events()
+    expect log.map(event => (event.kind, event.pump, event.value))
+      == [(7, 1, 1), (1, 1, 0), (7, 1, 2), (2, 1, 0), (7, 1, 1), (1, 1, 0), (4, 1, 0), (3, 1, 0)]
+    expect log.map(event => event.time)[..7] == [2_700, 2_700, 2_705, 2_705, 2_710, 2_710, 2_710]
+    expect log[7].time == 2_710 + pumps()[1].seconds - 5
+  })
+}
+
+test "a second spill's events carry on from the first one's liters" {
+  with_server(() => {
+    overflowed = [0, 1].map(_ => {
+      start_storm(900, 3_600)
+      advance_hours(2)
+      totals().overflowed
+    })
+
+    expect 0 < overflowed[0] < overflowed[1]
+    expect events()
+        .filter(event => event.kind is 5 | 6)
+        .map(event => (event.kind, event.pump, event.value))
+      == [(5, 255, 0), (6, 255, overflowed[0]), (5, 255, overflowed[0]), (6, 255, overflowed[1])]
+  })
+}
+
 test "events come a thousand at a time" {
   with_server(() => {
     request = frame(0x10, [(1, 0), (1, 0)])
@@ -317,6 +352,31 @@ test "a staged clog isn't shown until the pump has run, and is cleared once it's
     advance_hours(3)
     expect events().filter(event => event.kind >= 9).map(event => (event.kind, event.pump))
       == [(9, 1), (10, 1)]
+  })
+}
+
+test "an alarm and an all-clear carry the estimate that CLOGS gave then" {
+  with_server(() => {
+    for pump in 0..4 {
+      set_mode(pump, if pump == 2 { :on } else { :off })
+    }
+
+    set_rain(130)
+    advance(1_800)
+
+    // Each change is staged as a minute's reading begins, and the event comes as it ends.
+    started = events().last() else panic("the pump has started")
+    advance(60 - (1_800 - started.time) % 60)
+    for (clog, kind) in [(40, 9), (5, 10)] {
+      order(0x26, [(1, 2), (1, clog)])
+      advance(61)
+      row = ask_rows(0x06, [1, 1, 1])[2]
+      expect (row[0] - clog).abs() <= 1 and row[2] == if kind == 9 { 1 } else { 0 }
+
+      last = events().last() else panic("there are events")
+      expect (last.kind, last.pump, last.value) == (kind, 2, row[0])
+      advance(59)
+    }
   })
 }
 

@@ -20,6 +20,11 @@ pub fn answer(state: State, query: Query) -> List<u8> {
   }
 }
 
+// The number that a caller reads from those bytes of a reply.
+spec fn number_at(body: [u8], at: Int, size: Int) -> Int {
+  if 0 <= at <= at + size <= body.size { big_endian(body[at..at + size]) } else { -1 }
+}
+
 fn status(state: State) -> List<u8> {
   var body = List<u8>()
   body.put_be64(u64(state.station.now))
@@ -33,6 +38,16 @@ fn status(state: State) -> List<u8> {
 }
 
 fn totals(pit: Pit) -> List<u8> {
+  claim result.size == 48
+  claim number_at(result, 0, 8) == pit.inflow
+    and number_at(result, 8, 8) == pit.pumped
+    and number_at(result, 16, 8) == pit.stored
+    and number_at(result, 24, 8) == pit.overflowed
+
+  // **Balance.** It holds of the very bytes that a caller is sent.
+  claim number_at(result, 0, 8)
+    == number_at(result, 8, 8) + number_at(result, 16, 8) + number_at(result, 24, 8)
+
   var body = List<u8>()
   for liters in [pit.inflow, pit.pumped, pit.stored, pit.overflowed] { body.put_be64(u64(liters)) }
 
@@ -83,6 +98,7 @@ fn page_of_events(log: EventLog, after: u64) -> List<u8> {
   body
 }
 
+// Returns the kind, the pump and the value.
 fn event_fields(event: Event) -> (u8, Int, Int) {
   match event {
     :started(pump) => (1, pump, 0)
@@ -107,4 +123,9 @@ fn estimates(detector: Detector) -> List<u8> {
   }
 
   body
+}
+
+// A caller can't mistake one event for another: no two are sent as the same kind, pump and value.
+pub proof fn events_differ_on_the_wire(one: Event, other: Event) {
+  claim if event_fields(one) == event_fields(other) { one == other }
 }
