@@ -26,6 +26,14 @@ spec fn number_at(body: [u8], at: Int, size: Int) -> Int {
 }
 
 fn status(state: State) -> List<u8> {
+  claim result.size == 20 and number_at(result, 0, 8) == state.station.now
+  claim number_at(result, 8, 2) == state.station.pit.level()
+  claim number_at(result, 10, 2) == state.weather.sea_level()
+  claim number_at(result, 12, 2) == state.weather.rain_rate()
+  claim number_at(result, 14, 2) == state.station.inflow
+  claim number_at(result, 16, 2) == state.station.discharge
+  claim number_at(result, 18, 2) == state.pace.speed
+
   var body = List<u8>()
   body.put_be64(u64(state.station.now))
   body.put_be16(u16(state.station.pit.level()))

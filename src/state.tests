@@ -1,7 +1,9 @@
 // Plays generated commands, and audits each second as a control room would: from the level, the
 // totals and the event log. It calls none of the code's rules.
+import ./caller
 import ./duty { Stage }
 import ./pump { Mode }
+import ./queries
 import ./weather { Rain, Tide }
 
 type Pause = Int where 0 <= it <= 1_500
@@ -44,10 +46,39 @@ fn Audit.play_second(edit self, edit state: State) {
     expect record.seconds == state.station.pumps[index].running_seconds
   }
 
+  @expect_pumps_reply(state, modes)
+
   @inflow += state.station.inflow
   @pumped += state.station.discharge
   expect (pit.inflow, pit.pumped) == (@inflow, @pumped)
   expect @inflow == @pumped + pit.stored + pit.overflowed
+}
+
+// What PUMPS tells a caller has to agree with what the events have told it.
+fn Audit.expect_pumps_reply(self, state: State, modes: [Mode]) {
+  var expected = List<u8>()
+  for index, record in @pumps {
+    left = record.allowed - record.starts_in_past_hour(state.station.now)
+    hold = if record.is_running {
+      0
+    } else if state.station.pit.level() < 900 {
+      1
+    } else if left == 0 {
+      2
+    } else {
+      0
+    }
+
+    expected += caller.encode([
+      (1, Int(modes[index])),
+      (1, Int(record.is_running)),
+      (1, hold),
+      (1, left),
+      (8, record.seconds),
+    ])
+  }
+
+  expect queries.answer(state, :pumps) == expected
 }
 
 fn expect_was_next(chosen: Int, pumps: [Record], modes: [Mode], now: Int) {
