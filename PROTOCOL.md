@@ -1,5 +1,5 @@
 # The protocol
-A caller connects by TCP and sends requests. Each gets one reply, in order, and a caller may send several without waiting. A connection that's silent for an hour is closed.
+A caller connects by TCP and sends requests. Each gets one reply, in order, and a caller may send several without waiting. A connection is closed with no reply if it's silent for an hour, or if a request takes over 30 seconds to arrive.
 
 Requests and replies are frames of the same shape. All numbers are unsigned and big-endian.
 
@@ -20,6 +20,8 @@ Requests and replies are frames of the same shape. All numbers are unsigned and 
 | 5 | There's no such pump. Pumps are numbered from 0. |
 
 A refusal has no body, and changes nothing.
+
+A caller that opens with an HTTP request, a TLS handshake or a STUN message is closed with no reply, and not with outcome 1, so that a web page can't use its visitor's browser to work the pumps. It does get outcome 1 if too little of that has arrived to recognize it, or if it sent a proper frame first. No frame is judged until its first four bytes have arrived.
 
 Times are simulated seconds since the server started. Levels are millimeters above the pit's floor, flows are liters a second, and rain is in tenths of a millimeter an hour.
 

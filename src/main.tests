@@ -47,6 +47,34 @@ test "a bad frame or an unknown request closes the connection, and nothing after
   })
 }
 
+test "a caller that opens with HTTP is closed with no reply, and nothing that it sent is run" {
+  with_server(() => {
+    post = concat(["POST / HTTP/1.1\r\nContent-Length: 6\r\n\r\n", frame(0x20, [(2, 9)])])
+    reply = write_bytes("browser", post, 1s)
+    expect reply.bytes().is_empty() and reply.is_closed()
+    expect status().now == 0
+
+    // Later on, it's just a bad frame.
+    later = write_bytes("panel", post, 1s)
+    expect later.bytes() == frame(1) and later.is_closed()
+    expect totals().inflow == 0
+  })
+}
+
+test "a connection is closed after an hour's silence, or 30 seconds into a request" {
+  with_server(() => {
+    (opening, seconds) = each((frame(0x02), 3_600), (copy frame(0x20, [(2, 9)])[..5], 30))
+    _ = write_bytes("quiet", opening, 1s)
+    wait(1s * (seconds - 4))
+    expect not write_bytes("quiet", [], 1s).is_closed()
+
+    wait(4s)
+    reply = write_bytes("quiet", [], 1s)
+    expect reply.bytes().is_empty() and reply.is_closed()
+    expect status().now == 0
+  })
+}
+
 test "a shutdown doesn't wait for an idle caller" {
   with_server(() => {
     _ = totals()
