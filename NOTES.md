@@ -6,12 +6,13 @@ SPEC.md is a short brief, so these were decided here.
 - **Should a station outlive the server?** It's a rehearsal, so nothing is saved. A restart gives a new station with an empty pit, and new pumps that have never started.
 - **Is a manual start that isn't safe refused, or put off?** It's put off. The pump stays in manual, and starts as soon as it may.
 - **Is a pump that seems clogged still available?** Yes. The estimate is advice, and it's for the control room to switch that pump off.
+- **How sure must a clog alarm be?** One reading is enough, so an alarm comes within a minute, but a clean pump is sometimes reported (see "Other rules"). Waiting for a second reading should stop some of those, and would make every alarm a minute later.
 
 ## Rules that must always hold
 1. No pump runs dry, even under manual control.
 2. No pump starts more often than it's allowed to in any hour, even under manual control. That's any 3,600 seconds in a row, and not just an hour on the clock.
 3. When the station starts a pump, it's the available one with the fewest running hours.
-4. Inflow equals the water pumped, stored and overflowed, to the liter.
+4. Inflow equals the water pumped, stored and overflowed, to the liter, and no rain is lost on its way to the pit.
 5. A pump that I've switched off doesn't run.
 6. A request that's refused changes nothing.
 
@@ -25,5 +26,8 @@ SPEC.md is a short brief, so these were decided here.
 - A running pump that's put back in automatic runs on to its stop level. One that's switched off is replaced only once the water is at that stage's start level.
 - Levels that are unwise are accepted, so that they can be rehearsed. The interlocks win, even if the pit then overflows.
 - A clog is estimated from the level, the inflow, the tide and which pumps run, over a minute at a time. Nothing is learned during a spill or from a run of under ten seconds, and a stopped pump keeps its last estimate.
-- If flow is lost while several pumps run, they share the estimate with a wide margin, and none is reported until they've run apart. But a loss that comes just as a pump starts is put down to that pump, until it has run without the real culprit.
+- If flow is lost while several pumps run, they share the estimate with a wide margin, and none is reported until they've run apart, except in the false alarms below.
+- A loss that comes near a start can be put down to the pump that started. With the usual pumps and a sea of up to 8 m, a random search found that from 57 seconds before the start to 85 after, and no further. Against a sea of 13 m it's been seen 214 seconds after. Time in which the loss can't be read doesn't count, so it can come any time before, if the sea is too high for the clogged pump or the runs are all under ten seconds.
+- A clean pump can also be reported if it stops just as a loss that it shared is cleaned from another. Among unequal pumps that can happen with no start or stop near, as when a weak one is held shut by the pressure until a strong one clogs.
+- A false alarm has no time limit. It stands for as long as the two pumps only run together, and clears once they've run apart and the clean one has been read again. Running that one alone for a minute by hand normally clears it.
 - If the server is held up for more than a second, simulated time resumes from there and doesn't catch up.

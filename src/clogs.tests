@@ -100,6 +100,107 @@ test "a clog that comes just as another pump starts is blamed on it, until they'
   expect state.clogged() == [true, false, false, false]
 }
 
+// ## The limits that NOTES.md gives for a false alarm
+
+fn still_sea(level: Int) -> Command {
+  :set_tide(Tide { low: level, high: level, seconds_to_high: 0 })
+}
+
+// The first `running` pumps are on, and the rest are off.
+fn by_hand(running: Int, sea: Int, rate: Int, designs: Designs = usual_designs) -> State {
+  var state = State.new(designs)
+  for pump in 0..designs.size {
+    state.apply(:set_mode(u8(pump), if pump < running { :on } else { :off }))
+  }
+
+  state.play([still_sea(sea), :set_rain(:steady(rate))], hours: 0)
+  state
+}
+
+// Starts the next pump at that time, and clogs pump 0 `offset` seconds later. Returns the clean
+// pumps that are blamed.
+fn misblamed(take state: State, start: Int, offset: Int, clog: Percent) -> Set<Size> {
+  newcomer = state.station.pumps.count(each => each.mode is :on)
+  while state.station.now < start + 1_200 {
+    if state.station.now == start + offset { state.apply(:set_clog(0, clog)) }
+    if state.station.now == start { state.apply(:set_mode(u8(newcomer), :on)) }
+    state.apply(:advance(1))
+  }
+
+  // Low water mustn't have put the start off, or caused another.
+  starts =
+    state.log.after(0, 100).filter(entry => entry.event is :started(_) and entry.time > start - 300)
+  expect starts.map(entry => entry.time) == [start]
+  state.accused().difference(Set.of([Size(0)]))
+}
+
+test "a clog from a minute before a start to a few minutes after can be blamed on a clean pump" {
+  expect misblamed(by_hand(1, sea: 6_861, rate: 242), start: 1_627, offset: -57, clog: 100).keys()
+    == [1]
+  expect misblamed(by_hand(3, sea: 7_702, rate: 373), start: 1_094, offset: 85, clog: 39).keys()
+    == [3]
+  expect misblamed(by_hand(3, sea: 13_441, rate: 74), start: 1_686, offset: 214, clog: 100).keys()
+    == [3]
+}
+
+// The start is tried all through the minute that a reading takes.
+test "with the usual pumps and seas, a clog 70 seconds before or 120 after isn't" {
+  (running, sea, clog) = (each(1..=3), each(5_000, 8_000), each(30, 100))
+  var state = by_hand(running, sea, rate: [260, 340, 400][running - 1])
+  state.apply(:advance(1_200))
+  for start in 1_300..1_360 by 5 {
+    for offset in [-70, 120] { expect misblamed(state, start, offset, clog).is_empty() }
+  }
+}
+
+test "a false alarm stands until the two pumps have run apart, and the clean one is read again" {
+  var state = by_hand(1, sea: 7_000, rate: 180)
+  state.play([:advance(1_200), :set_clog(0, 50), :set_mode(1, :on)], hours: 12)
+  expect state.clogged() == [false, true, false, false]
+
+  state.play([:set_mode(1, :off), :advance(300)], hours: 0)
+  expect state.clogged() == [true, true, false, false]
+
+  state.play([:set_mode(1, :on), :advance(61)], hours: 0)
+  expect state.clogged() == [true, false, false, false]
+}
+
+test "a minute's run by itself clears a pump that was wrongly reported" {
+  var state = by_hand(1, sea: 7_000, rate: 180)
+  state.play([:advance(1_200), :set_clog(0, 50), :set_mode(1, :on)], hours: 1)
+  expect state.clogged()[1]
+
+  state.play([:set_mode(0, :off), :advance(61)], hours: 0)
+  expect not state.clogged()[1]
+}
+
+test "a clog is misplaced however early it came, if the sea hid it until the start" {
+  var state = by_hand(1, sea: 7_000, rate: 160)
+  state.play([:advance(1_200), :set_rain(:steady(0)), still_sea(20_000), :advance(600)], hours: 0)
+  state.play([:set_clog(0, 50)], hours: 2)
+  state.play([still_sea(7_000), :set_mode(1, :on), :advance(120)], hours: 0)
+  expect state.accused() == Set.of([Size(1)])
+}
+
+test "a shared loss that's cleaned as a pump stops is put down to that pump" {
+  var state = by_hand(2, sea: 7_000, rate: 240)
+  state.play([:advance(1_500), :set_clog(0, 50), :advance(300)], hours: 0)
+  expect state.accused().is_empty()
+
+  state.play([:set_clog(0, 0), :set_mode(1, :off), :advance(120)], hours: 0)
+  expect state.accused() == Set.of([Size(1)])
+}
+
+test "a weak pump that only opens when a strong one clogs can be blamed, with no start near" {
+  var state =
+    by_hand(2, sea: 10_000, rate: 270, designs: [design(20_000, 2_000), design(9_000, 1_000)])
+  state.play([], hours: 2)
+  state.play([:set_clog(0, 60), :advance(300)], hours: 0)
+  expect state.accused().has(1)
+}
+
+// ## Clean pumps
+
 test "neither a spill nor a sea that stops the pumps is taken for a clog" {
   var state = State.new(usual_designs)
   tide = Tide { low: 5_000, high: each(8_000, 16_000, 20_000), seconds_to_high: 7_200 }
