@@ -15,7 +15,9 @@ pub fn frame(code: Int, fields: [(Int, Int)] = []) -> List<u8> {
 
 // Sends a request on the named connection, which stays open, and returns the reply's whole frame.
 pub fn send(code: Int, fields: [(Int, Int)] = [], connection: Str = "panel") -> List<u8> {
-  copy write_bytes(connection, frame(code, fields), 1s).bytes()
+  reply = write_bytes(connection, frame(code, fields), 1s)
+  expect not reply.is_closed()  // Otherwise the next write would quietly open another.
+  copy reply.bytes()
 }
 
 // Sends a query, and splits its reply into rows of numbers that have these sizes.

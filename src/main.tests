@@ -434,7 +434,10 @@ test "a value that's out of range is refused, and changes nothing" {
     ]
     for (code, fields) in requests { expect send(code, fields) == frame(4) }
 
-    for code in [0x10, 0x26] { expect send(code, [(1, 4), (1, 1)]) == frame(5) }
+    for code in [0x10, 0x26] {
+      for pump in [4, 8, 255] { expect send(code, [(1, pump), (1, 1)]) == frame(5) }
+    }
+
     expect send(0x11, stage_fields([(10, 5), (20, 5), (30, 5)])) == frame(3)
     expect everything() == before
   })
