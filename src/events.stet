@@ -21,8 +21,26 @@ pub type Event =
 
 // Returns what happened in one second, given the station on each side of it.
 pub fn between(before: Station, after: Station) -> List<Event> {
+  require before.pumps.size == after.pumps.size
+
+  // Every start and stop is told, and none is made up. It's a cut-out exactly if the water was low.
+  claim every i in 0..after.pumps.size {
+    result.has(:started(i)) == (after.pumps[i].is_running and not before.pumps[i].is_running)
+      and result.has(:stopped(i)) == (has_stopped(before, after, i) and before.pit.level() >= 700)
+      and result.has(:cut_out(i)) == (has_stopped(before, after, i) and before.pit.level() < 700)
+  }
+
   var events = List<Event>()
   for index, pump in after.pumps {
+    invariant every i in 0..after.pumps.size {
+      events.has(:started(i))
+          == (i < index and after.pumps[i].is_running and not before.pumps[i].is_running)
+        and events.has(:stopped(i))
+          == (i < index and has_stopped(before, after, i) and before.pit.level() >= 700)
+        and events.has(:cut_out(i))
+          == (i < index and has_stopped(before, after, i) and before.pit.level() < 700)
+    }
+
     was_running = before.pumps[index].is_running
     if pump.is_running and not was_running {
       events.push(:started(index))
@@ -39,6 +57,13 @@ pub fn between(before: Station, after: Station) -> List<Event> {
   }
 
   events
+}
+
+spec fn has_stopped(before: Station, after: Station, index: Int) -> Bool {
+  before.pumps.get(index) is some(was)
+    and was.is_running
+    and after.pumps.get(index) is some(now)
+    and not now.is_running
 }
 
 // Entries are numbered from 1 with no gaps, so a caller can tell if it has missed some.

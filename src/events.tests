@@ -27,6 +27,20 @@ test "a pump's last start for the hour is announced" {
     == [:started(0), :stopped(0), :started(0), :starts_used_up(0)]
 }
 
+test "it's still announced if an earlier start is just about to be an hour old" {
+  var station = Station.new([pump.Design { ..usual_designs[0], starts_per_hour: 2 }])
+  _ = station.events_during(1, 300_000)
+  station.set_mode(0, :on)
+  expect station.events_during(1, 0) == [:started(0)]
+
+  gap = each(3_599, 3_600)
+  station.set_mode(0, :off)
+  expect station.events_during(gap - 1, 0) == [:stopped(0)]
+
+  station.set_mode(0, :on)
+  expect station.events_during(1, 0).has(:starts_used_up(0)) == (gap < 3_600)
+}
+
 test "a log drops its oldest entries, and keeps their numbers" {
   var log = EventLog.new()
   expect log.after(0, 3).is_empty()

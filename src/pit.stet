@@ -37,6 +37,11 @@ pub fn Pit.exchange(edit self, inflow: Liters, pumped: Liters) {
   claim @overflowed >= old @overflowed
   claim if @overflowed > old @overflowed { @stored == 1_000_000 }
 
+  // A spill is a run of seconds in which water overflows.
+  claim @is_spilling == (@overflowed > old @overflowed)
+  claim @spill_seconds == old @spill_seconds + Int(@is_spilling)
+  claim @spill_count == old @spill_count + Int(@is_spilling and not old @is_spilling)
+
   water = @stored - pumped + inflow
   spilled = max(water - capacity, 0)
   @inflow += inflow
