@@ -101,6 +101,9 @@ test "time passes by itself at the speed that's set, and stops at 0" {
 
     wait(5s)
     expect status().now == paused_at
+
+    order(0x21, [(2, 3_600)])
+    expect status().speed == 3_600
   })
 }
 
@@ -156,6 +159,19 @@ test "a new server has the tide, the showers and the levels that PROTOCOL.md giv
     order(0x24, [(4, 1)])
     advance(1_800)
     expect first_rain > 0 and status().rain == first_rain
+  })
+}
+
+test "setting the rain leaves the tide alone, and setting the tide leaves the rain" {
+  with_server(() => {
+    advance(3_000)
+    before = status()
+    start_storm(800, 900)
+    expect status().sea == before.sea
+
+    advance(300)
+    hold_sea_at(6_000)
+    expect status().rain == 800
   })
 }
 
@@ -405,6 +421,34 @@ test "an alarm and an all-clear carry the estimate that CLOGS gave then" {
       expect (last.kind, last.pump, last.value) == (kind, 2, row[0])
       advance(59)
     }
+  })
+}
+
+// ## The largest station
+
+test "eight pumps and two days of the heaviest rain are reported in full" {
+  words = "--listen 127.0.0.1:8090 --speed 0" + " --pump 12000 850 6".repeat(8)
+  scenarios.run(main, settings: words.words().list(), () => {
+    expect ask_rows(0x04, [2, 2])[5..] == [[4_000, 2_500], [4_400, 2_800], [4_800, 3_100]]
+
+    order(0x26, [(1, 7), (1, 50)])
+    set_rain(5_000)
+    advance_hours(54)
+    first_start = events()[0]
+    expect pumps()[0].seconds == 54 * 3_600 - first_start.time
+
+    set_rain(0)
+    advance_hours(3)
+    [began, ended] = events().filter(event => event.kind is 5 | 6) else panic("it spilled once")
+    sums = totals()
+    expect sums.inflow == 54 * 3_600 * 25_000 and sums.overflowed > u32.max_value()
+    expect (ended.value, ended.time - began.time) == (sums.overflowed, sums.spill_seconds)
+    expect ended.time > 54 * 3_600
+
+    set_mode(7, :on)
+    set_rain(100)
+    advance_hours(1)
+    expect ask_rows(0x06, [1, 1, 1]).map(row => row[2]) == [0, 0, 0, 0, 0, 0, 0, 1]
   })
 }
 

@@ -93,6 +93,9 @@ fn main() {
     else panic("the server didn't start")
   if Exec.stream(server, :output)?.next() is none { panic("the server didn't start") }
 
+  :started(second) = exec.start(command, exec.Start {}) else panic("a second server didn't start")
+  check(exec.wait_for_end(second) is :exited(1), "a second server on the port didn't exit with 1")
+
   var panel = Caller(port)
   check_many_callers(port, edit panel)
   check_full_log(edit panel)
