@@ -199,6 +199,44 @@ test "a weak pump that only opens when a strong one clogs can be blamed, with no
   expect state.accused().has(1)
 }
 
+// ## When nothing is learned
+
+test "a run of ten seconds is read, and one of nine isn't" {
+  seconds = each(9, 10)
+  var state = by_hand(0, sea: 7_000, rate: 100)
+  state.play([:set_clog(0, 50), :advance(1_200), :set_mode(0, :on), :advance(seconds)], hours: 0)
+  state.play([:set_mode(0, :off), :advance(1)], hours: 0)
+  expect state.clogged()[0] == (seconds == 10)
+  expect (state.detector.estimates()[0].margin == 100) == (seconds == 9)
+}
+
+test "a stopped pump keeps its estimate, though it has been cleaned" {
+  var state = by_hand(1, sea: 7_000, rate: 100)
+  state.play([:set_clog(0, 30), :advance(1_800), :set_mode(0, :off), :advance(1)], hours: 0)
+  before = state.detector.estimates()[0]
+  state.play([:set_clog(0, 0), :set_mode(1, :on)], hours: 1)
+  expect before.is_clogged and state.detector.estimates()[0] == before
+}
+
+test "a clog that comes during a spill isn't seen, or blamed afterward on a pump that joined in" {
+  var state = by_hand(1, sea: 7_000, rate: 300)
+  while not state.station.pit.is_spilling { state.apply(:advance(1)) }
+  before = state.detector.estimates()
+  state.play([:set_clog(0, 50), :advance(600), :set_mode(1, :on), :advance(600)], hours: 0)
+  expect state.station.pit.spill_count == 1 and state.detector.estimates() == before
+
+  state.play([:set_rain(:steady(150))], hours: 1)
+  expect not state.station.pit.is_spilling and state.accused().is_empty()
+  expect state.detector.estimates()[..2].all(each => each.clog > 15 and each.margin > 50)
+}
+
+test "the seconds just before a spill are read as it begins" {
+  var state = by_hand(0, sea: 7_000, rate: 100)
+  while state.station.pit.level() < 4_970 { state.apply(:advance(1)) }
+  state.play([:set_clog(0, 60), :set_mode(0, :on), :advance(50)], hours: 0)
+  expect state.station.pit.is_spilling and state.clogged()[0]
+}
+
 // ## Clean pumps
 
 test "neither a spill nor a sea that stops the pumps is taken for a clog" {

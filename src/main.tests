@@ -399,6 +399,20 @@ test "a staged clog isn't shown until the pump has run, and is cleared once it's
   })
 }
 
+// Each began at 0 give or take 100, and a reading of their sum leaves 100 / sqrt(2).
+test "two equal pumps that have only run together share a loss, with a wide margin" {
+  with_server(() => {
+    for pump in 0..4 {
+      set_mode(pump, if pump < 2 { :on } else { :off })
+    }
+
+    order(0x26, [(1, 0), (1, 40)])
+    set_rain(220)
+    advance(1_200)
+    expect ask_rows(0x06, [1, 1, 1]) == [[20, 71, 0], [20, 71, 0], [0, 100, 0], [0, 100, 0]]
+  })
+}
+
 test "an alarm and an all-clear carry the estimate that CLOGS gave then" {
   with_server(() => {
     for pump in 0..4 {
