@@ -18,20 +18,36 @@ By default there are four equal pumps, and time passes at its real speed. For up
 There's no sign-in, so listen only where you trust every caller. Nothing is saved when the server stops.
 
 ## What's proved
-These hold for any pumps, inflow, tide and settings. The claims are in src/station.stet, src/starts.stet, src/pit.stet and src/state.stet.
+These hold for any pumps, rain, tide and settings, in every simulated second.
+
+**Pumps** (src/station.stet and src/starts.stet, with the rules spelled out in src/rules.stet)
 - No pump runs dry, in any mode. The water covers the intakes throughout every second in which a pump runs.
 - No pump has more than its allowed starts in any 3,600 seconds, in any mode.
-- A pump that starts automatically was available, and no available pump had fewer running hours. Once the water is at the last start level, and at least 900 mm deep, an available pump does start.
-- Inflow equals the water pumped, stored and overflowed, to the liter. Only running pumps move water, and only a full pit overflows.
-- A pump that's off doesn't run. One that's on does, if there's 900 mm of water and it's running already or has a start left.
-- A command that the station refuses changes nothing. Which ones it refuses is only tested.
+- A pump that starts automatically was available, and no available pump had fewer running hours. A tie goes to the lowest number.
+- An automatic pump starts exactly when it's next and the water is at the next stage's start level, and at least 900 mm deep. It stops exactly when the water is under 700 mm, or when it has the most hours of the running automatic pumps and the water is down to the current stage's stop level.
+- So at the last start level, given 900 mm, an available pump does start. Once the water is down to every stop level, a running automatic pump does stop. Above them all, and from 700 mm up, only switching a pump off stops it.
+- A pump that's off doesn't run. One that's on keeps running down to 700 mm, and starts exactly when there's 900 mm of water and it has a start left.
+
+**Water** (src/state.stet, src/weather.stet and src/pit.stet)
+- All the rain that has fallen is still on the streets, or was pumped, stored or overflowed, to the liter. At least a 600th of what's on the streets reaches the pit each second.
+- Inflow equals the water pumped, stored and overflowed. Only running pumps move water, and only a full pit overflows. Each spill is counted once, with all its seconds.
+- The discharge is worked out for the pumps that run, against the sea that STATUS showed. The formula for it is only tested.
+
+**Commands** (src/state.stet). These begin once a request has been read, which is only tested.
+- The station refuses a command exactly when it names a pump that isn't there or has the wrong number of stages, and then nothing changes.
+- Modes and levels change only when a caller sets them, and to what was asked. ADVANCE passes exactly the seconds that it names.
+
+**What callers are told** (src/queries.stet, src/events.stet and src/clogs.stet). These stop at a reply's body. Picking the body for a request, and framing it, are only tested.
+- STATUS has the station's real numbers. TOTALS has its real liters, and those add up as they're sent.
+- Every start, stop and cut-out gives its event, and none is made up. No two different events have the same kind, pump and value. Keeping them in the log and writing them out are only tested.
+- A clog alarm is raised exactly when the estimate less its margin reaches 15%, and cleared exactly when the estimate plus its margin is under 10%. That the estimate is right is only tested.
 
 ## What's only tested
 - The combined flow, against a plain model in floating point.
-- The clog estimates. In generated storms no clean pump is reported, but NOTES.md gives a case in which one is.
-- That pumps start and stop at each stage's levels, which one stops, and how a tie is broken.
-- The rain, the tide, the clock and the event log.
-- Reading requests, refusing malformed ones, and that replies show the station's real numbers.
+- The clog estimates, and the events for alarms, spills, settings and used-up starts. In generated storms, with a clog that's there from the beginning, no clean pump is reported. One can be if a clog comes or goes later. NOTES.md says when, and src/clogs.tests has examples.
+- The shapes of the rain and the tide, the clock, and that commands for those and for clogs take effect.
+- Reading flags and requests, refusing malformed ones without changing anything, and closing connections.
+- The replies to PUMPS, LEVELS, EVENTS and CLOGS, and the spill counts in TOTALS.
 - Load: test/run.stet drives the built server with 200 callers, eight of the largest pumps and a full event log.
 
-The ranges of numbers and indexes are checked at run time where they aren't proved.
+The ranges of numbers and indexes are checked at run time where they aren't proved. The proofs are about calls that return, and don't rule out a failed check.
