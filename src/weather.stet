@@ -67,7 +67,7 @@ pub type Weather {
   tide: Tide = Tide { low: 5_000, high: 8_000, seconds_to_high: 3 * hour },
   tide_seconds: Second = 0,
   pub readonly on_streets: Liters = 0,  // Rain that has fallen, but hasn't reached the pit.
-  // All there's been.
+  // All the rain that there has been, which only the proofs keep count of.
   pub readonly fallen: ProofOnly<Rainfall> = proof_only(Rainfall { liters: 0 }),
 }
 
