@@ -263,6 +263,21 @@ test "rounding isn't taken for a clog in a tiny pump, however long it runs" {
   expect state.accused().is_empty()
 }
 
+test "rounding isn't taken for a clog in the weaker of two pumps that run together for a day" {
+  var state = State.new([design(18_859, 1_265), design(7_977, 1_247)])
+  tide = Tide { low: 6_634, high: 9_634, seconds_to_high: 34_681 }
+  state.play([:set_tide(tide), :set_rain(:steady(248))], hours: 24)
+  expect state.accused().is_empty()
+  expect state.detector.estimates().all(each => each.clog == 0)
+}
+
+test "nor does it move a real clog's alarm to a clean pump" {
+  var state = State.new([design(9_207, 1_303), design(14_376, 1_783)])
+  tide = Tide { low: 7_695, high: 13_695, seconds_to_high: 37_388 }
+  state.play([:set_tide(tide), :set_rain(:steady(275)), :set_clog(1, 20)], hours: 36)
+  expect state.clogged() == [false, true]
+}
+
 type Pause = Int where 0 <= it <= 600
 type Step = rain(Rain) | tide(Tide) | mode(u8, Mode) | pass(Pause)
 type Steps = List<Step> where it.size <= 24
