@@ -1,4 +1,5 @@
 // These tests play a whole station, and the detector sees it only through its gauges.
+import random
 import ./protocol { Command }
 import ./pump { Design, Mode }
 import ./state { State }
@@ -299,4 +300,36 @@ test "a clean pump is never reported, whatever the pumps, the weather and the ca
   }
 
   expect state.accused().all(pump => pump == 0 and clog >= 15)
+}
+
+// Unequal pumps of a likely size in steady rain, which keeps the same ones running for hours.
+fn likely_station(edit rng: random.Rng) -> State {
+  count = rng.between(2, 5)
+  var state = State.new(
+    List.filled_by(count, _ => design(rng.between(6_000, 20_000), rng.between(200, 2_000)))
+  )
+  low = rng.between(5_000, 10_000)
+  high = low + rng.between(0, 4_000)
+  state.apply(:set_tide(Tide { low, high, seconds_to_high: u32(rng.below(44_712)) }))
+  state.apply(:set_rain(:steady(rng.between(100, 400))))
+  if rng.below(2) == 0 {
+    for pump in 0..count { state.apply(:set_mode(u8(pump), :on)) }
+  }
+
+  state
+}
+
+test "however long pumps run, no loss is made up, and none moves to a clean pump" (seed: u32) {
+  set_time_limit(120s)
+  var rng = random.stream(seed, 0)
+  var clean = likely_station(edit rng)
+  var clogged = copy clean
+  clogged.apply(:set_clog(0, rng.between(20, 100)))
+
+  clean.play([], hours: 36)
+  expect clean.accused().is_empty() and clean.detector.estimates().all(each => each.clog == 0)
+
+  clogged.play([], hours: 36)
+  expect clogged.accused().all(pump => pump == 0)
+  expect clogged.clogged()[0] == clogged.accused().has(0)
 }
