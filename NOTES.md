@@ -26,8 +26,9 @@ SPEC.md is a short brief, so these were decided here.
 - A running pump that's put back in automatic runs on to its stop level. One that's switched off is replaced only once the water is at that stage's start level.
 - Levels that are unwise are accepted, so that they can be rehearsed. The interlocks win, even if the pit then overflows.
 - A clog is estimated from the level, the inflow, the tide and which pumps run, over a minute at a time. Nothing is learned during a spill or from a run of under ten seconds, and a stopped pump keeps its last estimate.
+- A loss that's within what the gauges can resolve, about 1% for one of the usual pumps, moves no estimate, however long it lasts.
 - If flow is lost while several pumps run, they share the estimate with a wide margin, and none is reported until they've run apart, except in the false alarms below.
-- A loss that comes near a start can be put down to the pump that started. With the usual pumps and a sea of up to 8 m, a random search found that from 57 seconds before the start to 85 after, and no further. Against a sea of 13 m it's been seen 214 seconds after. Time in which the loss can't be read doesn't count, so it can come any time before, if the sea is too high for the clogged pump or the runs are all under ten seconds.
+- A loss that comes near a start can be put down to the pump that started. With the usual pumps and a sea of up to 8 m, a random search found that from 57 seconds before the start to 84 after. Against a sea of 13 to 14 m it's been seen 223 seconds after. Time in which the loss can't be read doesn't count, so it can come any time before, if the sea is too high for the clogged pump or the runs are all under ten seconds.
 - A clean pump can also be reported if it stops just as a loss that it shared is cleaned from another. Among unequal pumps that can happen with no start or stop near, as when a weak one is held shut by the pressure until a strong one clogs.
 - A false alarm has no time limit. It stands for as long as the two pumps only run together, and clears once they've run apart and the clean one has been read again. Running that one alone for a minute by hand normally clears it.
 - If the server is held up for more than a second, simulated time resumes from there and doesn't catch up.

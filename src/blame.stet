@@ -4,10 +4,11 @@
 // about them are linked, so a later reading with different pumps can settle which one it was.
 
 const unknown_variance = 0.5 * 0.5  // The doubt about a pump that may be in any state.
+const margin_deviations = 2.0
 const surprise_deviations = 3.0
 
-// How many liters a second a pump's loss may change by between readings. Without this, a long run
-// would make the filter sure of a loss that's only rounding.
+// How many liters a second a pump's loss may have changed by, when a reading is a little off. This
+// lets an estimate follow a clog that grows slowly.
 const drift = 3.0
 
 // Flows are in liters a second.
@@ -35,8 +36,7 @@ pub fn Blame.new(pump_count: Size) -> Blame {
 // Noise can take this a little below 0 or above 1.
 pub fn Blame.clog(self, pump: Size) -> F64 { @clogs[pump] }
 
-// Two standard deviations.
-pub fn Blame.margin(self, pump: Size) -> F64 { 2.0 * @covariance[pump][pump].sqrt() }
+pub fn Blame.margin(self, pump: Size) -> F64 { margin_deviations * @covariance[pump][pump].sqrt() }
 
 // Keeps the estimate for a pump, but stops trusting it.
 pub fn Blame.doubt(edit self, pump: Size) {
@@ -51,6 +51,15 @@ pub fn Blame.doubt(edit self, pump: Size) {
 pub fn Blame.learn(edit self, reading: Reading) {
   unexplained = reading.shortfall - dot(reading.clean_flows, @clogs)
 
+  // Rounding doesn't average out, since the same rounded level gives both the shortfall and the
+  // clean flows. So a reading that's as expected, to within its noise, moves no estimate, and such
+  // readings only narrow the margins down to that noise.
+  if unexplained.abs() <= reading.noise {
+    margin = margin_deviations * @loss_variance(reading).sqrt()
+    if margin > reading.noise { @update(reading, 0.0) }
+    return
+  }
+
   // A surprise means that a running pump has changed, and there's no telling yet which.
   is_surprise = unexplained.abs() > surprise_deviations * @expected_variance(reading).sqrt()
   for pump, flow in reading.clean_flows {
@@ -62,6 +71,11 @@ pub fn Blame.learn(edit self, reading: Reading) {
     }
   }
 
+  @update(reading, unexplained)
+}
+
+// Shares out `unexplained` by how much each pump is in doubt, and narrows those doubts.
+fn Blame.update(edit self, reading: Reading, unexplained: F64) {
   links = @links(reading)
   variance = @expected_variance(reading)
   for pump, link in links {
@@ -75,8 +89,11 @@ fn Blame.links(self, reading: Reading) -> List<F64> {
   @covariance.map(row => dot(row, reading.clean_flows))
 }
 
+// The doubt about how much the running pumps have lost together.
+fn Blame.loss_variance(self, reading: Reading) -> F64 { dot(reading.clean_flows, @links(reading)) }
+
 fn Blame.expected_variance(self, reading: Reading) -> F64 {
-  dot(reading.clean_flows, @links(reading)) + reading.noise * reading.noise
+  @loss_variance(reading) + reading.noise * reading.noise
 }
 
 fn dot(left: [F64], right: [F64]) -> F64 {

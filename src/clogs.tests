@@ -138,10 +138,16 @@ fn misblamed(take state: State, start: Int, offset: Int, clog: Percent) -> Set<S
 test "a clog from a minute before a start to a few minutes after can be blamed on a clean pump" {
   expect misblamed(by_hand(1, sea: 6_861, rate: 242), start: 1_627, offset: -57, clog: 100).keys()
     == [1]
-  expect misblamed(by_hand(3, sea: 7_702, rate: 373), start: 1_094, offset: 85, clog: 39).keys()
+  expect misblamed(by_hand(3, sea: 7_784, rate: 394), start: 1_091, offset: 84, clog: 33).keys()
     == [3]
-  expect misblamed(by_hand(3, sea: 13_441, rate: 74), start: 1_686, offset: 214, clog: 100).keys()
+  expect misblamed(by_hand(3, sea: 13_725, rate: 140), start: 1_362, offset: 223, clog: 60).keys()
     == [3]
+}
+
+test "that late, it usually isn't" {
+  expect misblamed(by_hand(3, sea: 7_702, rate: 373), start: 1_094, offset: 85, clog: 39).is_empty()
+  expect misblamed(by_hand(3, sea: 13_441, rate: 74), start: 1_686, offset: 214, clog: 100)
+    .is_empty()
 }
 
 // The start is tried all through the minute that a reading takes.
