@@ -101,6 +101,56 @@ test "a clog that comes just as another pump starts is blamed on it, until they'
   expect state.clogged() == [true, false, false, false]
 }
 
+// ## Alarms and the numbers that callers are shown
+
+// Plays each pause and then its clog, a second at a time. An alarm or an all-clear has to be borne
+// out by the estimate that's shown then, to within the 1% that rounding two numbers can cost.
+fn expect_alarms_match_estimates(take state: State, clogs: [(Int, u8, Percent)]) {
+  for (seconds, target, clog) in clogs {
+    for _ in 0..seconds {
+      before = state.clogged()
+      state.apply(:advance(1))
+      for pump, shown in state.detector.estimates() {
+        if shown.is_clogged and not before[pump] { expect shown.clog - shown.margin >= 14 }
+        if before[pump] and not shown.is_clogged { expect shown.clog + shown.margin <= 11 }
+      }
+    }
+
+    state.apply(:set_clog(target, clog))
+  }
+}
+
+test "no alarm is raised for an estimate of 100% give or take 87" {
+  var state = State.new(usual_designs)
+  state.play([still_sea(8_431), :set_rain(:steady(188))], hours: 0)
+  clogs: List<(Int, u8, Percent)> = [
+    (1_299, 0, 100),
+    (716, 3, 100),
+    (620, 2, 100),
+    (552, 1, 100),
+    (860, 0, 30),
+  ]
+  expect_alarms_match_estimates(state, clogs)
+}
+
+test "no all-clear is given for an estimate of 0% give or take 27" {
+  var state = State.new([
+    Design { ..design(13_840, 454), starts_per_hour: 4 },
+    Design { ..design(15_212, 1_558), starts_per_hour: 5 },
+  ])
+
+  state.play([still_sea(5_836), :set_rain(:steady(97))], hours: 0)
+  clogs: List<(Int, u8, Percent)> = [
+    (1_287, 0, 100),
+    (712, 1, 60),
+    (363, 1, 100),
+    (412, 1, 0),
+    (223, 0, 0),
+    (527, 0, 30),
+  ]
+  expect_alarms_match_estimates(state, clogs)
+}
+
 // ## The limits that NOTES.md gives for a false alarm
 
 fn still_sea(level: Int) -> Command {
