@@ -33,8 +33,12 @@ pub fn Blame.new(pump_count: Size) -> Blame {
   blame
 }
 
-// Noise can take this a little below 0 or above 1.
-pub fn Blame.clog(self, pump: Size) -> F64 { @clogs[pump] }
+pub fn Blame.clog(self, pump: Size) -> F64 {
+  // **Estimates.** Alarms and replies both use this, so it's never a loss that a pump can't have.
+  claim not (result < 0.0 or result > 1.0)
+
+  @clogs[pump]
+}
 
 pub fn Blame.margin(self, pump: Size) -> F64 { margin_deviations * @covariance[pump][pump].sqrt() }
 

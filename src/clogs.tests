@@ -151,6 +151,21 @@ test "no all-clear is given for an estimate of 0% give or take 27" {
   expect_alarms_match_estimates(state, clogs)
 }
 
+test "alarms match the estimates that are shown, as clogs come and go" (seed: u32) {
+  set_time_limit(120s)
+  var rng = random.stream(seed, 0)
+  state = likely_station(edit rng)
+  clogs: List<(Int, u8, Percent)> = List.filled_by(
+    100,
+    _ => (
+      rng.between(60, 900),
+      u8(rng.below(state.station.pumps.size)),
+      [0, 0, 30, 60, 100][rng.below(5)],
+    ),
+  )
+  expect_alarms_match_estimates(state, clogs)
+}
+
 // ## The limits that NOTES.md gives for a false alarm
 
 fn still_sea(level: Int) -> Command {
