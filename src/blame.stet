@@ -19,7 +19,8 @@ pub data Reading {
 }
 
 pub type Blame {
-  clogs: List<F64>,  // The share of its flow that each pump is thought to have lost.
+  // The share of its flow that each pump is thought to have lost, which can stray outside 0 to 1.
+  clogs: List<F64>,
   covariance: List<List<F64>>,
 }
 
@@ -37,7 +38,7 @@ pub fn Blame.clog(self, pump: Size) -> F64 {
   // **Estimates.** Alarms and replies both use this, so it's never a loss that a pump can't have.
   claim not (result < 0.0 or result > 1.0)
 
-  @clogs[pump]
+  @clogs[pump].clamp(0.0, 1.0)
 }
 
 pub fn Blame.margin(self, pump: Size) -> F64 { margin_deviations * @covariance[pump][pump].sqrt() }
