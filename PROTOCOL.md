@@ -19,7 +19,7 @@ Requests and replies are frames of the same shape. All numbers are unsigned and 
 | 4 | A value is out of range. |
 | 5 | There's no such pump. Pumps are numbered from 0. |
 
-A refusal has no body, and changes nothing.
+A refusal has no body, and changes nothing. A request that's wrong in several ways gets the outcome for just one of them.
 
 A caller that opens with an HTTP request, a TLS handshake or a STUN message is closed with no reply, and not with outcome 1, so that a web page can't use its visitor's browser to work the pumps. It does get outcome 1 if too little of that has arrived to recognize it, or if it sent a proper frame first. No frame is judged until its first four bytes have arrived.
 

@@ -30,7 +30,7 @@ These hold for any pumps, rain, tide and settings, in every simulated second.
 
 **Water** (src/state.stet, src/weather.stet and src/pit.stet)
 - All the rain that has fallen is still on the streets, or was pumped, stored or overflowed, to the liter. At least a 600th of what's on the streets reaches the pit each second.
-- Inflow equals the water pumped, stored and overflowed. Only running pumps move water, and only a full pit overflows. Each spill is counted once, with all its seconds.
+- Inflow equals the water pumped, stored and overflowed. Only running pumps move water, and only a full pit overflows. Each unbroken run of overflowing seconds is counted as one spill.
 - The discharge is worked out for the pumps that run, against the sea that STATUS showed. The formula for it is only tested.
 
 **Commands** (src/state.stet). These begin once a request has been read, which is only tested.
@@ -40,11 +40,11 @@ These hold for any pumps, rain, tide and settings, in every simulated second.
 **What callers are told** (src/queries.stet, src/events.stet and src/clogs.stet). These stop at a reply's body. Picking the body for a request, and framing it, are only tested.
 - STATUS has the station's real numbers. TOTALS has its real liters, and those add up as they're sent.
 - Every start, stop and cut-out gives its event, and none is made up. No two different events have the same kind, pump and value. Keeping them in the log and writing them out are only tested.
-- A clog alarm is raised exactly when the estimate less its margin reaches 15%, and cleared exactly when the estimate plus its margin is under 10%. That the estimate is right is only tested.
+- A clog alarm is raised exactly when the estimate less its margin reaches 15%, and cleared exactly when the estimate plus its margin is under 10%. That's before they're rounded to whole percents. That the estimate is right, and that CLOGS shows those same numbers, are only tested.
 
 ## What's only tested
 - The combined flow, against a plain model in floating point.
-- The clog estimates, and the events for alarms, spills, settings and used-up starts. In generated storms, with a clog that's there from the beginning, no clean pump is reported. One can be if a clog comes or goes later. NOTES.md says when, and src/clogs.tests has examples.
+- The clog estimates, and the events for alarms, spills, settings and used-up starts. In generated storms and 36-hour runs of unequal pumps, with no clog or one that's there from the beginning, no clean pump is reported. One can be if a clog comes or goes later. NOTES.md says when, and src/clogs.tests has examples.
 - The shapes of the rain and the tide, the clock, and that commands for those and for clogs take effect.
 - Reading flags and requests, refusing malformed ones without changing anything, and closing connections.
 - The replies to PUMPS, LEVELS, EVENTS and CLOGS, and the spill counts in TOTALS.
