@@ -35,7 +35,7 @@ Times are simulated seconds since the server started. Levels are millimeters abo
 | `05` | EVENTS, whose body is the u64 number of the last event seen, or 0 | For each later event, up to 1,000: u64 number, u64 time, u8 kind, u8 pump or 255, u64 value |
 | `06` | CLOGS | For each pump: u8 percent of its flow that it seems to have lost, u8 margin of error, u8 1 if it's reported as clogged |
 
-A hold says why a stopped pump may not start: 0 is nothing, 1 is low water, and 2 is no starts left.
+A hold says why a stopped pump may not start: 0 is nothing, 1 is low water, 2 is no starts left, and 3 is tripped. If several apply, it's the first of 3, 1 and 2.
 
 Events are numbered from 1. The latest 100,000 are kept, so a gap in the numbers means that a caller fell further behind than that.
 
@@ -51,6 +51,10 @@ Events are numbered from 1. The latest 100,000 are kept, so a gap in the numbers
 | 8 | A caller set the levels. | 0 |
 | 9 | A pump has surely lost 15% of its flow, and is reported as clogged. | the estimate |
 | 10 | That pump has now surely lost less than 10%. | the estimate |
+| 11 | A pump tripped. | 0 |
+| 12 | A tripped pump was reset. | 0 |
+
+Within a second, 11 comes first, by pump number, and then the stops and starts.
 
 ## Controlling the station
 These replies have no body. A setting takes effect in the next simulated second.
@@ -59,6 +63,7 @@ These replies have no body. A setting takes effect in the next simulated second.
 |-|-|-|-|
 | `10` | SET_MODE | u8 pump; u8 mode | Mode 0 is automatic, 1 is on and 2 is off. A pump that's on runs whenever it safely can. |
 | `11` | SET_LEVELS | For each stage: u16 start level, u16 stop level | Replaces all the levels. |
+| `12` | RESET | u8 pump | Clears a trip at once, but doesn't cancel one that's waiting. On a pump that isn't tripped, it does nothing. |
 
 There are as many stages as pumps. The first says when one pump runs, the second when two do, and so on, whichever pumps those are. A stop level is below its start level, and a start level is no lower than the one before it and at most 5,000. The server starts with 2,000 and 1,000, and each further stage adds 400 and 300.
 
@@ -74,3 +79,6 @@ These replies have no body.
 | `24` | SHOWERS | u32 seed | A shower begins now and every six hours. Each lasts one to five hours and peaks at up to 60 mm an hour. The server starts with seed 1. |
 | `25` | SET_TIDE | u16 low; u16 high, from low to 20,000; u32 seconds until high water | The sea rises and falls every 12 h 25 min. The server starts with 5,000, 8,000 and three hours. |
 | `26` | SET_CLOG | u8 pump; u8 percent, to 100 | The pump loses that share of its flow, and 0 cleans it. No event gives this away. |
+| `27` | TRIP | u8 pump; u32 seconds until it trips | The pump stops then, and can't run until it's reset. This replaces any trip that's waiting for that pump. |
+
+A wait of 0 means the coming second. No reply or event shows a trip until its first second has passed.

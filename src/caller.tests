@@ -56,11 +56,17 @@ pub fn advance_hours(hours: Int) {
   for _ in 0..hours { advance(3_600) }
 }
 
+pub fn advance_to(time: Int) { advance(time - status().now) }
+
 pub fn set_rain(rate: Int) { order(0x22, [(2, rate)]) }
 
 pub fn start_storm(peak: Int, seconds: Int) { order(0x23, [(2, peak), (4, seconds)]) }
 
 pub fn hold_sea_at(level: Int) { order(0x25, [(2, level), (2, level), (4, 0)]) }
+
+pub fn trip(pump: Int, wait: Int) { order(0x27, [(1, pump), (4, wait)]) }
+
+pub fn reset(pump: Int) { order(0x12, [(1, pump)]) }
 
 pub data Status {
   now: Int,

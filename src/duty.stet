@@ -68,7 +68,7 @@ pub fn Change.calls_for(self, index: Size, pump: Pump) -> Bool {
 }
 
 fn is_available(pump: Pump, level: Level, now: Second) -> Bool {
-  pump.mode is :auto and not pump.is_running and pump.hold(level, now) is none
+  pump.mode is :auto and not pump.is_running and pump.will_run(is_on_duty: true, level, now)
 }
 
 fn next_to_start(pumps: [Pump], level: Level, now: Second) -> Size? {

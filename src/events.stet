@@ -18,6 +18,8 @@ pub type Event =
   | levels_set
   | clog_found(pump: Size, estimate: Percent)
   | clog_cleared(pump: Size, estimate: Percent)
+  | tripped(pump: Size)
+  | reset(pump: Size)
 
 // Returns what happened in one second, given the station on each side of it.
 pub fn between(before: Station, after: Station) -> List<Event> {
@@ -31,6 +33,10 @@ pub fn between(before: Station, after: Station) -> List<Event> {
   }
 
   var events = List<Event>()
+  for index, pump in after.pumps {
+    if pump.is_tripped and not before.pumps[index].is_tripped { events.push(:tripped(index)) }
+  }
+
   for index, pump in after.pumps {
     invariant every i in 0..after.pumps.size {
       events.has(:started(i))

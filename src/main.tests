@@ -2,8 +2,8 @@
 import tasks
 import server/scenarios { checkpoint, send_sigterm, wait, write_bytes }
 import ./caller {
-  advance, advance_hours, ask_rows, Event, events, frame, hold_sea_at, order, Pump, pumps, send,
-  set_mode, set_rain, stage_fields, start_storm, status, totals,
+  advance, advance_hours, advance_to, ask_rows, Event, events, frame, hold_sea_at, order, Pump,
+  pumps, reset, send, set_mode, set_rain, stage_fields, start_storm, status, totals, trip,
 }
 
 with scenarios
@@ -438,6 +438,87 @@ test "an alarm and an all-clear carry the estimate that CLOGS gave then" {
   })
 }
 
+// ## Trips
+
+// It's time 1,000, every pump is in automatic and has yet to start, and the pit stays full.
+fn with_full_pit(flags: Str = "", scenario: fn()) {
+  words = "--listen 127.0.0.1:8090 --speed 0 {flags}"
+  scenarios.run(main, settings: words.words().list(), () => {
+    count = pumps().size
+    for pump in 0..count { set_mode(pump, :off) }
+    set_rain(1_000)
+    advance(1_000)
+    for pump in 0..count { set_mode(pump, :auto) }
+    scenario()
+  })
+}
+
+// The time, kind, pump and value of each event from that time on, apart from modes being set.
+fn story(from: Int) -> List<(Int, Int, Int, Int)> {
+  events()
+    .filter(event => event.time >= from and event.kind != 7)
+    .map(event => (event.time, event.kind, event.pump, event.value))
+}
+
+fn started(time: Int, pump: Int) -> (Int, Int, Int, Int) { (time, 1, pump, 0) }
+fn stopped(time: Int, pump: Int) -> (Int, Int, Int, Int) { (time, 2, pump, 0) }
+fn tripped(time: Int, pump: Int) -> (Int, Int, Int, Int) { (time, 11, pump, 0) }
+fn was_reset(time: Int, pump: Int) -> (Int, Int, Int, Int) { (time, 12, pump, 0) }
+
+fn holds() -> List<Int> { pumps().map(pump => pump.hold) }
+
+test "a trip waits for its time, unless another replaces it, and a reset doesn't cancel it" {
+  with_full_pit(() => {
+    trip(0, wait: 0)
+    trip(1, wait: 20)
+    trip(1, wait: 50)
+    expect holds() == [0, 0, 0, 0] and story(from: 1_000).is_empty()
+
+    advance_to(1_010)
+    reset(1)
+    set_mode(0, :on)
+    advance_to(1_100)
+    expect holds() == [3, 3, 0, 0]
+    expect story(from: 1_000) == [
+      tripped(1_000, 0),
+      started(1_000, 1),
+      started(1_001, 2),
+      started(1_002, 3),
+      tripped(1_050, 1),
+      stopped(1_050, 1),
+    ]
+  })
+}
+
+test "a trip does nothing to a pump that's still tripped, but trips one that was reset in time" {
+  with_full_pit("--pump 12000 850 6", () => {
+    trip(0, wait: 0)
+    advance_to(1_010)
+    trip(0, wait: 5)
+    advance_to(1_020)
+    reset(0)
+    expect holds() == [0] and story(from: 1_001) == [was_reset(1_020, 0)]
+
+    advance_to(1_030)
+    trip(0, wait: 0)
+    advance_to(1_040)
+    trip(0, wait: 20)
+    reset(0)
+    advance_to(1_100)
+    expect pumps()[0].starts_left == 4
+    expect story(from: 1_020) == [
+      was_reset(1_020, 0),
+      started(1_020, 0),
+      tripped(1_030, 0),
+      stopped(1_030, 0),
+      was_reset(1_040, 0),
+      started(1_040, 0),
+      tripped(1_060, 0),
+      stopped(1_060, 0),
+    ]
+  })
+}
+
 // ## The largest station
 
 test "eight pumps and two days of the heaviest rain are reported in full" {
@@ -494,6 +575,10 @@ test "a value that's out of range is refused, and changes nothing" {
 
     for code in [0x10, 0x26] {
       for pump in [4, 8, 255] { expect send(code, [(1, pump), (1, 1)]) == frame(5) }
+    }
+
+    for pump in [4, 8, 255] {
+      expect send(0x12, [(1, pump)]) == frame(5) and send(0x27, [(1, pump), (4, 0)]) == frame(5)
     }
 
     expect send(0x11, stage_fields([(10, 5), (20, 5), (30, 5)])) == frame(3)

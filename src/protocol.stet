@@ -31,11 +31,13 @@ pub type Query = status | totals | pumps | levels | events(after: u64) | clogs
 pub type Command =
   | set_mode(pump: u8, mode: Mode)
   | set_levels(Stages)
+  | reset(pump: u8)
   | advance(AdvanceSeconds)
   | set_speed(Speed)
   | set_rain(Rain)
   | set_tide(Tide)
   | set_clog(pump: u8, clog: Percent)
+  | trip(pump: u8, wait: u32)
 
 // Other callers wait while time is advanced, so one request covers an hour at most.
 pub type AdvanceSeconds = Int where 0 <= it <= 3_600
@@ -66,6 +68,7 @@ fn read_request(code: u8, edit fields: Cursor) -> Request {
     0x06 => :query(:clogs)
     0x10 => :command(:set_mode(fields.u8(), valid(Mode.all.get(fields.u8()))))
     0x11 => :command(:set_levels(read_stages(edit fields)))
+    0x12 => :command(:reset(fields.u8()))
     0x20 => :command(:advance(valid(AdvanceSeconds.of(fields.be16()))))
     0x21 => :command(:set_speed(valid(Speed.of(fields.be16()))))
     0x22 => :command(:set_rain(:steady(valid(RainRate.of(fields.be16())))))
@@ -73,6 +76,7 @@ fn read_request(code: u8, edit fields: Cursor) -> Request {
     0x24 => :command(:set_rain(:showers(fields.be32())))
     0x25 => :command(:set_tide(read_tide(edit fields)))
     0x26 => :command(:set_clog(fields.u8(), valid(Percent.of(fields.u8()))))
+    0x27 => :command(:trip(fields.u8(), fields.be32()))
     else => fail Refusal.unknown_request
   }
 }

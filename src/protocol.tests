@@ -38,6 +38,7 @@ fn layout(request: Request) -> (u8, List<(Int, Int)>) {
     :command(:set_mode(pump, :off)) => (0x10, [(1, pump), (1, 2)])
     :command(:set_levels(stages)) =>
       (0x11, caller.stage_fields(stages.map(stage => (stage.start, stage.stop))))
+    :command(:reset(pump)) => (0x12, [(1, pump)])
     :command(:advance(seconds)) => (0x20, [(2, seconds)])
     :command(:set_speed(speed)) => (0x21, [(2, speed)])
     :command(:set_rain(:steady(rate))) => (0x22, [(2, rate)])
@@ -45,6 +46,7 @@ fn layout(request: Request) -> (u8, List<(Int, Int)>) {
     :command(:set_rain(:showers(seed))) => (0x24, [(4, seed)])
     :command(:set_tide(tide)) => (0x25, [(2, tide.low), (2, tide.high), (4, tide.seconds_to_high)])
     :command(:set_clog(pump, clog)) => (0x26, [(1, pump), (1, clog)])
+    :command(:trip(pump, wait)) => (0x27, [(1, pump), (4, wait)])
   }
 }
 
@@ -77,6 +79,8 @@ test "so is one with values at the ends of their ranges" {
     :set_tide(Tide { low: 0, high: 20_000, seconds_to_high: most }),
     :set_tide(Tide { low: 20_000, high: 20_000, seconds_to_high: 0 }),
     :set_clog(255, 100),
+    :trip(255, most),
+    :reset(255),
   ]
   for command in commands { expect_reads_back(:command(command)) }
   expect_reads_back(:query(:events(u64.max_value())))
@@ -84,7 +88,7 @@ test "so is one with values at the ends of their ranges" {
 
 test "every other code is unknown" {
   for code in 0..256 {
-    if not (code is 0x01..=0x06 | 0x10 | 0x11 | 0x20..=0x26) {
+    if not (code is 0x01..=0x06 | 0x10..=0x12 | 0x20..=0x27) {
       expect parse_request(u8(code), []) fails :unknown_request
     }
   }

@@ -1,4 +1,4 @@
-// One pump, and the two interlocks that protect it in every mode: low water and too many starts.
+// One pump, and the interlocks that hold it in every mode: a trip, low water and too many starts.
 import ./hydraulics { Curve, Impeller, Percent }
 import ./pit { Level }
 import ./starts { StartLog, StartsPerHour }
@@ -16,7 +16,7 @@ pub data Design { curve: Curve, starts_per_hour: StartsPerHour }
 pub type Mode = auto | on | off
 
 // Why a pump may not start.
-pub type Hold = low_water | no_starts_left
+pub type Hold = tripped | low_water | no_starts_left
 
 pub type Pump {
   pub readonly impeller: Impeller,
@@ -24,6 +24,8 @@ pub type Pump {
   pub mode: Mode = :auto,
   pub readonly is_running: Bool = false,
   pub readonly running_seconds: Size = 0,
+  pub readonly is_tripped: Bool = false,
+  pub trips_at: Second? = none,  // The trip that's waiting, which callers aren't shown.
 }
 
 pub fn is_low_water(level: Level) -> Bool { level < cutout_level }
@@ -34,8 +36,13 @@ pub fn Pump.new(design: Design) -> Pump {
 
 pub fn Pump.set_clog(edit self, clog: Percent) { @impeller.clog = clog }
 
+pub fn Pump.reset(edit self) { @is_tripped = false }
+
+fn Pump.will_be_tripped(self, now: Second) -> Bool { @is_tripped or @trips_at == now }
+
 pub fn Pump.hold(self, level: Level, now: Second) -> Hold? {
   if @is_running { return none }
+  if @is_tripped { return :tripped }
   if level < restart_level { return :low_water }
   if not @starts.has_room(now) { return :no_starts_left }
   none
@@ -49,7 +56,7 @@ pub fn Pump.will_run(self, is_on_duty: Bool, level: Level, now: Second) -> Bool 
     :off => false
   }
 
-  is_wanted and not is_low_water(level) and @hold(level, now) is none
+  is_wanted and not @will_be_tripped(now) and not is_low_water(level) and @hold(level, now) is none
 }
 
 // Starts or stops as `will_run` says, and lets one second pass.
@@ -60,4 +67,7 @@ pub fn Pump.tick(edit self, is_on_duty: Bool, level: Level, now: Second) {
   if will_run and not @is_running { @starts.record(now) }
   @is_running = will_run
   if will_run { @running_seconds += 1 }
+
+  @is_tripped = @will_be_tripped(now)
+  if @trips_at == now { @trips_at = none }
 }

@@ -73,6 +73,7 @@ fn pumps(station: Station) -> List<u8> {
       none => 0
       some(:low_water) => 1
       some(:no_starts_left) => 2
+      some(:tripped) => 3
     })
 
     body.push(u8(pump.starts.left(station.now)))
@@ -119,6 +120,8 @@ fn event_fields(event: Event) -> (u8, Int, Int) {
     :levels_set => (8, no_pump, 0)
     :clog_found(pump, estimate) => (9, pump, estimate)
     :clog_cleared(pump, estimate) => (10, pump, estimate)
+    :tripped(pump) => (11, pump, 0)
+    :reset(pump) => (12, pump, 0)
   }
 }
 

@@ -44,7 +44,8 @@ pub fn State.apply(edit self, command: Command) {
 
   // It's only refused if it doesn't fit this station's pumps.
   claim fails == match command {
-    :set_mode(pump, _) | :set_clog(pump, _) => pump >= old @station.pumps.size
+    :set_mode(pump, _) | :set_clog(pump, _) | :trip(pump, _) | :reset(pump) =>
+      pump >= old @station.pumps.size
     :set_levels(stages) => stages.size != old @station.pumps.size
     else => false
   }
@@ -77,11 +78,16 @@ pub fn State.apply(edit self, command: Command) {
       @station.set_stages(stages)
       @log.add(@station.now, :levels_set)
     }
+    :reset(pump) => if @station.pumps[@pump_index(pump)].is_tripped {
+      @station.reset(pump)
+      @log.add(@station.now, :reset(pump))
+    }
     :advance(seconds) => @advance(seconds)
     :set_speed(speed) => @pace.speed = speed
     :set_rain(rain) => @weather.set_rain(rain)
     :set_tide(tide) => @weather.set_tide(tide)
     :set_clog(pump, clog) => @station.set_clog(@pump_index(pump), clog)
+    :trip(pump, wait) => @station.stage_trip(@pump_index(pump), wait)
   }
 }
 

@@ -88,6 +88,18 @@ pub fn Station.set_clog(edit self, index: Size, clog: Percent) {
   @pumps[index].set_clog(clog)
 }
 
+pub fn Station.stage_trip(edit self, index: Size, wait: u32) {
+  require index < @pumps.size
+
+  @pumps[index].trips_at = @now + wait
+}
+
+pub fn Station.reset(edit self, index: Size) {
+  require index < @pumps.size
+
+  @pumps[index].reset()
+}
+
 pub fn Station.set_stages(edit self, stages: Stages) {
   require stages.size == @pumps.size
 

@@ -149,3 +149,24 @@ test "levels that are too close use up every pump's starts, and then the pit ove
   expect station.pit.is_spilling
   expect station.starts_during(600, 400).size > 0 and not station.pit.is_spilling
 }
+
+// ## Trips
+
+test "a pump that trips is replaced just as one that's switched off is" {
+  // One pump runs, and the water is now above its start level, or below.
+  inflow = each(700, 300)
+  var tripped = filled_to(2_000)
+  tripped.run(60, inflow)
+  var switched_off = copy tripped
+  tripped.stage_trip(0, wait: 0)
+  switched_off.set_mode(0, :off)
+
+  for second in 0..3_600 {
+    tripped.run(1, inflow)
+    switched_off.run(1, inflow)
+    expect tripped.running() == switched_off.running()
+    if second == 0 {
+      expect tripped.running() == if inflow == 700 { [1] } else { [] }
+    }
+  }
+}
