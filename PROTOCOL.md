@@ -34,8 +34,9 @@ Times are simulated seconds since the server started. Levels are millimeters abo
 | `04` | LEVELS | For each stage: u16 start level, u16 stop level |
 | `05` | EVENTS, whose body is the u64 number of the last event seen, or 0 | For each later event, up to 1,000: u64 number, u64 time, u8 kind, u8 pump or 255, u64 value |
 | `06` | CLOGS | For each pump: u8 percent of its flow that it seems to have lost, u8 margin of error, u8 1 if it's reported as clogged |
+| `07` | POWER | u8 supply (0 mains, 1 none, 2 generator), u8 pumps that the generator carries, or 0 while it isn't supplying |
 
-A hold says why a stopped pump may not start: 0 is nothing, 1 is low water, 2 is no starts left, and 3 is tripped. If several apply, it's the first of 3, 1 and 2.
+A hold says why a stopped pump may not start: 0 is nothing, 1 is low water, 2 is no starts left, 3 is tripped, and 4 is waiting for power. If several apply, it's the first of 3, 4, 1 and 2.
 
 Events are numbered from 1. The latest 100,000 are kept, so a gap in the numbers means that a caller fell further behind than that.
 
@@ -53,8 +54,9 @@ Events are numbered from 1. The latest 100,000 are kept, so a gap in the numbers
 | 10 | That pump has now surely lost less than 10%. | the estimate |
 | 11 | A pump tripped. | 0 |
 | 12 | A tripped pump was reset. | 0 |
+| 13 | The supply changed. | the new supply |
 
-Within a second, 11 comes first, by pump number, and then the stops and starts.
+Within a second, 13 comes first, then 11 by pump number, and then the stops and starts.
 
 ## Controlling the station
 These replies have no body. A setting takes effect in the next simulated second.
@@ -80,5 +82,6 @@ These replies have no body.
 | `25` | SET_TIDE | u16 low; u16 high, from low to 20,000; u32 seconds until high water | The sea rises and falls every 12 h 25 min. The server starts with 5,000, 8,000 and three hours. |
 | `26` | SET_CLOG | u8 pump; u8 percent, to 100 | The pump loses that share of its flow, and 0 cleans it. No event gives this away. |
 | `27` | TRIP | u8 pump; u32 seconds until it trips | The pump stops then, and can't run until it's reset. This replaces any trip that's waiting for that pump. |
+| `28` | POWER_CUT | u32 seconds until the mains fail; u32 seconds that they stay off; u8 pumps that the generator carries, to 8, or 0 for no generator; u16 its delay in seconds, from 1 | Every pump stops then, and the generator takes over after its delay. This replaces the last cut, so a length of 0 cancels one. |
 
-A wait of 0 means the coming second. No reply or event shows a trip until its first second has passed.
+A wait of 0 means the coming second. No reply or event shows a trip or a change of supply until its first second has passed.

@@ -68,6 +68,13 @@ pub fn trip(pump: Int, wait: Int) { order(0x27, [(1, pump), (4, wait)]) }
 
 pub fn reset(pump: Int) { order(0x12, [(1, pump)]) }
 
+pub fn cut_power(wait: Int, seconds: Int, carries: Int, delay: Int) {
+  order(0x28, [(4, wait), (4, seconds), (1, carries), (2, delay)])
+}
+
+// The supply, and the pumps that the generator carries.
+pub fn power() -> List<Int> { ask(0x07, [1, 1]) }
+
 pub data Status {
   now: Int,
   level: Int,

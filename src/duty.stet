@@ -21,7 +21,7 @@ pub fn usual_stages(count: Size) -> Stages {
   List.filled_by(count, index => Stage { start: 2_000 + 400 * index, stop: 1_000 + 300 * index })
 }
 
-pub fn decide(pumps: [Pump], stages: Stages, level: Level, now: Second) -> Change {
+pub fn decide(pumps: [Pump], has_power: Bool, stages: Stages, level: Level, now: Second) -> Change {
   require stages.size == pumps.size
   proved require every pump in pumps { rules.is_up_to_date(pump, now) }
   claim every i in 0..pumps.size {
@@ -49,7 +49,7 @@ pub fn decide(pumps: [Pump], stages: Stages, level: Level, now: Second) -> Chang
   }
 
   // Pumps that are on by hand count too, since they move the same water.
-  running = pumps.count(pump => pump.will_run(pump.is_running, level, now))
+  running = pumps.count(pump => pump.will_run(pump.is_running, has_power, level, now))
   prove running == rules.in_service(pumps, level, now)
   if running < stages.size and level >= stages[running].start {
     return :start(next_to_start(pumps, level, now) else return :keep)
@@ -68,7 +68,9 @@ pub fn Change.calls_for(self, index: Size, pump: Pump) -> Bool {
 }
 
 fn is_available(pump: Pump, level: Level, now: Second) -> Bool {
-  pump.mode is :auto and not pump.is_running and pump.will_run(is_on_duty: true, level, now)
+  pump.mode is :auto
+    and not pump.is_running
+    and pump.will_run(is_on_duty: true, has_power: true, level, now)
 }
 
 fn next_to_start(pumps: [Pump], level: Level, now: Second) -> Size? {

@@ -1,6 +1,7 @@
 // What has happened at the station, in a numbered log that each caller reads at its own pace.
 import shared_state { Queue, Visitor }
 import ./hydraulics { Percent }
+import ./power { Source }
 import ./pump { Mode, is_low_water }
 import ./station { Station }
 import ./weather { Second }
@@ -20,6 +21,7 @@ pub type Event =
   | clog_cleared(pump: Size, estimate: Percent)
   | tripped(pump: Size)
   | reset(pump: Size)
+  | supply_changed(Source)
 
 // Returns what happened in one second, given the station on each side of it.
 pub fn between(before: Station, after: Station) -> List<Event> {
@@ -33,6 +35,9 @@ pub fn between(before: Station, after: Station) -> List<Event> {
   }
 
   var events = List<Event>()
+  source = after.power.supply.source
+  if source != before.power.supply.source { events.push(:supply_changed(source)) }
+
   for index, pump in after.pumps {
     if pump.is_tripped and not before.pumps[index].is_tripped { events.push(:tripped(index)) }
   }

@@ -2,8 +2,9 @@
 import tasks
 import server/scenarios { checkpoint, send_sigterm, wait, write_bytes }
 import ./caller {
-  advance, advance_hours, advance_to, ask_rows, Event, events, frame, hold_sea_at, order, Pump,
-  pumps, reset, send, set_mode, set_rain, stage_fields, start_storm, status, totals, trip,
+  advance, advance_hours, advance_to, ask_rows, cut_power, Event, events, frame, hold_sea_at, order,
+  power, Pump, pumps, reset, send, set_mode, set_rain, stage_fields, start_storm, status, totals,
+  trip,
 }
 
 with scenarios
@@ -519,6 +520,75 @@ test "a trip does nothing to a pump that's still tripped, but trips one that was
   })
 }
 
+// ## Power cuts
+
+fn supply(time: Int, code: Int) -> (Int, Int, Int, Int) { (time, 13, 255, code) }
+
+test "a cut stops every pump, and they keep their modes and start as usual when it ends" {
+  with_full_pit(() => {
+    set_mode(2, :on)
+    set_mode(3, :on)
+    advance_to(1_100)
+    cut_power(0, 60, carries: 0, delay: 1)
+    trip(3, wait: 0)
+    trip(1, wait: 0)
+    expect power() == [0, 0] and holds() == [0, 0, 0, 0]
+
+    advance_to(1_150)
+    reset(3)
+    advance_to(1_160)
+    expect power() == [1, 0] and holds() == [4, 3, 4, 4]
+    expect status().discharge == 0 and status().inflow > 4_000
+
+    advance_to(1_200)
+    expect power() == [0, 0] and holds() == [0, 3, 0, 0]
+    expect story(from: 1_100) == [
+      supply(1_100, 1),
+      tripped(1_100, 1),
+      tripped(1_100, 3),
+      stopped(1_100, 0),
+      stopped(1_100, 1),
+      stopped(1_100, 2),
+      stopped(1_100, 3),
+      was_reset(1_150, 3),
+      supply(1_160, 0),
+      started(1_160, 0),
+      started(1_160, 2),
+      started(1_160, 3),
+    ]
+  })
+}
+
+test "restarts after a cut use up a pump's starts, though the pit is spilling" {
+  with_full_pit("--pump 12000 850 2", () => {
+    set_mode(0, :on)
+    cut_power(100, 10, carries: 0, delay: 1)
+    advance_to(1_200)
+    cut_power(0, 100, carries: 1, delay: 20)
+    advance_to(1_210)
+    expect holds() == [4]
+
+    advance_to(1_250)
+    expect power() == [2, 1]
+
+    advance_to(4_700)
+    expect story(from: 1_000) == [
+      started(1_000, 0),
+      supply(1_100, 1),
+      stopped(1_100, 0),
+      supply(1_110, 0),
+      started(1_110, 0),
+      (1_110, 4, 0, 0),
+      supply(1_200, 1),
+      stopped(1_200, 0),
+      supply(1_220, 2),
+      supply(1_300, 0),
+      started(4_600, 0),
+      (4_600, 4, 0, 0),
+    ]
+  })
+}
+
 // ## The largest station
 
 test "eight pumps and two days of the heaviest rain are reported in full" {
@@ -550,7 +620,7 @@ test "eight pumps and two days of the heaviest rain are reported in full" {
 // ## Refusals
 
 fn everything() -> List<List<u8>> {
-  [0x01, 0x02, 0x03, 0x04, 0x06].map(code => send(code)) + [send(0x05, [(8, 0)])]
+  [0x01, 0x02, 0x03, 0x04, 0x06, 0x07].map(code => send(code)) + [send(0x05, [(8, 0)])]
 }
 
 test "a value that's out of range is refused, and changes nothing" {
@@ -570,6 +640,8 @@ test "a value that's out of range is refused, and changes nothing" {
       (0x25, [(2, 7_001), (2, 7_000), (4, 0)]),
       (0x25, [(2, 0), (2, 20_001), (4, 0)]),
       (0x26, [(1, 0), (1, 101)]),
+      (0x28, [(4, 0), (4, 60), (1, 9), (2, 30)]),
+      (0x28, [(4, 0), (4, 60), (1, 2), (2, 0)]),
     ]
     for (code, fields) in requests { expect send(code, fields) == frame(4) }
 

@@ -4,6 +4,7 @@ import ./duty { Stage, Stages }
 import ./hydraulics { Percent }
 import ./pace { Speed }
 import ./pit { Level }
+import ./power { Capacity, Cut, Delay }
 import ./pump { Mode }
 import ./weather { Rain, RainRate, SeaLevel, Storm, StormSeconds, Tide }
 
@@ -26,7 +27,7 @@ pub table Refusal | code: u8 | ends_connection: Bool {
 
 pub type Request = query(Query) | command(Command)
 
-pub type Query = status | totals | pumps | levels | events(after: u64) | clogs
+pub type Query = status | totals | pumps | levels | events(after: u64) | clogs | power
 
 pub type Command =
   | set_mode(pump: u8, mode: Mode)
@@ -38,6 +39,7 @@ pub type Command =
   | set_tide(Tide)
   | set_clog(pump: u8, clog: Percent)
   | trip(pump: u8, wait: u32)
+  | power_cut(Cut)
 
 // Other callers wait while time is advanced, so one request covers an hour at most.
 pub type AdvanceSeconds = Int where 0 <= it <= 3_600
@@ -66,6 +68,7 @@ fn read_request(code: u8, edit fields: Cursor) -> Request {
     0x04 => :query(:levels)
     0x05 => :query(:events(fields.be64()))
     0x06 => :query(:clogs)
+    0x07 => :query(:power)
     0x10 => :command(:set_mode(fields.u8(), valid(Mode.all.get(fields.u8()))))
     0x11 => :command(:set_levels(read_stages(edit fields)))
     0x12 => :command(:reset(fields.u8()))
@@ -77,6 +80,7 @@ fn read_request(code: u8, edit fields: Cursor) -> Request {
     0x25 => :command(:set_tide(read_tide(edit fields)))
     0x26 => :command(:set_clog(fields.u8(), valid(Percent.of(fields.u8()))))
     0x27 => :command(:trip(fields.u8(), fields.be32()))
+    0x28 => :command(:power_cut(read_cut(edit fields)))
     else => fail Refusal.unknown_request
   }
 }
@@ -105,6 +109,13 @@ fn read_tide(edit fields: Cursor) -> Tide {
   high = valid(SeaLevel.of(fields.be16()))
   if low > high { fail Refusal.bad_value }
   Tide { low, high, seconds_to_high: fields.be32() }
+}
+
+fn read_cut(edit fields: Cursor) -> Cut {
+  wait = fields.be32()
+  seconds = fields.be32()
+  capacity = valid(Capacity.of(fields.u8()))
+  Cut { wait, seconds, capacity, delay: valid(Delay.of(fields.be16())) }
 }
 
 pub fn ok_frame(body: [u8]) -> List<u8> { frame(ok_code, body) }

@@ -3,7 +3,7 @@ import ./state { State }
 import ./queries
 import ./station { usual_designs }
 
-type Code = u8 where it <= 0x27
+type Code = u8 where it <= 0x29
 type Body = List<u8> where it.size <= 16
 
 test "any request is carried out or refused, and none panics" (requests: [(Code, Body)]) {
@@ -33,6 +33,7 @@ fn layout(request: Request) -> (u8, List<(Int, Int)>) {
     :query(:levels) => (0x04, [])
     :query(:events(after)) => (0x05, [(4, Int(after >> 32)), (4, Int(after & 0xFFFF_FFFF))])
     :query(:clogs) => (0x06, [])
+    :query(:power) => (0x07, [])
     :command(:set_mode(pump, :auto)) => (0x10, [(1, pump), (1, 0)])
     :command(:set_mode(pump, :on)) => (0x10, [(1, pump), (1, 1)])
     :command(:set_mode(pump, :off)) => (0x10, [(1, pump), (1, 2)])
@@ -47,6 +48,8 @@ fn layout(request: Request) -> (u8, List<(Int, Int)>) {
     :command(:set_tide(tide)) => (0x25, [(2, tide.low), (2, tide.high), (4, tide.seconds_to_high)])
     :command(:set_clog(pump, clog)) => (0x26, [(1, pump), (1, clog)])
     :command(:trip(pump, wait)) => (0x27, [(1, pump), (4, wait)])
+    :command(:power_cut(cut)) =>
+      (0x28, [(4, cut.wait), (4, cut.seconds), (1, cut.capacity), (2, cut.delay)])
   }
 }
 
@@ -81,6 +84,8 @@ test "so is one with values at the ends of their ranges" {
     :set_clog(255, 100),
     :trip(255, most),
     :reset(255),
+    :power_cut(Cut { wait: 0, seconds: 0, capacity: 0, delay: 1 }),
+    :power_cut(Cut { wait: most, seconds: most, capacity: 8, delay: 65_535 }),
   ]
   for command in commands { expect_reads_back(:command(command)) }
   expect_reads_back(:query(:events(u64.max_value())))
@@ -88,7 +93,7 @@ test "so is one with values at the ends of their ranges" {
 
 test "every other code is unknown" {
   for code in 0..256 {
-    if not (code is 0x01..=0x06 | 0x10..=0x12 | 0x20..=0x27) {
+    if not (code is 0x01..=0x07 | 0x10..=0x12 | 0x20..=0x28) {
       expect parse_request(u8(code), []) fails :unknown_request
     }
   }

@@ -1,4 +1,4 @@
-// One pump, and the interlocks that hold it in every mode: a trip, low water and too many starts.
+// One pump, and what holds it in every mode: a trip, no power, low water and too many starts.
 import ./hydraulics { Curve, Impeller, Percent }
 import ./pit { Level }
 import ./starts { StartLog, StartsPerHour }
@@ -16,7 +16,7 @@ pub data Design { curve: Curve, starts_per_hour: StartsPerHour }
 pub type Mode = auto | on | off
 
 // Why a pump may not start.
-pub type Hold = tripped | low_water | no_starts_left
+pub type Hold = tripped | no_power | low_water | no_starts_left
 
 pub type Pump {
   pub readonly impeller: Impeller,
@@ -40,30 +40,35 @@ pub fn Pump.reset(edit self) { @is_tripped = false }
 
 fn Pump.will_be_tripped(self, now: Second) -> Bool { @is_tripped or @trips_at == now }
 
-pub fn Pump.hold(self, level: Level, now: Second) -> Hold? {
+pub fn Pump.hold(self, has_power: Bool, level: Level, now: Second) -> Hold? {
   if @is_running { return none }
   if @is_tripped { return :tripped }
+  if not has_power { return :no_power }
   if level < restart_level { return :low_water }
   if not @starts.has_room(now) { return :no_starts_left }
   none
 }
 
 // Whether it will run in the coming second. `is_on_duty` is what automatic control wants of it.
-pub fn Pump.will_run(self, is_on_duty: Bool, level: Level, now: Second) -> Bool {
+pub fn Pump.will_run(self, is_on_duty: Bool, has_power: Bool, level: Level, now: Second) -> Bool {
   is_wanted = match @mode {
     :auto => is_on_duty
     :on => true
     :off => false
   }
 
-  is_wanted and not @will_be_tripped(now) and not is_low_water(level) and @hold(level, now) is none
+  is_wanted
+    and has_power
+    and not @will_be_tripped(now)
+    and not is_low_water(level)
+    and @hold(has_power, level, now) is none
 }
 
 // Starts or stops as `will_run` says, and lets one second pass.
-pub fn Pump.tick(edit self, is_on_duty: Bool, level: Level, now: Second) {
+pub fn Pump.tick(edit self, is_on_duty: Bool, has_power: Bool, level: Level, now: Second) {
   proved require every start in @starts.history { start <= now }
 
-  will_run = @will_run(is_on_duty, level, now)
+  will_run = @will_run(is_on_duty, has_power, level, now)
   if will_run and not @is_running { @starts.record(now) }
   @is_running = will_run
   if will_run { @running_seconds += 1 }

@@ -2,6 +2,7 @@
 import ./clogs { Detector }
 import ./events { Event, EventLog }
 import ./pit { Pit }
+import ./power { Supply }
 import ./protocol { Query }
 import ./state { State }
 import ./station { Station }
@@ -17,6 +18,7 @@ pub fn answer(state: State, query: Query) -> List<u8> {
     :levels => levels(state.station)
     :events(after) => page_of_events(state.log, after)
     :clogs => estimates(state.detector)
+    :power => power_supply(state.station.power.supply)
   }
 }
 
@@ -69,11 +71,12 @@ fn pumps(station: Station) -> List<u8> {
   for pump in station.pumps {
     body.push(u8(Int(pump.mode)))
     body.push(if pump.is_running { 1 } else { 0 })
-    body.push(match pump.hold(station.pit.level(), station.now) {
+    body.push(match station.hold(pump) {
       none => 0
       some(:low_water) => 1
       some(:no_starts_left) => 2
       some(:tripped) => 3
+      some(:no_power) => 4
     })
 
     body.push(u8(pump.starts.left(station.now)))
@@ -122,6 +125,7 @@ fn event_fields(event: Event) -> (u8, Int, Int) {
     :clog_cleared(pump, estimate) => (10, pump, estimate)
     :tripped(pump) => (11, pump, 0)
     :reset(pump) => (12, pump, 0)
+    :supply_changed(source) => (13, no_pump, Int(source))
   }
 }
 
@@ -135,6 +139,8 @@ fn estimates(detector: Detector) -> List<u8> {
 
   body
 }
+
+fn power_supply(supply: Supply) -> List<u8> { [u8(Int(supply.source)), u8(supply.capacity)] }
 
 // A caller can't mistake one event for another: no two are sent as the same kind, pump and value.
 pub proof fn events_differ_on_the_wire(one: Event, other: Event) {

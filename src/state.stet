@@ -88,6 +88,7 @@ pub fn State.apply(edit self, command: Command) {
     :set_tide(tide) => @weather.set_tide(tide)
     :set_clog(pump, clog) => @station.set_clog(@pump_index(pump), clog)
     :trip(pump, wait) => @station.stage_trip(@pump_index(pump), wait)
+    :power_cut(cut) => @station.stage_cut(cut)
   }
 }
 

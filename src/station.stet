@@ -3,7 +3,8 @@
 import ./duty { Stages }
 import ./hydraulics { Curve, Flow, Impeller, max_pumps, Percent }
 import ./pit { Liters, Pit }
-import ./pump { Design, Mode, Pump }
+import ./power { Cut, Power }
+import ./pump { Design, Hold, Mode, Pump }
 import ./rules {
   has_start_left, is_available, is_in_service, is_next_to_start, is_next_to_stop, needs_one_fewer,
   needs_one_more,
@@ -20,6 +21,7 @@ pub type Station {
   pub readonly pit: Pit = Pit.new(),
   pub readonly pumps: List<Pump>,
   pub readonly stages: Stages,
+  pub readonly power: Power = Power.new(),
   pub readonly inflow: Liters = 0,   // In the latest second.
   pub readonly discharge: Flow = 0,  // In the latest second.
 } where 1 <= pumps.size <= max_pumps and stages.size == pumps.size
@@ -104,6 +106,13 @@ pub fn Station.set_stages(edit self, stages: Stages) {
   require stages.size == @pumps.size
 
   @stages = stages
+}
+
+pub fn Station.stage_cut(edit self, cut: Cut) { @power.stage(cut) }
+
+// Callers are shown this, so it goes by the latest second's supply and not the coming one's.
+pub fn Station.hold(self, pump: Pump) -> Hold? {
+  pump.hold(@power.supply.source is :mains, @pit.level(), @now)
 }
 
 // Lets one second pass.
@@ -207,7 +216,9 @@ pub fn Station.tick(edit self, inflow: Liters, sea: SeaLevel) {
   }
 
   level = @pit.level()
-  change = duty.decide(@pumps, @stages, level, @now)
+  @power.tick()
+  has_power = @power.supply.source is :mains
+  change = duty.decide(@pumps, has_power, @stages, level, @now)
   prove if any each in @pumps { is_available(each, @now) } {
     rules.in_service(@pumps, level, @now) < @pumps.size
   }
@@ -216,7 +227,10 @@ pub fn Station.tick(edit self, inflow: Liters, sea: SeaLevel) {
     rules.in_service(@pumps, level, @now) > 0
   }
 
-  for index, edit each in @pumps { each.tick(change.calls_for(index, each), level, @now) }
+  for index, edit each in @pumps {
+    each.tick(change.calls_for(index, each), has_power, level, @now)
+  }
+
   prove if change is :start(chosen) {
     is_available((old @pumps)[chosen], @now) and @pumps[chosen].is_running
   }
