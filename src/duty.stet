@@ -21,8 +21,9 @@ pub fn usual_stages(count: Size) -> Stages {
   List.filled_by(count, index => Stage { start: 2_000 + 400 * index, stop: 1_000 + 300 * index })
 }
 
-pub fn decide(pumps: [Pump], has_power: Bool, stages: Stages, level: Level, now: Second) -> Change {
-  require stages.size == pumps.size
+// `powered` says which pumps the supply would let run.
+pub fn decide(pumps: [Pump], powered: [Bool], stages: Stages, level: Level, now: Second) -> Change {
+  require stages.size == pumps.size and powered.size == pumps.size
   proved require every pump in pumps { rules.is_up_to_date(pump, now) }
   claim every i in 0..pumps.size {
     (result is :start(chosen) and chosen == i)
@@ -48,8 +49,9 @@ pub fn decide(pumps: [Pump], has_power: Bool, stages: Stages, level: Level, now:
     result is :stop(chosen) and chosen < pumps.size
   }
 
-  // Pumps that are on by hand count too, since they move the same water.
-  running = pumps.count(pump => pump.will_run(pump.is_running, has_power, level, now))
+  // Pumps that are on by hand count too, since they move the same water, but not while they wait.
+  running =
+    indexes(pumps).count(i => pumps[i].will_run(pumps[i].is_running, powered[i], level, now))
   prove running == rules.in_service(pumps, level, now)
   if running < stages.size and level >= stages[running].start {
     return :start(next_to_start(pumps, level, now) else return :keep)
@@ -94,6 +96,8 @@ fn next_to_stop(pumps: [Pump]) -> Size? {
     .max_by(index => pumps[index].running_seconds)
 }
 
+fn indexes(pumps: [Pump]) -> List<Size> { List.filled_by(pumps.size, index => Size(index)) }
+
 fn indexes_where(pumps: [Pump], matches: fn(Pump) -> Bool) -> List<Size> {
-  List.filled_by(pumps.size, index => Size(index)).filter(index => matches(pumps[index]))
+  indexes(pumps).filter(index => matches(pumps[index]))
 }

@@ -569,7 +569,7 @@ test "restarts after a cut use up a pump's starts, though the pit is spilling" {
     expect holds() == [4]
 
     advance_to(1_250)
-    expect power() == [2, 1]
+    expect power() == [2, 1] and holds() == [2]
 
     advance_to(4_700)
     expect story(from: 1_000) == [
@@ -586,6 +586,162 @@ test "restarts after a cut use up a pump's starts, though the pit is spilling" {
       started(4_600, 0),
       (4_600, 4, 0, 0),
     ]
+  })
+}
+
+// ## The generator
+
+// The mains are off from 1,100 to 1,700, and from 1,130 a generator carries two pumps.
+fn with_generator(scenario: fn()) {
+  with_full_pit(() => {
+    cut_power(100, 600, carries: 2, delay: 30)
+    scenario()
+  })
+}
+
+test "a generator starts the pumps that it carries ten seconds apart, and refusals don't upset it" {
+  has_refusals = each(false, true)
+  with_generator(() => {
+    advance_to(1_050)
+    if has_refusals {
+      expect send(0x27, [(1, 4), (4, 0)]) == frame(5) and send(0x12, [(1, 4)]) == frame(5)
+      expect send(0x28, [(4, 0), (4, 60), (1, 9), (2, 30)]) == frame(4)
+      expect send(0x28, [(4, 0), (4, 60), (1, 2), (2, 0)]) == frame(4)
+      expect send(0x07, [(1, 0)]) == frame(3)
+    }
+
+    shown: List<(Int, List<Int>, List<Int>)> = [
+      (1_100, [0, 0], [0, 0, 0, 0]),
+      (1_101, [1, 0], [4, 4, 4, 4]),
+      (1_130, [1, 0], [4, 4, 4, 4]),
+      (1_135, [2, 2], [4, 4, 4, 0]),
+      (1_139, [2, 2], [4, 4, 4, 0]),
+      (1_140, [2, 2], [0, 0, 0, 0]),
+      (1_200, [2, 2], [4, 4, 0, 0]),
+      (1_700, [2, 2], [4, 4, 0, 0]),
+      (1_701, [0, 0], [0, 0, 0, 0]),
+    ]
+    for (time, expected_power, expected_holds) in shown {
+      advance_to(time)
+      expect power() == expected_power and holds() == expected_holds
+    }
+
+    advance_to(1_800)
+    expect story(from: 1_000) == [
+      started(1_000, 0),
+      started(1_001, 1),
+      started(1_002, 2),
+      started(1_003, 3),
+      supply(1_100, 1),
+      stopped(1_100, 0),
+      stopped(1_100, 1),
+      stopped(1_100, 2),
+      stopped(1_100, 3),
+      supply(1_130, 2),
+      started(1_130, 3),
+      started(1_140, 2),
+      supply(1_700, 0),
+      started(1_700, 1),
+      started(1_701, 0),
+    ]
+  })
+}
+
+test "pumps that are on by hand go first, lowest number first" {
+  with_generator(() => {
+    advance_to(1_110)
+    set_mode(1, :on)
+    set_mode(0, :on)
+    advance_to(1_800)
+    expect story(from: 1_110) == [
+      supply(1_130, 2),
+      started(1_130, 0),
+      started(1_140, 1),
+      supply(1_700, 0),
+      started(1_700, 3),
+      started(1_701, 2),
+    ]
+  })
+}
+
+test "a trip frees a place on the generator, in the next second" {
+  with_generator(() => {
+    advance_to(1_200)
+    set_mode(0, :on)
+    advance_to(1_300)
+    expect holds()[0] == 4
+
+    trip(3, wait: 0)
+    advance_to(1_800)
+    expect holds()[3] == 3
+
+    reset(3)
+    expect story(from: 1_800) == [was_reset(1_800, 3)]
+
+    advance(100)
+    expect story(from: 1_200) == [
+      tripped(1_300, 3),
+      stopped(1_300, 3),
+      started(1_301, 0),
+      supply(1_700, 0),
+      started(1_700, 1),
+      was_reset(1_800, 3),
+      started(1_800, 3),
+    ]
+  })
+}
+
+test "a new cut replaces one that's under way" {
+  with_generator(() => {
+    advance_to(1_200)
+    cut_power(0, 100, carries: 1, delay: 5)
+    expect power() == [2, 2]
+
+    advance_to(1_800)
+    expect story(from: 1_200) == [
+      supply(1_200, 1),
+      stopped(1_200, 2),
+      stopped(1_200, 3),
+      supply(1_205, 2),
+      started(1_205, 1),
+      supply(1_300, 0),
+      started(1_300, 0),
+      started(1_301, 2),
+      started(1_302, 3),
+    ]
+  })
+}
+
+test "a cut of no length brings the mains back, and nothing stops" {
+  with_generator(() => {
+    advance_to(1_200)
+    cut_power(0, 0, carries: 0, delay: 1)
+    expect power() == [2, 2]
+
+    advance_to(1_800)
+    expect story(from: 1_200) == [supply(1_200, 0), started(1_200, 1), started(1_201, 0)]
+  })
+}
+
+// With `only: []` there are no faults, and just the order of the server's tasks changes.
+test "callers who switch pumps on at once can't overload the generator" {
+  with_generator(() => {
+    advance_to(1_125)
+    simulate(only: [], () => {
+      _ = tasks.map_index(4, pump => {
+        panel = "panel-{pump}"
+        expect send(0x27, [(1, pump), (4, 0)], panel) == frame(0)
+        expect send(0x20, [(2, 1)], panel) == frame(0)
+        expect send(0x10, [(1, pump), (1, 1)], panel) == frame(0)
+        expect send(0x12, [(1, pump)], panel) == frame(0)
+        expect send(0x20, [(2, 30)], panel) == frame(0)
+      })
+    })
+
+    advance(30)
+    starts = events().filter(event => event.kind == 1 and event.time > 1_100)
+    expect starts.size == 2 and starts[1].time - starts[0].time >= 10
+    expect holds().sorted() == [0, 0, 4, 4]
   })
 }
 

@@ -1,6 +1,11 @@
 // Where the pumps' power comes from: the mains, or in a power cut the standby generator or nowhere.
 import ./hydraulics { max_pumps }
+import ./pit { Level }
+import ./pump { Pump }
 import ./weather { Second }
+
+// On the generator, a pump starts at least this many seconds after any other has.
+const start_gap = 10
 
 pub type Capacity = Int where 0 <= it <= max_pumps  // How many pumps a generator carries.
 pub type Delay = Int where 1 <= it <= u16.max_value()
@@ -9,6 +14,29 @@ pub type Source = mains | nothing | generator
 
 // The capacity is 0 unless the generator is supplying.
 pub data Supply { source: Source, capacity: Capacity = 0 }
+
+// Whether it can take one more pump, given the pumps as they ran in the second before `now`.
+pub fn Supply.allows_start(self, pumps: [Pump], now: Second) -> Bool {
+  match @source {
+    :mains => true
+    :nothing => false
+    :generator => pumps.count(pump => pump.is_running) < @capacity
+      and not pumps.any(pump => pump.starts.has_start_after(now - start_gap))
+  }
+}
+
+// Says for each pump whether it has power in the coming second, should it want to run.
+pub fn Supply.share(self, pumps: [Pump], level: Level, now: Second) -> List<Bool> {
+  if @source is not :generator { return List.filled(pumps.size, @source is :mains) }
+  if not @allows_start(pumps, now) { return pumps.map(pump => pump.is_running) }
+
+  // If no pump takes this start by hand, it's left to automatic control, which starts one at most.
+  first_by_hand = pumps.find_where(pump => {
+    not pump.is_running and pump.will_run(is_on_duty: false, has_power: true, level, now)
+  }) else return List.filled(pumps.size, true)
+
+  List.filled_by(pumps.size, index => pumps[index].is_running or index == first_by_hand)
+}
 
 // The mains fail after `wait`, for `seconds`. A capacity of 0 means that there's no generator.
 pub data Cut { wait: u32, seconds: u32, capacity: Capacity, delay: Delay }

@@ -50,6 +50,12 @@ pub fn StartLog.left(self, now: Second) -> Int {
   @allowed - @recent.count(start => now - start < hour)
 }
 
+pub fn StartLog.has_start_after(self, time: Int) -> Bool {
+  claim result == any start in @history { start > time }
+
+  @recent.last() is some(latest) and latest > time
+}
+
 pub fn StartLog.record(edit self, now: Second) {
   proved require @has_room(now)
   proved require every start in @history { start <= now }

@@ -112,7 +112,7 @@ pub fn Station.stage_cut(edit self, cut: Cut) { @power.stage(cut) }
 
 // Callers are shown this, so it goes by the latest second's supply and not the coming one's.
 pub fn Station.hold(self, pump: Pump) -> Hold? {
-  pump.hold(@power.supply.source is :mains, @pit.level(), @now)
+  pump.hold(@power.supply.allows_start(@pumps, @now), @pit.level(), @now)
 }
 
 // Lets one second pass.
@@ -217,8 +217,8 @@ pub fn Station.tick(edit self, inflow: Liters, sea: SeaLevel) {
 
   level = @pit.level()
   @power.tick()
-  has_power = @power.supply.source is :mains
-  change = duty.decide(@pumps, has_power, @stages, level, @now)
+  powered = @power.supply.share(@pumps, level, @now)
+  change = duty.decide(@pumps, powered, @stages, level, @now)
   prove if any each in @pumps { is_available(each, @now) } {
     rules.in_service(@pumps, level, @now) < @pumps.size
   }
@@ -228,7 +228,7 @@ pub fn Station.tick(edit self, inflow: Liters, sea: SeaLevel) {
   }
 
   for index, edit each in @pumps {
-    each.tick(change.calls_for(index, each), has_power, level, @now)
+    each.tick(change.calls_for(index, each), powered[index], level, @now)
   }
 
   prove if change is :start(chosen) {

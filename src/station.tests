@@ -170,3 +170,39 @@ test "a pump that trips is replaced just as one that's switched off is" {
     }
   }
 }
+
+// ## The generator
+
+fn Station.go_on_generator(edit self, capacity: power.Capacity) {
+  @stage_cut(Cut { wait: 0, seconds: 9_999, capacity, delay: 1 })
+  @run(1, 0)
+}
+
+test "the generator's ten seconds count from a start on the mains too" {
+  var station = filled_to(2_100)
+  expect station.starts_during(1, 0) == [0]
+
+  station.go_on_generator(4)
+  expect station.starts_during(8, 0).is_empty() and station.starts_during(1, 0) == [1]
+}
+
+test "a pump that's waiting by hand doesn't fill a stage, so the automatic one runs on" {
+  var station = filled_to(2_000)
+  station.go_on_generator(1)
+  expect station.starts_during(1, 0) == [0]
+
+  station.set_mode(3, :on)
+  expect station.starts_during(1_000, 400).size == 1
+  expect station.pumps[0].running_seconds > 800 and station.running() == [3]
+}
+
+test "a pump that's on by hand but can't start doesn't keep the others from the generator" {
+  var station = filled_to(2_100, List.filled(4, Design { ..usual_designs[0], starts_per_hour: 1 }))
+  station.set_mode(0, :on)
+  expect station.starts_during(10, 0) == [0]
+
+  station.go_on_generator(1)
+  station.set_mode(1, :on)
+  station.stage_trip(1, wait: 0)
+  expect station.starts_during(1, 0) == [2]
+}
