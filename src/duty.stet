@@ -58,7 +58,7 @@ pub fn decide(pumps: [Pump], powered: [Bool], stages: Stages, level: Level, now:
   }
 
   if running > 0 and level <= stages[running - 1].stop {
-    return :stop(next_to_stop(pumps) else return :keep)
+    return :stop(next_to_stop(pumps, now) else return :keep)
   }
 
   :keep
@@ -86,14 +86,16 @@ fn next_to_start(pumps: [Pump], level: Level, now: Second) -> Size? {
     .min_by(index => pumps[index].running_seconds)
 }
 
-fn next_to_stop(pumps: [Pump]) -> Size? {
+fn next_to_stop(pumps: [Pump], now: Second) -> Size? {
   claim match result {
     some(index) => rules.is_next_to_stop(pumps, index)
     none => every pump in pumps { not (pump.mode is :auto and pump.is_running) }
   }
 
-  indexes_where(pumps, pump => pump.mode is :auto and pump.is_running)
-    .max_by(index => pumps[index].running_seconds)
+  indexes_where(
+    pumps,
+    pump => pump.mode is :auto and pump.is_running and not pump.will_be_tripped(now),
+  ).max_by(index => pumps[index].running_seconds)
 }
 
 fn indexes(pumps: [Pump]) -> List<Size> { List.filled_by(pumps.size, index => Size(index)) }

@@ -38,7 +38,7 @@ pub fn Pump.set_clog(edit self, clog: Percent) { @impeller.clog = clog }
 
 pub fn Pump.reset(edit self) { @is_tripped = false }
 
-fn Pump.will_be_tripped(self, now: Second) -> Bool { @is_tripped or @trips_at == now }
+pub fn Pump.will_be_tripped(self, now: Second) -> Bool { @is_tripped or @trips_at == now }
 
 pub fn Pump.hold(self, has_power: Bool, level: Level, now: Second) -> Hold? {
   if @is_running { return none }

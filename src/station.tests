@@ -171,6 +171,16 @@ test "a pump that trips is replaced just as one that's switched off is" {
   }
 }
 
+test "a pump that's tripping doesn't take the turn of one that the level should stop" {
+  var station = filled_to(3_000)
+  expect station.starts_during(3, 0) == [0, 1, 2]
+
+  station.set_stages(List.filled(4, duty.Stage { start: 4_000, stop: 3_500 }))
+  station.stage_trip(0, wait: 0)
+  station.run(1, 0)
+  expect station.running() == [2]
+}
+
 // ## The generator
 
 fn Station.go_on_generator(edit self, capacity: power.Capacity) {
