@@ -1,5 +1,6 @@
 // These tests play a whole station, and the detector sees it only through its gauges.
 import random
+import ./power { Cut }
 import ./protocol { Command }
 import ./pump { Design, Mode }
 import ./state { State }
@@ -403,4 +404,31 @@ test "however long pumps run, no loss is made up, and none moves to a clean pump
   clogged.play([], hours: 36)
   expect clogged.accused().all(pump => pump == 0)
   expect clogged.clogged()[0] == clogged.accused().has(0)
+}
+
+test "neither a cut nor a trip is taken for a clog, with clean pumps or beside a real one" (
+  seed: u32,
+) {
+  set_time_limit(120s)
+  var rng = random.stream(seed, 0)
+  var state = likely_station(edit rng)
+  clog = [0, 40][rng.below(2)]
+  state.apply(:set_clog(0, clog))
+
+  // These lengths fall on each side of the shortest and the longest time that's read.
+  lengths: List<u32> = [1, 9, 10, 11, 59, 60, 61, 300, 900]
+  for _ in 0..300 {
+    pump = u8(rng.below(state.station.pumps.size))
+    seconds = lengths[rng.below(lengths.size)]
+    state.apply(match rng.below(4) {
+      0 => :power_cut(Cut { wait: 0, seconds, capacity: rng.below(4), delay: rng.between(1, 15) })
+      1 => :trip(pump, seconds)
+      else => :reset(pump)
+    })
+
+    state.apply(:advance(lengths[rng.below(lengths.size)]))
+  }
+
+  expect state.accused().all(pump => pump == 0 and clog > 0)
+  expect clog > 0 or state.detector.estimates().all(each => each.clog == 0)
 }
