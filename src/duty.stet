@@ -1,6 +1,7 @@
 // Automatic control. The level decides how many pumps should run, and running hours decide which.
 import ./hydraulics { max_pumps }
 import ./pit { Level }
+import ./power { Supply }
 import ./pump { Pump }
 import ./rules
 import ./weather { Second }
@@ -21,9 +22,8 @@ pub fn usual_stages(count: Size) -> Stages {
   List.filled_by(count, index => Stage { start: 2_000 + 400 * index, stop: 1_000 + 300 * index })
 }
 
-// `powered` says which pumps the supply would let run.
-pub fn decide(pumps: [Pump], powered: [Bool], stages: Stages, level: Level, now: Second) -> Change {
-  require stages.size == pumps.size and powered.size == pumps.size
+pub fn decide(pumps: [Pump], supply: Supply, stages: Stages, level: Level, now: Second) -> Change {
+  require stages.size == pumps.size
   proved require every pump in pumps { rules.is_up_to_date(pump, now) }
   claim every i in 0..pumps.size {
     (result is :start(chosen) and chosen == i)
@@ -50,8 +50,12 @@ pub fn decide(pumps: [Pump], powered: [Bool], stages: Stages, level: Level, now:
   }
 
   // Pumps that are on by hand count too, since they move the same water, but not while they wait.
-  running =
-    indexes(pumps).count(i => pumps[i].will_run(pumps[i].is_running, powered[i], level, now))
+  share = supply.share(pumps, level, now)
+  var running = 0
+  for index, pump in pumps {
+    if pump.will_run(pump.is_running, share.covers(index, pump), level, now) { running += 1 }
+  }
+
   prove running == rules.in_service(pumps, level, now)
   if running < stages.size and level >= stages[running].start {
     return :start(next_to_start(pumps, level, now) else return :keep)
@@ -98,8 +102,6 @@ fn next_to_stop(pumps: [Pump], now: Second) -> Size? {
   ).max_by(index => pumps[index].running_seconds)
 }
 
-fn indexes(pumps: [Pump]) -> List<Size> { List.filled_by(pumps.size, index => Size(index)) }
-
 fn indexes_where(pumps: [Pump], matches: fn(Pump) -> Bool) -> List<Size> {
-  indexes(pumps).filter(index => matches(pumps[index]))
+  List.filled_by(pumps.size, index => Size(index)).filter(index => matches(pumps[index]))
 }

@@ -25,17 +25,29 @@ pub fn Supply.allows_start(self, pumps: [Pump], now: Second) -> Bool {
   }
 }
 
-// Says for each pump whether it has power in the coming second, should it want to run.
-pub fn Supply.share(self, pumps: [Pump], level: Level, now: Second) -> List<Bool> {
-  if @source is not :generator { return List.filled(pumps.size, @source is :mains) }
-  if not @allows_start(pumps, now) { return pumps.map(pump => pump.is_running) }
+// The pumps that have power in the coming second, should they want to run.
+pub type Share = all | nobody | running | running_and(Size)
+
+pub fn Share.covers(self, index: Size, pump: Pump) -> Bool {
+  match self {
+    :all => true
+    :nobody => false
+    :running => pump.is_running
+    :running_and(starter) => pump.is_running or index == starter
+  }
+}
+
+pub fn Supply.share(self, pumps: [Pump], level: Level, now: Second) -> Share {
+  if @source is :mains { return :all }
+  if @source is :nothing { return :nobody }
+  if not @allows_start(pumps, now) { return :running }
 
   // If no pump takes this start by hand, it's left to automatic control, which starts one at most.
   first_by_hand = pumps.find_where(pump => {
     not pump.is_running and pump.will_run(is_on_duty: false, has_power: true, level, now)
-  }) else return List.filled(pumps.size, true)
+  })
 
-  List.filled_by(pumps.size, index => pumps[index].is_running or index == first_by_hand)
+  if first_by_hand is some(index) { :running_and(index) } else { :all }
 }
 
 // The mains fail after `wait`, for `seconds`. A capacity of 0 means that there's no generator.

@@ -217,8 +217,8 @@ pub fn Station.tick(edit self, inflow: Liters, sea: SeaLevel) {
 
   level = @pit.level()
   @power.tick()
-  powered = @power.supply.share(@pumps, level, @now)
-  change = duty.decide(@pumps, powered, @stages, level, @now)
+  share = @power.supply.share(@pumps, level, @now)
+  change = duty.decide(@pumps, @power.supply, @stages, level, @now)
   prove if any each in @pumps { is_available(each, @now) } {
     rules.in_service(@pumps, level, @now) < @pumps.size
   }
@@ -228,7 +228,7 @@ pub fn Station.tick(edit self, inflow: Liters, sea: SeaLevel) {
   }
 
   for index, edit each in @pumps {
-    each.tick(change.calls_for(index, each), powered[index], level, @now)
+    each.tick(change.calls_for(index, each), share.covers(index, each), level, @now)
   }
 
   prove if change is :start(chosen) {
