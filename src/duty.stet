@@ -28,24 +28,25 @@ pub fn decide(pumps: [Pump], supply: Supply, stages: Stages, level: Level, now: 
   claim every i in 0..pumps.size {
     (result is :start(chosen) and chosen == i)
       == (level >= 900
-        and rules.needs_one_more(pumps, stages, level, now)
+        and rules.needs_one_more(pumps, supply, stages, level, now)
         and rules.is_next_to_start(pumps, i, now))
   }
 
   claim every i in 0..pumps.size {
     (result is :stop(chosen) and chosen == i)
-      == (rules.needs_one_fewer(pumps, stages, level, now) and rules.is_next_to_stop(pumps, i))
+      == (rules.needs_one_fewer(pumps, supply, stages, level, now)
+        and rules.is_next_to_stop(pumps, i, now))
   }
 
   // When the level calls for a change, some pump makes it if any can.
   claim if level >= 900
-      and rules.needs_one_more(pumps, stages, level, now)
+      and rules.needs_one_more(pumps, supply, stages, level, now)
       and any pump in pumps { rules.is_available(pump, now) } {
     result is :start(chosen) and chosen < pumps.size
   }
 
-  claim if rules.needs_one_fewer(pumps, stages, level, now)
-      and any pump in pumps { pump.mode is :auto and pump.is_running } {
+  claim if rules.needs_one_fewer(pumps, supply, stages, level, now)
+      and any pump in pumps { rules.is_on_duty(pump, now) } {
     result is :stop(chosen) and chosen < pumps.size
   }
 
@@ -53,10 +54,13 @@ pub fn decide(pumps: [Pump], supply: Supply, stages: Stages, level: Level, now: 
   share = supply.share(pumps, level, now)
   var running = 0
   for index, pump in pumps {
+    invariant running
+      == range_list(0, index).count(i => rules.fills_a_stage(pumps, i, supply, level, now))
+
     if pump.will_run(pump.is_running, share.covers(index, pump), level, now) { running += 1 }
   }
 
-  prove running == rules.in_service(pumps, level, now)
+  prove running == rules.in_service(pumps, supply, level, now)
   if running < stages.size and level >= stages[running].start {
     return :start(next_to_start(pumps, level, now) else return :keep)
   }
@@ -92,8 +96,8 @@ fn next_to_start(pumps: [Pump], level: Level, now: Second) -> Size? {
 
 fn next_to_stop(pumps: [Pump], now: Second) -> Size? {
   claim match result {
-    some(index) => rules.is_next_to_stop(pumps, index)
-    none => every pump in pumps { not (pump.mode is :auto and pump.is_running) }
+    some(index) => rules.is_next_to_stop(pumps, index, now)
+    none => every pump in pumps { not rules.is_on_duty(pump, now) }
   }
 
   indexes_where(

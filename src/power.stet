@@ -2,6 +2,7 @@
 import ./hydraulics { max_pumps }
 import ./pit { Level }
 import ./pump { Pump }
+import ./rules
 import ./weather { Second }
 
 // On the generator, a pump starts at least this many seconds after any other has.
@@ -17,6 +18,13 @@ pub data Supply { source: Source, capacity: Capacity = 0 }
 
 // Whether it can take one more pump, given the pumps as they ran in the second before `now`.
 pub fn Supply.allows_start(self, pumps: [Pump], now: Second) -> Bool {
+  claim result
+    == if @source is :generator {
+      rules.generator_has_room(pumps, @capacity, now)
+    } else {
+      @source is :mains
+    }
+
   match @source {
     :mains => true
     :nothing => false
@@ -38,6 +46,11 @@ pub fn Share.covers(self, index: Size, pump: Pump) -> Bool {
 }
 
 pub fn Supply.share(self, pumps: [Pump], level: Level, now: Second) -> Share {
+  proved require every pump in pumps { rules.is_up_to_date(pump, now) }
+  claim every i, pump in pumps {
+    result.covers(i, pump) == rules.has_power(pumps, i, self, level, now)
+  }
+
   if @source is :mains { return :all }
   if @source is :nothing { return :nobody }
   if not @allows_start(pumps, now) { return :running }
@@ -66,6 +79,10 @@ pub type Power {
   pub readonly cut: Cut = Cut { wait: 0, seconds: 0, capacity: 0, delay: 1 },
   pub readonly elapsed: Second = 0,
 }
+  // A generator always begins after a second with no supply, so it never inherits running pumps.
+  claim if @cut.supply(@elapsed).source is :generator {
+    @supply.source is :nothing or @supply == @cut.supply(@elapsed)
+  }
 
 pub fn Power.new() -> Power { Power {} }
 
@@ -76,6 +93,10 @@ pub fn Power.stage(edit self, cut: Cut) {
 
 // Moves on to the coming second's supply.
 pub fn Power.tick(edit self) {
+  claim @cut == old @cut
+    and @elapsed == old @elapsed + 1
+    and rules.follows(@supply, @cut, old @elapsed)
+
   @supply = @cut.supply(@elapsed)
   @elapsed += 1
 }

@@ -2,6 +2,7 @@
 // constant with the code that they judge, so that one slip can't change both.
 import ./duty { Stage }
 import ./hydraulics
+import ./power { Cut, Supply }
 import ./pump { Pump }
 import ./starts { starts_in_hour }
 
@@ -14,29 +15,92 @@ pub spec fn has_start_left(pump: Pump, now: Int) -> Bool {
   starts_in_hour(pump.starts.history, now - 3_599) < pump.starts.allowed
 }
 
-pub spec fn is_available(pump: Pump, now: Int) -> Bool {
-  pump.mode is :auto and not pump.is_running and has_start_left(pump, now)
+// Whether it's tripped in the coming second.
+pub spec fn is_tripped(pump: Pump, now: Int) -> Bool {
+  pump.is_tripped or (pump.trips_at is some(time) and time == now)
 }
 
-// Whether a pump runs in the coming second, if automatic control changes nothing.
+pub spec fn is_available(pump: Pump, now: Int) -> Bool {
+  pump.mode is :auto
+    and not pump.is_running
+    and not is_tripped(pump, now)
+    and has_start_left(pump, now)
+}
+
+// Whether a pump runs in the coming second, if it has power and automatic control changes nothing.
 pub spec fn is_in_service(pump: Pump, level: Int, now: Int) -> Bool {
-  if pump.is_running {
-    pump.mode is not :off and level >= 700
+  not is_tripped(pump, now)
+    and if pump.is_running {
+      pump.mode is not :off and level >= 700
+    } else {
+      pump.mode is :on and level >= 900 and has_start_left(pump, now)
+    }
+}
+
+// Whether that's the supply in the second that begins `elapsed` seconds after the cut was staged.
+pub spec fn follows(supply: Supply, cut: Cut, elapsed: Int) -> Bool {
+  if elapsed < cut.wait or elapsed >= Int(cut.wait) + cut.seconds {
+    supply.source is :mains and supply.capacity == 0
+  } else if cut.capacity > 0 and elapsed >= Int(cut.wait) + cut.delay {
+    supply.source is :generator and supply.capacity == cut.capacity
   } else {
-    pump.mode is :on and level >= 900 and has_start_left(pump, now)
+    supply.source is :nothing and supply.capacity == 0
   }
 }
 
-pub spec fn in_service(pumps: [Pump], level: Int, now: Int) -> Int {
-  pumps.count(pump => is_in_service(pump, level, now))
+pub spec fn running_count(pumps: [Pump]) -> Int { pumps.count(pump => pump.is_running) }
+
+pub spec fn generator_has_room(pumps: [Pump], capacity: Int, now: Int) -> Bool {
+  running_count(pumps) < capacity and every pump in pumps {
+    every start in pump.starts.history { now - start >= 10 }
+  }
 }
 
-pub spec fn needs_one_more(pumps: [Pump], stages: [Stage], level: Int, now: Int) -> Bool {
-  stages.get(in_service(pumps, level, now)) is some(next) and level >= next.start
+pub spec fn is_ready_by_hand(pump: Pump, level: Int, now: Int) -> Bool {
+  not pump.is_running and is_in_service(pump, level, now)
 }
 
-pub spec fn needs_one_fewer(pumps: [Pump], stages: [Stage], level: Int, now: Int) -> Bool {
-  stages.get(in_service(pumps, level, now) - 1) is some(current) and level <= current.stop
+// Whether the supply lets a pump run in the coming second. The generator carries those that are
+// running, and keeps any room for the first that's on by hand and able to start.
+pub spec fn has_power(pumps: [Pump], index: Int, supply: Supply, level: Int, now: Int) -> Bool {
+  pumps.get(index) is some(pump) and match supply.source {
+    :mains => true
+    :nothing => false
+    :generator => pump.is_running
+      or (generator_has_room(pumps, supply.capacity, now) and every i, other in pumps {
+        if is_ready_by_hand(other, level, now) { is_ready_by_hand(pump, level, now) and index <= i }
+      })
+  }
+}
+
+pub spec fn fills_a_stage(pumps: [Pump], index: Int, supply: Supply, level: Int, now: Int) -> Bool {
+  pumps.get(index) is some(pump)
+    and is_in_service(pump, level, now)
+    and has_power(pumps, index, supply, level, now)
+}
+
+pub spec fn in_service(pumps: [Pump], supply: Supply, level: Int, now: Int) -> Int {
+  range_list(0, pumps.size).count(index => fills_a_stage(pumps, index, supply, level, now))
+}
+
+pub spec fn needs_one_more(
+  pumps: [Pump],
+  supply: Supply,
+  stages: [Stage],
+  level: Int,
+  now: Int,
+) -> Bool {
+  stages.get(in_service(pumps, supply, level, now)) is some(next) and level >= next.start
+}
+
+pub spec fn needs_one_fewer(
+  pumps: [Pump],
+  supply: Supply,
+  stages: [Stage],
+  level: Int,
+  now: Int,
+) -> Bool {
+  stages.get(in_service(pumps, supply, level, now) - 1) is some(current) and level <= current.stop
 }
 
 // The available pump with the fewest hours. A tie goes to the lowest number.
@@ -49,17 +113,19 @@ pub spec fn is_next_to_start(pumps: [Pump], index: Int, now: Int) -> Bool {
   }
 }
 
+// It's running in automatic, and isn't about to trip.
+pub spec fn is_on_duty(pump: Pump, now: Int) -> Bool {
+  pump.mode is :auto and pump.is_running and not is_tripped(pump, now)
+}
+
 // The running automatic pump with the most hours. A tie goes to the lowest number.
-pub spec fn is_next_to_stop(pumps: [Pump], index: Int) -> Bool {
-  pumps.get(index) is some(chosen)
-    and chosen.mode is :auto
-    and chosen.is_running
-    and every i, other in pumps {
-      if other.mode is :auto and other.is_running {
-        chosen.running_seconds > other.running_seconds
-          or (chosen.running_seconds == other.running_seconds and index <= i)
-      }
+pub spec fn is_next_to_stop(pumps: [Pump], index: Int, now: Int) -> Bool {
+  pumps.get(index) is some(chosen) and is_on_duty(chosen, now) and every i, other in pumps {
+    if is_on_duty(other, now) {
+      chosen.running_seconds > other.running_seconds
+        or (chosen.running_seconds == other.running_seconds and index <= i)
     }
+  }
 }
 
 // This one does use the code's hydraulics, which hydraulics.tests checks against a plain model. It

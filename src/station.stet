@@ -6,8 +6,8 @@ import ./pit { Liters, Pit }
 import ./power { Cut, Power }
 import ./pump { Design, Hold, Mode, Pump }
 import ./rules {
-  has_start_left, is_available, is_in_service, is_next_to_start, is_next_to_stop, needs_one_fewer,
-  needs_one_more,
+  has_power, has_start_left, is_available, is_in_service, is_next_to_start, is_next_to_stop,
+  is_tripped, needs_one_fewer, needs_one_more,
 }
 import ./weather { SeaLevel, Second }
 
@@ -28,6 +28,16 @@ pub type Station {
   // **Dry running.** While any pump runs, the water covers its intake, which is at 500 mm.
   claim every each in @pumps {
     if each.is_running { @pit.level() >= 500 }
+  }
+
+  // **Trips and power.** No pump runs while it's tripped or has no supply, and no more run than the
+  // generator carries.
+  claim every each in @pumps {
+    if each.is_running { not each.is_tripped and @power.supply.source is not :nothing }
+  }
+
+  claim if @power.supply.source is :generator {
+    rules.running_count(@pumps) <= @power.supply.capacity
   }
 
   claim every each in @pumps {
@@ -132,9 +142,35 @@ pub fn Station.tick(edit self, inflow: Liters, sea: SeaLevel) {
   // sea.
   claim @discharge == rules.flow_of(@pumps, old @pit.level(), sea) and @inflow == inflow
 
-  // **Switched on.** A pump that's on runs, if there's water for it and it has a start left.
+  // **Supply.** It follows the latest cut alone.
+  claim @power.cut == old @power.cut and @power.elapsed == old @power.elapsed + 1
+  claim rules.follows(@power.supply, @power.cut, old @power.elapsed)
+
+  // **Trips.** A pump trips exactly when its time comes, and stays tripped.
+  claim every i, each in old @pumps {
+    @pumps[i].is_tripped == is_tripped(each, old @now)
+      and (@pumps[i].trips_at == each.trips_at or each.trips_at == old @now)
+  }
+
+  // **On the generator.** Pumps start one at a time, ten seconds after any other, and only if it
+  // wasn't full.
+  claim if @power.supply.source is :generator {
+    every i, each in old @pumps {
+      if @pumps[i].is_running and not each.is_running {
+        rules.generator_has_room(old @pumps, @power.supply.capacity, old @now)
+          and every j, other in old @pumps {
+            j == i or other.is_running or not @pumps[j].is_running
+          }
+      }
+    }
+  }
+
+  // **Switched on.** On the mains, a pump that's on runs, if there's water for it, it isn't tripped
+  // and it has a start left.
   claim every i, each in old @pumps {
     if each.mode is :on
+        and @power.supply.source is :mains
+        and not @pumps[i].is_tripped
         and old @pit.level() >= 900
         and (each.is_running or has_start_left(each, old @now)) {
       @pumps[i].is_running
@@ -158,29 +194,34 @@ pub fn Station.tick(edit self, inflow: Liters, sea: SeaLevel) {
   // **Manual control.** A pump that's on or off does exactly as it's told, within the interlocks.
   claim every i, each in old @pumps {
     if each.mode is not :auto {
-      @pumps[i].is_running == is_in_service(each, old @pit.level(), old @now)
+      @pumps[i].is_running
+        == (is_in_service(each, old @pit.level(), old @now)
+          and has_power(old @pumps, i, @power.supply, old @pit.level(), old @now))
     }
   }
 
-  // **Start levels.** An automatic pump starts exactly when there's water for it, the level calls
-  // for one more, and it's the next in line.
+  // **Start levels.** An automatic pump starts exactly when there's water and power for it, the
+  // level calls for one more, and it's the next in line.
   claim every i, each in old @pumps {
     if each.mode is :auto and not each.is_running {
       @pumps[i].is_running
         == (old @pit.level() >= 900
-          and needs_one_more(old @pumps, @stages, old @pit.level(), old @now)
+          and has_power(old @pumps, i, @power.supply, old @pit.level(), old @now)
+          and needs_one_more(old @pumps, @power.supply, @stages, old @pit.level(), old @now)
           and is_next_to_start(old @pumps, i, old @now))
     }
   }
 
-  // **Stop levels.** It stops exactly when the water is low, or when the level calls for one fewer
-  // and it's the next in line.
+  // **Stop levels.** It stops exactly when the water is low, it trips or there's no supply, or when
+  // the level calls for one fewer and it's the next in line.
   claim every i, each in old @pumps {
     if each.mode is :auto and each.is_running {
       @pumps[i].is_running
         != (old @pit.level() < 700
-          or (needs_one_fewer(old @pumps, @stages, old @pit.level(), old @now)
-            and is_next_to_stop(old @pumps, i)))
+          or @pumps[i].is_tripped
+          or @power.supply.source is :nothing
+          or (needs_one_fewer(old @pumps, @power.supply, @stages, old @pit.level(), old @now)
+            and is_next_to_stop(old @pumps, i, old @now)))
     }
   }
 
@@ -194,10 +235,15 @@ pub fn Station.tick(edit self, inflow: Liters, sea: SeaLevel) {
   }
 
   // While the water is above every stop level and the cutout, no pump stops unless it's switched
-  // off.
+  // off, trips or has no supply. So none is stopped to make room on the generator.
   claim if old @pit.level() >= 700 and every stage in @stages { old @pit.level() > stage.stop } {
     every i, each in old @pumps {
-      if each.is_running and each.mode is not :off { @pumps[i].is_running }
+      if each.is_running
+          and each.mode is not :off
+          and not @pumps[i].is_tripped
+          and @power.supply.source is not :nothing {
+        @pumps[i].is_running
+      }
     }
   }
 
@@ -207,9 +253,12 @@ pub fn Station.tick(edit self, inflow: Liters, sea: SeaLevel) {
   }
 
   // **High water.** Once the water is at the last start level, the station never leaves all of its
-  // available pumps standing.
+  // available pumps standing, if there's power for one.
   claim if old @pit.level() >= max(@stages[@stages.size - 1].start, 900)
-      and any each in old @pumps { is_available(each, old @now) } {
+      and any i, each in old @pumps {
+        is_available(each, old @now)
+          and has_power(old @pumps, i, @power.supply, old @pit.level(), old @now)
+      } {
     any i in 0..@pumps.size {
       is_available((old @pumps)[i], old @now) and @pumps[i].is_running
     }
@@ -220,11 +269,13 @@ pub fn Station.tick(edit self, inflow: Liters, sea: SeaLevel) {
   share = @power.supply.share(@pumps, level, @now)
   change = duty.decide(@pumps, @power.supply, @stages, level, @now)
   prove if any each in @pumps { is_available(each, @now) } {
-    rules.in_service(@pumps, level, @now) < @pumps.size
+    rules.in_service(@pumps, @power.supply, level, @now) < @pumps.size
   }
 
-  prove if level >= 700 and any each in @pumps { each.mode is :auto and each.is_running } {
-    rules.in_service(@pumps, level, @now) > 0
+  prove if level >= 700
+      and @power.supply.source is not :nothing
+      and any each in @pumps { rules.is_on_duty(each, @now) } {
+    rules.in_service(@pumps, @power.supply, level, @now) > 0
   }
 
   for index, edit each in @pumps {
@@ -232,14 +283,37 @@ pub fn Station.tick(edit self, inflow: Liters, sea: SeaLevel) {
   }
 
   prove if change is :start(chosen) {
-    is_available((old @pumps)[chosen], @now) and @pumps[chosen].is_running
+    is_available((old @pumps)[chosen], @now)
+      and @pumps[chosen].is_running == has_power(old @pumps, chosen, @power.supply, level, @now)
   }
 
   prove if change is :stop(chosen) and chosen < @pumps.size { not @pumps[chosen].is_running }
+
+  proof at_most_one_more(old @pumps, @pumps)
 
   running = @pumps.filter(each => each.is_running).map(each => each.impeller)
   @inflow = inflow
   @discharge = hydraulics.combined_flow(running, hydraulics.lift(level, sea))
   @pit.exchange(inflow, @discharge)
   @now += 1
+}
+
+// If no two pumps start together, the count rises by one at most, and only if one does start.
+proof fn at_most_one_more(before: [Pump], after: [Pump]) {
+  require before.size == after.size
+  claim if every i in 0..after.size { before[i].is_running or not after[i].is_running } {
+    rules.running_count(after) <= rules.running_count(before)
+  }
+
+  claim every starter: Int {
+    if every i in 0..after.size {
+      i == starter or before[i].is_running or not after[i].is_running
+    } {
+      rules.running_count(after) <= rules.running_count(before) + 1
+    }
+  }
+
+  if after.size > 0 {
+    at_most_one_more(before[..after.size - 1], after[..after.size - 1])
+  }
 }
