@@ -6,6 +6,7 @@ import ./events { EventLog }
 import ./hydraulics
 import ./pace { Pace, Speed }
 import ./protocol { Command, Refusal }
+import ./pump { Pump }
 import ./rules
 import ./station { Designs, Station }
 import ./weather { SeaLevel, Weather }
@@ -66,6 +67,31 @@ pub fn State.apply(edit self, command: Command) {
     @station.stages == if command is :set_levels(stages) { stages } else { old @station.stages }
   }
 
+  // A cut replaces the last, and is timed from now. The supply only changes as time passes.
+  claim match command {
+    :power_cut(cut) => @station.power.cut == cut and @station.power.elapsed == 0
+    else => has_same_cut(old @station, @station)
+  }
+
+  claim command is :advance(_) or @station.power.supply == old @station.power.supply
+
+  // A trip replaces the one that was waiting, and only time trips a pump. Only a reset clears it.
+  claim if succeeds {
+    every i, each in @station.pumps {
+      spec was = (old @station.pumps)[i]
+      if command is :advance(_) {
+        keeps_its_trip(was, each, old @station.now, @station.now)
+      } else {
+        each.is_tripped == (was.is_tripped and not (command is :reset(pump) and pump == i))
+          and if command is :trip(pump, wait) and pump == i {
+            each.trips_at is some(time) and time == @station.now + wait
+          } else {
+            each.trips_at == was.trips_at
+          }
+      }
+    }
+  }
+
   claim @station.now == old @station.now + if command is :advance(seconds) { seconds } else { 0 }
 
   match command {
@@ -107,6 +133,24 @@ spec fn has_same_settings(before: Station, after: Station) -> Bool {
   after.stages == before.stages
     and after.pumps.size == before.pumps.size
     and every i, pump in after.pumps { pump.mode == before.pumps[i].mode }
+    and has_same_cut(before, after)
+    and every i, pump in after.pumps {
+      keeps_its_trip(before.pumps[i], pump, before.now, after.now)
+    }
+}
+
+spec fn has_same_cut(before: Station, after: Station) -> Bool {
+  after.power.cut == before.power.cut
+    and after.power.elapsed - before.power.elapsed == after.now - before.now
+}
+
+// Between those times, its waiting trip has come if it was due, and otherwise nothing has changed.
+spec fn keeps_its_trip(before: Pump, after: Pump, then: Int, now: Int) -> Bool {
+  if before.trips_at is some(time) and then <= time < now {
+    after.is_tripped and after.trips_at is none
+  } else {
+    after.is_tripped == before.is_tripped and after.trips_at == before.trips_at
+  }
 }
 
 fn State.advance(edit self, seconds: Int) {
@@ -115,6 +159,7 @@ fn State.advance(edit self, seconds: Int) {
 
   for passed in 0..seconds {
     invariant @station.now == old @station.now + passed
+    invariant has_same_settings(old @station, @station)
 
     @tick()
   }

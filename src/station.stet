@@ -149,7 +149,11 @@ pub fn Station.tick(edit self, inflow: Liters, sea: SeaLevel) {
   // **Trips.** A pump trips exactly when its time comes, and stays tripped.
   claim every i, each in old @pumps {
     @pumps[i].is_tripped == is_tripped(each, old @now)
-      and (@pumps[i].trips_at == each.trips_at or each.trips_at == old @now)
+      and if each.trips_at == old @now {
+        @pumps[i].trips_at is none
+      } else {
+        @pumps[i].trips_at == each.trips_at
+      }
   }
 
   // **On the generator.** Pumps start one at a time, ten seconds after any other, and only if it
