@@ -36,6 +36,8 @@ fn Caller.ask(edit self, code: u8, body: [u8] = []) -> List<u8> {
 
 fn Caller.now(edit self) -> Int { number_at(@ask(0x01), 0) }
 
+fn Caller.running(edit self) -> Int { @ask(0x03).chunks(12).count(pump => pump[1] == 1) }
+
 fn number_at(body: [u8], at: Int) -> Int { Int(body.be64(at) else panic("a reply is too short")) }
 
 fn shorts(numbers: [u16]) -> List<u8> { numbers.flat_map(number => copy number.be_bytes()[..]) }
@@ -84,6 +86,20 @@ fn check_top_speed_in_heaviest_rain(edit panel: Caller) {
   check(overflowed > 0 and inflow == pumped + stored + overflowed, "the water doesn't add up")
 }
 
+// The longest cut, with the largest generator at its slowest, and trips that never come.
+fn check_longest_cut(edit panel: Caller) {
+  longest = u32.max_value().be_bytes()
+  _ = panel.ask(0x21, shorts([0]))
+  _ = panel.ask(0x28, concat([[0; 4], longest, [8], shorts([65_535])]))
+  for pump in 0..8 { _ = panel.ask(0x27, concat([[u8(pump)], longest])) }
+
+  for _ in 0..18 { _ = panel.ask(0x20, shorts([3_600])) }
+  check(panel.ask(0x07) == [1, 0] and panel.running() == 0, "there was power before the delay ended")
+
+  _ = panel.ask(0x20, shorts([3_600]))
+  check(panel.ask(0x07) == [2, 8] and panel.running() == 8, "the generator didn't carry every pump")
+}
+
 fn main() {
   program = Env.get("PROGRAM") else panic("PROGRAM isn't set")
   port = settings.port("PORT") else panic("PORT isn't set")
@@ -100,6 +116,7 @@ fn main() {
   check_many_callers(port, edit panel)
   check_full_log(edit panel)
   check_top_speed_in_heaviest_rain(edit panel)
+  check_longest_cut(edit panel)
 
   check(exec.stop(server, :term, 10s) is :exited(0), "the server didn't stop cleanly")
 }
