@@ -36,7 +36,7 @@ fn Caller.ask(edit self, code: u8, body: [u8] = []) -> List<u8> {
 
 fn Caller.now(edit self) -> Int { number_at(@ask(0x01), 0) }
 
-fn Caller.running(edit self) -> Int { @ask(0x03).chunks(12).count(pump => pump[1] == 1) }
+fn Caller.running(edit self) -> Int { @ask(0x03).chunks(12).map(pump => Int(pump[1])).sum() }
 
 fn number_at(body: [u8], at: Int) -> Int { Int(body.be64(at) else panic("a reply is too short")) }
 
@@ -94,7 +94,10 @@ fn check_longest_cut(edit panel: Caller) {
   for pump in 0..8 { _ = panel.ask(0x27, concat([[u8(pump)], longest])) }
 
   for _ in 0..18 { _ = panel.ask(0x20, shorts([3_600])) }
-  check(panel.ask(0x07) == [1, 0] and panel.running() == 0, "there was power before the delay ended")
+  check(
+    panel.ask(0x07) == [1, 0] and panel.running() == 0,
+    "there was power before the delay ended",
+  )
 
   _ = panel.ask(0x20, shorts([3_600]))
   check(panel.ask(0x07) == [2, 8] and panel.running() == 8, "the generator didn't carry every pump")
