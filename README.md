@@ -1,7 +1,7 @@
 # Stormwater pump station
 A binary TCP server for rehearsing a storm in a control room. It plays a 1,000 m³ collecting pit, fed by made-up rain, and pumps that share one discharge pipe against the tide. The flow comes from where their pressure curves meet the pipe's, so against a lift of 3 m, one pump moves 695 liters a second and four move only 1,721.
 
-Callers set start levels, take manual control, and read events, overflow totals and estimates of which pump is clogged. They also stage the rain, the tide and the clogs, and can pause time or speed it up. PROTOCOL.md lists the requests, and NOTES.md has the finer rules.
+Callers set start levels, take manual control, and read events, overflow totals and estimates of which pump is clogged. They also stage the rain, the tide, clogs, tripped pumps and power cuts, with or without a standby generator, and can pause time or speed it up. PROTOCOL.md lists the requests, and NOTES.md has the finer rules.
 
 ## Running it
     stet build
@@ -18,15 +18,21 @@ By default there are four equal pumps, and time passes at its real speed. For up
 There's no sign-in, so listen only where you trust every caller. Nothing is saved when the server stops.
 
 ## What's proved
-These hold for any pumps, rain, tide and settings, in every simulated second.
+These hold for any pumps, rain, tide, cuts, trips and settings, in every simulated second.
 
 **Pumps** (src/station.stet and src/starts.stet, with the rules spelled out in src/rules.stet)
 - No pump runs dry, in any mode. The water covers the intakes throughout every second in which a pump runs.
 - No pump has more than its allowed starts in any 3,600 seconds, in any mode.
 - A pump that starts automatically was available, and no available pump had fewer running hours. A tie goes to the lowest number.
-- An automatic pump starts exactly when it's next and the water is at the next stage's start level, and at least 900 mm deep. It stops exactly when the water is under 700 mm, or when it has the most hours of the running automatic pumps and the water is down to the current stage's stop level.
-- So at the last start level, given 900 mm, an available pump does start. Once the water is down to every stop level, a running automatic pump does stop. Above them all, and from 700 mm up, only switching a pump off stops it.
-- A pump that's off doesn't run. One that's on keeps running down to 700 mm, and starts exactly when there's 900 mm of water and it has a start left.
+- An automatic pump starts exactly when it's next, there's power for it, and the water is at the next stage's start level, and at least 900 mm deep. It stops exactly when the water is under 700 mm, when it trips or has no supply, or when it has the most hours of the running automatic pumps and the water is down to the current stage's stop level.
+- So at the last start level, given 900 mm and power, an available pump does start. Once the water is down to every stop level, a running automatic pump does stop. Above them all, and from 700 mm up, a pump stops only if it's switched off, trips or has no supply.
+- A pump that's off doesn't run. One that's on, has power and isn't tripped keeps running down to 700 mm, and starts exactly when there's 900 mm of water and it has a start left.
+
+**Power and trips** (src/power.stet, src/station.stet and src/state.stet)
+- No pump runs while it's tripped or has no supply, and no more run than the generator carries, in any mode.
+- In each second, the supply is the one that the latest POWER_CUT gives.
+- On the generator, pumps start one at a time, at least 10 seconds after any other, and only if fewer than it carries ran in the second before. Those that are on by hand and able to start go first, lowest number first, and one that's waiting doesn't count toward a stage.
+- A pump trips exactly when its latest TRIP comes due, and stays tripped until it's reset. A reset doesn't cancel a waiting trip.
 
 **Water** (src/state.stet, src/weather.stet and src/pit.stet)
 - All the rain that has fallen is still on the streets, or was pumped, stored or overflowed, to the liter. At least a 600th of what's on the streets reaches the pit each second.
@@ -44,10 +50,11 @@ These hold for any pumps, rain, tide and settings, in every simulated second.
 
 ## What's only tested
 - The combined flow, against a plain model in floating point.
-- The clog estimates, and the events for alarms, spills, settings and used-up starts. In generated storms and 36-hour runs of unequal pumps, with no clog or one that's there from the beginning, no clean pump is reported. One can be if a clog comes or goes later. NOTES.md says when, and src/clogs.tests has examples.
+- The clog estimates, and the events for alarms, spills, settings, used-up starts, trips, resets and the supply, with their order. In generated storms and 36-hour runs of unequal pumps, with no clog or one that's there from the beginning, no clean pump is reported. One can be if a clog comes or goes later. NOTES.md says when, and src/clogs.tests has examples.
+- That neither a cut nor a trip is taken for a clog, in generated runs of both.
 - The shapes of the rain and the tide, the clock, and that commands for those and for clogs take effect.
 - Reading flags and requests, refusing malformed ones without changing anything, and closing connections.
-- The replies to PUMPS, LEVELS, EVENTS and CLOGS, and the spill counts in TOTALS.
-- Load: test/run.stet drives the built server with 200 callers, eight of the largest pumps and a full event log.
+- The replies to PUMPS, with its holds, and to LEVELS, EVENTS, CLOGS and POWER, and the spill counts in TOTALS.
+- Load: test/run.stet drives the built server with 200 callers, eight of the largest pumps, a full event log and the longest power cut.
 
 The ranges of numbers and indexes are checked at run time where they aren't proved. The proofs are about calls that return, and don't rule out a failed check.
