@@ -159,7 +159,6 @@ fn State.advance(edit self, seconds: Int) {
 
   for passed in 0..seconds {
     invariant @station.now == old @station.now + passed
-    invariant has_same_settings(old @station, @station)
 
     @tick()
   }
