@@ -24,7 +24,7 @@ These hold for any pumps, rain, tide, cuts, trips and settings, in every simulat
 - No pump runs dry, in any mode. The water covers the intakes throughout every second in which a pump runs.
 - No pump has more than its allowed starts in any 3,600 seconds, in any mode.
 - A pump that starts automatically was available, and no available pump had fewer running hours. A tie goes to the lowest number.
-- An automatic pump starts exactly when it's next, there's power for it, and the water is at the next stage's start level, and at least 900 mm deep. It stops exactly when the water is under 700 mm, when it trips or has no supply, or when it has the most hours of the running automatic pumps and the water is down to the current stage's stop level.
+- An automatic pump starts exactly when it's next, there's power for it, and the water is at the next stage's start level, and at least 900 mm deep. It stops exactly when the water is under 700 mm, when it trips or has no supply, or when it has the most hours of the running automatic pumps that aren't tripping, and the water is down to the current stage's stop level.
 - So at the last start level, given 900 mm and power, an available pump does start. Once the water is down to every stop level, a running automatic pump does stop. Above them all, and from 700 mm up, a pump stops only if it's switched off, trips or has no supply.
 - A pump that's off doesn't run. One that's on, has power and isn't tripped keeps running down to 700 mm, and starts exactly when there's 900 mm of water and it has a start left.
 
