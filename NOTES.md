@@ -1,7 +1,7 @@
 # Notes
 
 ## Open questions
-- **Is a TRIP for a pump that's already tripped ignored, or does it wait?** "Tripping a tripped pump does nothing" could mean either. It waits like any other, and does nothing only if the pump is still tripped when its time comes. So a pump that's reset before then trips again.
+- **What should happen when the pumps are too big for the pit?** In 2 m², one of the usual pumps draws over 300 mm in a second, so the cut-out at 700 mm would let it run dry. Rule 1 wins: every area is accepted with any pumps, and a pump is held back in just the seconds when it would uncover the intakes (see "Small pits"). The other ways are to refuse such a station at startup, or to raise its cut-out for the whole run.
 
 ## Rules that must always hold
 1. No pump runs dry, even under manual control.
@@ -12,27 +12,37 @@
 6. A request that's refused changes nothing.
 7. No pump runs while it's tripped or has no supply, and no more run than the generator carries, even under manual control.
 8. Neither a power cut nor a trip is taken for a clog.
+9. A pit of N m² never stores more than 5,000 × N liters, and overflows only when it holds exactly that.
+10. With no `--area`, or with `--area 200`, every request is answered as it was before there was such an option.
 
 ## Other rules
-- The pumps' intakes are at 500 mm. Every pump stops below 700 mm, and none starts below 900 mm.
+- The pit starts empty, and each millimeter of depth holds a liter for each square meter of its floor. The level is rounded down. The catchment, the pipe, the tide and the usual levels don't depend on the area.
+- The pumps' intakes are at 500 mm. Every pump stops below 700 mm, and none starts below 900 mm. In a small pit they may need more water than that.
 - A pump that's running carries on when it has no starts left, and when the sea is too high for it to move any water.
 - The pipe's outlet is at 5,000 mm, so a sea that's lower than that is no further help.
 - A pump is available if it's in automatic, is stopped, isn't tripped and has a start left. Running hours are counted to the second, including those under manual control, and a tie goes to the lowest number.
 - When the level calls for one pump fewer, the automatic one with the most running hours stops, and a tie goes to the lowest number.
-- Automatic control starts or stops one pump a second at most. A pump that's on by hand counts as one of those that the level calls for, unless it's waiting to start.
+- Automatic control starts or stops one pump a second at most. A pump that's on by hand counts as one of those that the level calls for, unless it's waiting for power, a reset, a start or 900 mm of water.
 - A manual start that isn't safe is put off, and not refused. The pump stays in manual, and starts as soon as it may.
 - A running pump that's put back in automatic runs on to its stop level. One that's switched off or trips is replaced only once the water is at that stage's start level.
 - Levels that are unwise are accepted, so that they can be rehearsed. The interlocks win, even if the pit then overflows.
 - One second with no overflow ends a spill, so a spill can be a single liter. Control rooms group spills by their own regulator's rule.
 - A pump that seems clogged is still available. The estimate is advice, and it's for the control room to switch that pump off.
 - A clog is estimated from the level, the inflow, the tide and which pumps run, over a minute at a time. Nothing is learned during a spill or from a run of under ten seconds, and a stopped pump keeps its last estimate, unless the pumps that it ran with go on to show whose loss it was.
-- A loss that's within what the gauges can resolve, about 1% for one of the usual pumps, moves no estimate, however long it lasts.
+- A loss that's within what the gauges can resolve, about 1% for one of the usual pumps in the usual pit, moves no estimate, however long it lasts. In a wider pit the level moves less, so that's about 3% at 1,000 m², and the margins are wider.
 - If flow is lost while several pumps run, they share the estimate with a wide margin, and none is reported until they've run apart, except in the false alarms below.
 - Missing a clog is worse than a rare wrong alarm, so the false alarms below are accepted.
-- A loss that comes near a start can be put down to the pump that started, while the clogged one is shown as clean. With the usual pumps and a sea of up to 8 m, a random search found that from 57 seconds before the start to 84 after. Against a sea of 13 to 14 m it's been seen 223 seconds after. Time in which the loss can't be read doesn't count, so it can come any time before, if the sea is too high for the clogged pump or the runs are all under ten seconds.
+- A loss that comes near a start can be put down to the pump that started, while the clogged one is shown as clean. With the usual pumps and pit and a sea of up to 8 m, a random search found that from 57 seconds before the start to 84 after. Against a sea of 13 to 14 m it's been seen 223 seconds after. Time in which the loss can't be read doesn't count, so it can come any time before, if the sea is too high for the clogged pump or the runs are all under ten seconds.
 - A clean pump can also be reported if it stops just as a loss that it shared is cleaned from another. Among unequal pumps that can happen with no start or stop near, as when a weak one is held shut by the pressure until a strong one clogs.
 - A false alarm has no time limit. It stands for as long as the two pumps only run together, and clears once they've run apart and the clean one has been read again. Running that one alone for a minute by hand normally clears it.
 - If the server is held up for more than a second, simulated time resumes from there and doesn't catch up.
+
+### Small pits
+- Pumps run only if a second of their combined flow would leave the intakes covered, with nothing flowing in. This holds a pump back only in a pit of under 25 m², and below 3,000 mm.
+- If the pumps that are called to run would draw too much, each in turn runs if it safely can beside those before it. Those that are running go first, and then those that would start, each by lowest number.
+- A running pump that's held back gives a cut-out. One that would have started waits, and uses no start.
+- A pump that's held back keeps its turn, its stage and its place on the generator, so no other starts in its stead.
+- A stopped pump shows hold 1 if it couldn't safely join those that are running. That goes by the real flow, so a clogged pump needs less water.
 
 ### Power cuts
 - The server starts on mains. When they fail, every pump stops in that second, and keeps its mode. Rain, tide and gauges carry on.
@@ -43,7 +53,7 @@
 
 ### Trips
 - A pump trips whether it's running or not. It stops in that second, and stays tripped until it's reset, whatever happens to its mode or the power.
-- A pump has one waiting trip at most, and a new TRIP replaces it. A trip that comes while the pump is tripped does nothing.
+- A pump has one waiting trip at most, and a new TRIP replaces it. A TRIP for a pump that's already tripped waits like any other, and does nothing if the pump is still tripped when its time comes.
 - RESET clears a trip at once, and the pump then follows its mode. It doesn't cancel a waiting trip, and on a pump that isn't tripped it does nothing.
 
 ### Cuts and trips alike
