@@ -3,7 +3,7 @@
 import ./blame { Blame, Reading }
 import ./events { Event }
 import ./hydraulics { Curve, Impeller, Lift, Percent, pipe_head }
-import ./pit { Level, Liters, liters_per_mm }
+import ./pit { Area, Level, Liters }
 
 const longest_window = 60
 const shortest_window = 10  // In less time than this, the level moves too little to read.
@@ -37,15 +37,16 @@ type Window {
 
 pub type Detector {
   curves: List<Curve>,
+  area: Area,
   blame: Blame,
   window: Window? = none,
   watched: List<Bool>,  // The pumps that have been read without a break until now.
   clogged: List<Bool>,
 }
 
-pub fn Detector.new(curves: List<Curve>) -> Detector {
+pub fn Detector.new(curves: List<Curve>, area: Area) -> Detector {
   nobody = List.filled(curves.size, false)
-  Detector { curves, blame: Blame.new(curves.size), watched: nobody, clogged: nobody }
+  Detector { curves, area, blame: Blame.new(curves.size), watched: nobody, clogged: nobody }
 }
 
 pub fn Detector.estimates(self) -> List<Estimate> {
@@ -74,16 +75,16 @@ pub fn Detector.observe(edit self, gauges: Gauges) -> List<Event> {
   } else {
     var window = @window.take()
       else Window { running: gauges.running, lowest_lift: gauges.lift, highest_lift: gauges.lift }
-    window.add(gauges)
+    window.add(gauges, @area)
     @window = window
   }
 
   @update_alarms()
 }
 
-fn Window.add(edit self, gauges: Gauges) {
+fn Window.add(edit self, gauges: Gauges, area: Area) {
   @seconds += 1
-  @outflow += gauges.inflow + (gauges.level_before - gauges.level_after) * liters_per_mm
+  @outflow += gauges.inflow + (gauges.level_before - gauges.level_after) * area
   @lift_sum += gauges.lift
   @lowest_lift = min(@lowest_lift, gauges.lift)
   @highest_lift = max(@highest_lift, gauges.lift)
@@ -96,16 +97,16 @@ fn Detector.read(edit self, window: Window) {
   }
 
   @watched = window.running
-  @blame.learn(window.reading(@curves))
+  @blame.learn(window.reading(@curves, @area))
 }
 
 // The outflow gives the pressure in the pipe, and that gives what each pump should have moved.
-fn Window.reading(self, curves: [Curve]) -> Reading {
+fn Window.reading(self, curves: [Curve], area: Area) -> Reading {
   flow = @outflow / @seconds
   lift = @lift_sum / @seconds
 
   // The level is read to a millimeter, flows are rounded, and the lift doesn't hold still.
-  flow_error = liters_per_mm.ceil_div(@seconds) + 2
+  flow_error = area.ceil_div(@seconds) + 2
   lift_error = (@highest_lift - @lowest_lift) / 4 + 1
   most = @clean_flows(curves, max(flow - flow_error, 0), max(lift - lift_error, 0)).sum()
   least = @clean_flows(curves, flow + flow_error, lift + lift_error).sum()

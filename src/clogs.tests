@@ -38,6 +38,18 @@ test "the clogged pump is found and measured, in rain that takes one, two or thr
   }
 }
 
+test "a clog is measured by the pit's own area, and a wider pit gives a wider margin" {
+  margins = [50, 200, 1_000].map(area => {
+    var state = State.new(usual_designs[..1], area: area)
+    state.play([:set_clog(0, 40), :set_mode(0, :on), :set_rain(:steady(80))], hours: 2)
+    estimate = state.detector.estimates()[0]
+    expect estimate.is_clogged and (estimate.clog - 40).abs() <= estimate.margin <= 5
+    estimate.margin
+  })
+
+  expect margins.is_sorted() and margins[0] < margins[2]
+}
+
 test is_reported {
   false, 0.151, 0.0  => true
   false, 0.149, 0.0  => false

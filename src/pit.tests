@@ -14,3 +14,15 @@ test "a pit overflows only past its weir, and each spill is counted once" {
 
   expect (pit.overflowed, pit.spill_count, pit.spill_seconds) == (26, 2, 3)
 }
+
+test "a pit of any area is full at 5,000 mm, and spills the next liter" (area: Area) {
+  var pit = Pit.new(area)
+  pit.exchange(5_000 * area - 1, 0)
+  expect pit.level() == 4_999
+
+  pit.exchange(1, 0)
+  expect pit.level() == 5_000 and not pit.is_spilling
+
+  pit.exchange(1, 0)
+  expect (pit.stored, pit.overflowed) == (5_000 * area, 1)
+}

@@ -5,6 +5,7 @@ import ./clogs { Detector, Gauges }
 import ./events { EventLog }
 import ./hydraulics
 import ./pace { Pace, Speed }
+import ./pit { Area, usual_area }
 import ./protocol { Command, Refusal }
 import ./pump { Pump }
 import ./rules
@@ -25,10 +26,10 @@ pub type State {
   claim @weather.fallen.liters
     == @weather.on_streets + @station.pit.pumped + @station.pit.stored + @station.pit.overflowed
 
-pub fn State.new(designs: Designs, speed: Speed = 0) -> State {
+pub fn State.new(designs: Designs, speed: Speed = 0, area: Area = usual_area) -> State {
   State {
-    station: Station.new(designs),
-    detector: Detector.new(designs.map(design => design.curve)),
+    station: Station.new(designs, area),
+    detector: Detector.new(designs.map(design => design.curve), area),
     pace: Pace.new(speed),
   }
 }

@@ -2,7 +2,7 @@
 // a pump starts or stops.
 import ./duty { Stages }
 import ./hydraulics { Curve, Flow, Impeller, max_pumps, Percent }
-import ./pit { Liters, Pit }
+import ./pit { Area, Liters, Pit, usual_area }
 import ./power { Cut, Power }
 import ./pump { Design, Hold, Mode, Pump }
 import ./rules {
@@ -18,7 +18,7 @@ pub const usual_designs: Designs =
 
 pub type Station {
   pub readonly now: Second = 0,
-  pub readonly pit: Pit = Pit.new(),
+  pub readonly pit: Pit,
   pub readonly pumps: List<Pump>,
   pub readonly stages: Stages,
   pub readonly power: Power = Power.new(),
@@ -68,7 +68,9 @@ spec fn is_logged(before: Pump, after: Pump, then: Second, now: Second) -> Bool 
     }
 }
 
-pub fn Station.new(designs: Designs) -> Station {
+pub fn Station.new(designs: Designs, area: Area = usual_area) -> Station {
+  claim result.pit.area == area and result.pit.stored == 0
+
   // Each pump is held to the starts that it was given.
   claim result.pumps.size == designs.size and every i, each in result.pumps {
     each.starts.allowed == designs[i].starts_per_hour
@@ -83,6 +85,7 @@ pub fn Station.new(designs: Designs) -> Station {
   }
 
   Station {
+    pit: Pit.new(area),
     pumps: designs.map(design => Pump.new(design)),
     stages: duty.usual_stages(designs.size),
   }
@@ -133,7 +136,7 @@ pub fn Station.tick(edit self, inflow: Liters, sea: SeaLevel) {
   // **Dry running.** Only running pumps move water, and they'd leave their intakes covered even if
   // nothing flowed in.
   claim if @pumps.any(each => each.is_running) {
-    old @pit.stored - @discharge >= 500 * 200
+    old @pit.stored - @discharge >= 500 * @pit.area
   } else {
     @discharge == 0
   }
