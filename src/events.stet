@@ -57,7 +57,8 @@ pub fn between(before: Station, after: Station) -> List<Event> {
       events.push(:started(index))
       if not pump.starts.has_room(before.now) { events.push(:starts_used_up(index)) }
     } else if was_running and not pump.is_running {
-      events.push(if is_low_water(before.pit.level()) { :cut_out(index) } else { :stopped(index) })
+      is_cut_out = is_low_water(before.pit.level()) or pump.is_held_back
+      events.push(if is_cut_out { :cut_out(index) } else { :stopped(index) })
     }
   }
 

@@ -20,6 +20,14 @@ test "a pump stops at its stop level, but is cut out at low water" {
   expect station.events_during(600, 0) == [:started(1), :cut_out(1)]
 }
 
+test "in a small pit, a pump that would uncover its intake is cut out above 700 mm" {
+  var station = Station.new(usual_designs, area: 2)
+  station.set_mode(1, :on)
+  expect station.events_during(1, 2_100).is_empty()
+  expect station.events_during(600, 0) == [:started(1), :cut_out(1)]
+  expect station.pit.level() > 700
+}
+
 test "a pump's last start for the hour is announced" {
   var station = Station.new([pump.Design { ..usual_designs[0], starts_per_hour: 2 }])
   expect station.events_during(1, 400_000).is_empty()

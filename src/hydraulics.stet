@@ -9,6 +9,9 @@ import ./weather { SeaLevel }
 pub const max_pumps = 8
 pub const max_pump_flow = 5_000
 
+// No pumps move more than this together, since its friction alone is the highest shutoff head.
+pub const max_pipe_flow = 5_000
+
 const outlet_level = 5_000  // When the sea is below this, the pipe discharges into the air.
 const pipe_friction = 2     // Micrometers of head, for each liter a second squared.
 const fraction_scale = 100_000
@@ -49,6 +52,7 @@ fn can_sustain(running: [Impeller], lift: Lift, flow: Int) -> Bool {
 pub fn combined_flow(running: [Impeller], lift: Lift) -> Flow {
   require running.size <= max_pumps
   claim if running.is_empty() { result == 0 }
+  claim result <= max_pipe_flow
 
   var possible = 0, too_much = running.size * max_pump_flow + 1
   while too_much - possible > 1 {

@@ -4,8 +4,8 @@ import ./pit { Level }
 import ./starts { StartLog, StartsPerHour }
 import ./weather { Second }
 
-// Pumps stop below this, which leaves more above their intakes, at 500 mm, than they can all draw
-// in a second.
+// Pumps stop below this, which is 200 mm above their intakes. Where they could draw that much in a
+// second, intake.stet stops them sooner.
 const cutout_level = 700
 
 // This is above the cutout, so that a trickle doesn't use up the starts of a pump that's left on.
@@ -23,6 +23,7 @@ pub type Pump {
   pub readonly starts: StartLog,
   pub mode: Mode = :auto,
   pub readonly is_running: Bool = false,
+  pub readonly is_held_back: Bool = false,  // It would be running, but for its intake.
   pub readonly running_seconds: Size = 0,
   pub readonly is_tripped: Bool = false,
   pub trips_at: Second? = none,  // The trip that's waiting, which callers aren't shown.
@@ -40,16 +41,17 @@ pub fn Pump.reset(edit self) { @is_tripped = false }
 
 pub fn Pump.will_be_tripped(self, now: Second) -> Bool { @is_tripped or @trips_at == now }
 
-pub fn Pump.hold(self, has_power: Bool, level: Level, now: Second) -> Hold? {
+pub fn Pump.hold(self, has_power: Bool, has_water: Bool, level: Level, now: Second) -> Hold? {
   if @is_running { return none }
   if @is_tripped { return :tripped }
   if not has_power { return :no_power }
-  if level < restart_level { return :low_water }
+  if level < restart_level or not has_water { return :low_water }
   if not @starts.has_room(now) { return :no_starts_left }
   none
 }
 
-// Whether it will run in the coming second. `is_on_duty` is what automatic control wants of it.
+// Whether it will run in the coming second, unless it's held back to keep the intakes covered.
+// `is_on_duty` is what automatic control wants of it.
 pub fn Pump.will_run(self, is_on_duty: Bool, has_power: Bool, level: Level, now: Second) -> Bool {
   is_wanted = match @mode {
     :auto => is_on_duty
@@ -61,17 +63,19 @@ pub fn Pump.will_run(self, is_on_duty: Bool, has_power: Bool, level: Level, now:
     and has_power
     and not @will_be_tripped(now)
     and not is_low_water(level)
-    and @hold(has_power, level, now) is none
+    and @hold(has_power, has_water: true, level, now) is none
 }
 
-// Starts or stops as `will_run` says, and lets one second pass.
-pub fn Pump.tick(edit self, is_on_duty: Bool, has_power: Bool, level: Level, now: Second) {
+// Lets one second pass. `is_called` is what `will_run` said.
+pub fn Pump.tick(edit self, is_called: Bool, has_water: Bool, now: Second) {
   proved require every start in @starts.history { start <= now }
+  proved require if is_called and not @is_running { @starts.has_room(now) }
 
-  will_run = @will_run(is_on_duty, has_power, level, now)
-  if will_run and not @is_running { @starts.record(now) }
-  @is_running = will_run
-  if will_run { @running_seconds += 1 }
+  runs = is_called and has_water
+  if runs and not @is_running { @starts.record(now) }
+  @is_running = runs
+  @is_held_back = is_called and not has_water
+  if runs { @running_seconds += 1 }
 
   @is_tripped = @will_be_tripped(now)
   if @trips_at == now { @trips_at = none }

@@ -6,6 +6,7 @@ import ./power { Supply }
 import ./protocol { Query }
 import ./state { State }
 import ./station { Station }
+import ./weather { SeaLevel }
 
 const events_per_page = 1_000
 const no_pump = 255
@@ -14,7 +15,7 @@ pub fn answer(state: State, query: Query) -> List<u8> {
   match query {
     :status => status(state)
     :totals => totals(state.station.pit)
-    :pumps => pumps(state.station)
+    :pumps => pumps(state.station, state.weather.sea_level())
     :levels => levels(state.station)
     :events(after) => page_of_events(state.log, after)
     :clogs => estimates(state.detector)
@@ -66,12 +67,12 @@ fn totals(pit: Pit) -> List<u8> {
   body
 }
 
-fn pumps(station: Station) -> List<u8> {
+fn pumps(station: Station, sea: SeaLevel) -> List<u8> {
   var body = List<u8>()
-  for pump in station.pumps {
+  for index, pump in station.pumps {
     body.push(u8(Int(pump.mode)))
     body.push(if pump.is_running { 1 } else { 0 })
-    body.push(match station.hold(pump) {
+    body.push(match station.hold(index, sea) {
       none => 0
       some(:low_water) => 1
       some(:no_starts_left) => 2

@@ -2,6 +2,7 @@
 // a pump starts or stops.
 import ./duty { Stages }
 import ./hydraulics { Curve, Flow, Impeller, max_pumps, Percent }
+import ./intake
 import ./pit { Area, Liters, Pit, usual_area }
 import ./power { Cut, Power }
 import ./pump { Design, Hold, Mode, Pump }
@@ -124,8 +125,9 @@ pub fn Station.set_stages(edit self, stages: Stages) {
 pub fn Station.stage_cut(edit self, cut: Cut) { @power.stage(cut) }
 
 // Callers are shown this, so it goes by the latest second's supply and not the coming one's.
-pub fn Station.hold(self, pump: Pump) -> Hold? {
-  pump.hold(@power.supply.allows_start(@pumps, @now), @pit.level(), @now)
+pub fn Station.hold(self, index: Size, sea: SeaLevel) -> Hold? {
+  has_water = intake.allows_start(@pumps, index, @pit, sea)
+  @pumps[index].hold(@power.supply.allows_start(@pumps, @now), has_water, @pit.level(), @now)
 }
 
 // Lets one second pass.
@@ -285,9 +287,13 @@ pub fn Station.tick(edit self, inflow: Liters, sea: SeaLevel) {
     rules.in_service(@pumps, @power.supply, level, @now) > 0
   }
 
-  for index, edit each in @pumps {
-    each.tick(change.calls_for(index, each), share.covers(index, each), level, @now)
-  }
+  called = List.filled_by(@pumps.size, index => {
+    each = @pumps[index]
+    each.will_run(change.calls_for(index, each), share.covers(index, each), level, @now)
+  })
+
+  admitted = intake.admit(@pumps, called, @pit, sea)
+  for index, edit each in @pumps { each.tick(called[index], admitted[index], @now) }
 
   prove if change is :start(chosen) {
     is_available((old @pumps)[chosen], @now)

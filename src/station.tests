@@ -8,9 +8,9 @@ fn Station.running(self) -> List<Int> {
   List.filled_by(@pumps.size, index => index).filter(index => @pumps[index].is_running)
 }
 
-fn filled_to(level: pit.Level, designs: Designs = usual_designs) -> Station {
-  var station = Station.new(designs)
-  station.tick(level * 200, sea)
+fn filled_to(level: pit.Level, designs: Designs = usual_designs, area: Area = 200) -> Station {
+  var station = Station.new(designs, area)
+  station.tick(level * area, sea)
   station
 }
 
@@ -215,4 +215,78 @@ test "a pump that's on by hand but can't start doesn't keep the others from the 
   station.set_mode(1, :on)
   station.stage_trip(1, wait: 0)
   expect station.starts_during(1, 0) == [2]
+}
+
+// ## Small pits
+
+fn Station.holds(self) -> List<Hold?> { List.filled_by(@pumps.size, index => @hold(index, sea)) }
+
+// The largest pump draws about 1,700 mm a second from a pit of 2 square meters.
+const largest = Design { curve: Curve { shutoff: 50_000, free_flow: 5_000 }, starts_per_hour: 6 }
+const tiny = Design { curve: Curve { shutoff: 50_000, free_flow: 10 }, starts_per_hour: 6 }
+
+test "a pump runs down to its intake, and is held back if it would draw one liter more" {
+  // At 800 mm it draws 604 liters, and the intake needs 1,000.
+  (stored, should_run) = each((1_604, true), (1_603, false))
+  var station = filled_to(1_000, area: 2)
+  station.set_mode(0, :on)
+  station.run(1, stored - 2_000 + 613)
+  expect station.running() == [0] and station.pit.stored == stored
+
+  station.run(1, 0)
+  expect station.pumps[0].is_running == should_run
+  expect station.pit.stored == if should_run { 1_000 } else { stored }
+}
+
+test "a start that would uncover the intakes is put off, uses no start and stops no other pump" {
+  var station = filled_to(1_000, area: 2)
+  station.set_mode(2, :on)
+  station.run(1, 613)
+  station.set_mode(0, :on)
+  station.run(100, 613)
+  expect station.running() == [2] and station.pumps[2].running_seconds == 101
+  expect station.pumps[0].starts.left(station.now) == 6
+  expect station.holds() == [:low_water, :low_water, none, :low_water]
+
+  station.run(1, 800)
+  expect station.holds() == [none, none, none, none]
+
+  station.run(1, 0)
+  expect station.running() == [0, 2]
+}
+
+test "only the pumps that the water can't spare are cut out, and the lowest numbers run on" {
+  var station = filled_to(1_500, area: 2)
+  for index in 0..4 { station.set_mode(index, :on) }
+  station.run(1, 1_000)
+  expect station.running() == [0, 1, 2, 3]
+
+  // There are 1,429 liters to spare, and three pumps draw 1,369.
+  station.run(1, 0)
+  expect station.running() == [0, 1, 2]
+}
+
+test "a pump that's too big for the water doesn't keep a small one that's on from running" {
+  var station = filled_to(1_000, [largest, tiny], area: 2)
+  for index in 0..2 { station.set_mode(index, :on) }
+  expect station.starts_during(10, 0) == [1]
+}
+
+test "a pump that's held back keeps its turn, and starts before the water is at 3,000 mm" {
+  var station = filled_to(2_000, [largest, tiny], area: 2)
+  expect station.starts_during(100, 2).is_empty() and station.pumps[0].is_held_back
+
+  while station.running().is_empty() and station.pit.level() < 3_000 { station.tick(2, sea) }
+  expect station.running() == [0] and station.pit.level() >= 500
+}
+
+test "one that's on by hand keeps its stage, and its place on the generator" {
+  var station = filled_to(2_000, [largest, tiny], area: 2)
+  station.set_mode(0, :on)
+  expect station.starts_during(10, 0).is_empty()
+
+  station.go_on_generator(2)
+  station.set_stages(List.filled(2, duty.Stage { start: 2_000, stop: 1_000 }))
+  expect station.starts_during(100, 0).is_empty()
+  expect station.starts_during(100, 5) == [0]
 }
