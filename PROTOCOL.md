@@ -36,7 +36,7 @@ Times are simulated seconds since the server started. Levels are millimeters abo
 | `06` | CLOGS | For each pump: u8 percent of its flow that it seems to have lost, u8 margin of error, u8 1 if it's reported as clogged |
 | `07` | POWER | u8 supply (0 mains, 1 none, 2 generator), u8 pumps that the generator carries, or 0 while it isn't supplying |
 
-A hold says why a stopped pump may not start: 0 is nothing, 1 is low water, 2 is no starts left, 3 is tripped, and 4 is waiting for power, which covers no supply, a full generator and the 10 seconds between starts on it. If several apply, it's the first of 3, 4, 1 and 2.
+A hold says why a stopped pump may not start: 0 is nothing, 1 is low water, 2 is no starts left, 3 is tripped, and 4 is waiting for power, which covers no supply, a full generator and the 10 seconds between starts on it. If several apply, it's the first of 3, 4, 1 and 2. The water is low under 900 mm, and in a small pit whenever one more second of pumping, with that pump too, would uncover the intakes.
 
 Events are numbered from 1. The latest 100,000 are kept, so a gap in the numbers means that a caller fell further behind than that.
 

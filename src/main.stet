@@ -1,4 +1,4 @@
-// pump-station --listen HOST:PORT [--speed N] [--pump SHUTOFF FLOW STARTS]...
+// pump-station --listen HOST:PORT [--speed N] [--area N] [--pump SHUTOFF FLOW STARTS]...
 //
 // Plays a stormwater pump station for a control room. PROTOCOL.md lists the requests.
 import cli
@@ -8,6 +8,7 @@ import tasks
 import server/listener
 import ./hydraulics { Curve, FreeFlow, max_pumps, ShutoffHead }
 import ./pace { Speed }
+import ./pit { Area, usual_area }
 import ./pump { Design }
 import ./starts { StartsPerHour }
 import ./state { Shared }
@@ -15,8 +16,9 @@ import ./station { Designs, usual_designs }
 import ./talk
 
 data Options {
-  listen: net.Address,  // where callers connect
-  speed: Speed = 1,     // simulated seconds for each real one, or 0 to start paused
+  listen: net.Address,      // where callers connect
+  speed: Speed = 1,         // simulated seconds for each real one, or 0 to start paused
+  area: Area = usual_area,  // the pit's floor, in whole square meters
 
   // a pump's shutoff head (1000 to 50000 mm), flow at no head (1 to 5000 liters a second)
   // and starts an hour (1 to 255); by default there are four of 12000 850 6
@@ -46,7 +48,7 @@ fn keep_time() {
 fn main() {
   options = cli.read<Options>("pump-station")
   address = options.listen
-  with Shared = state.new(options.designs(), options.speed) {
+  with Shared = state.new(options.designs(), options.speed, options.area) {
     has_listened = listener.serve(
       address.host,
       address.port,

@@ -745,6 +745,147 @@ test "callers who switch pumps on at once can't overload the generator" {
   })
 }
 
+// ## The pit's area
+
+fn with_pit(flags: Str, scenario: fn()) {
+  words = "--listen 127.0.0.1:8090 --speed 0 {flags}"
+  scenarios.run(main, settings: words.words().list(), () => {
+    hold_sea_at(5_000)
+    scenario()
+  })
+}
+
+fn let_it_fill() {
+  for pump in 0..4 { set_mode(pump, :off) }
+  set_rain(100)
+}
+
+fn spill_began(time: Int) -> (Int, Int, Int, Int) { (time, 5, 255, 0) }
+
+test "a small pit fills and spills" {
+  with_pit("--area 50", () => {
+    let_it_fill()
+    advance_to(600)
+    expect totals().stored == 110_781 and status().level == 2_215
+
+    advance_to(3_600)
+    expect story(from: 0) == [spill_began(982)]
+    expect totals() == caller.Totals {
+      inflow: 1_501_570,
+      pumped: 0,
+      stored: 250_000,
+      overflowed: 1_251_570,
+      spills: 1,
+      spill_seconds: 2_618,
+    }
+  })
+}
+
+test "a wider pit stores the same rain at a lower level" {
+  (area, level) = each((333, 4_509), (1_000, 1_501))
+  with_pit("--area {area}", () => {
+    let_it_fill()
+    advance_to(3_600)
+    expect status().level == level and totals().stored == 1_501_570
+  })
+}
+
+test "the pit is 200 square meters unless it's given" {
+  with_pit(each("", "--area 200"), () => {
+    let_it_fill()
+    advance_to(3_600)
+    expect story(from: 0) == [spill_began(2_590)] and totals().overflowed == 501_570
+  })
+}
+
+test "duty comes round sooner in a small pit" {
+  with_pit("--area 50", () => {
+    set_rain(60)
+    advance_to(1_500)
+    expect story(from: 0)
+      == [started(765, 0), stopped(877, 0), started(1_086, 1), stopped(1_206, 1), started(1_395, 2)]
+    expect totals() is caller.Totals { inflow: 285_296, pumped: 227_795, stored: 57_501, .. }
+  })
+}
+
+test "in the usual pit, that rain has yet to start a pump" {
+  with_pit("", () => {
+    set_rain(60)
+    advance_to(1_500)
+    expect events().is_empty()
+  })
+}
+
+test "a manhole is kept down by two small pumps" {
+  with_pit("--area 2 --pump 9000 60 20 --pump 9000 60 20", () => {
+    set_rain(4)
+    advance_to(1_500)
+    expect story(from: 0)[..4]
+      == [started(551, 0), stopped(611, 0), started(759, 1), stopped(824, 1)]
+    expect status().level == 1_971
+    expect totals() is caller.Totals { inflow: 19_273, pumped: 15_330, stored: 3_943, .. }
+  })
+}
+
+test "the usual pumps don't run dry in a manhole, and callers are told why they stand" {
+  with_pit("--area 2", () => {
+    // This rain is about what one pump moves.
+    let_it_fill()
+    set_rain(135)
+    advance_hours(1)
+    for pump in 0..4 { set_mode(pump, :on) }
+    var is_held_above_900 = false
+    for _ in 0..60 {
+      advance(1)
+      level = status().level
+      expect level >= 700
+      if level >= 900 and holds() == [0, 1, 1, 1] { is_held_above_900 = true }
+    }
+
+    expect is_held_above_900
+    expect events().filter(event => event.kind is 2 | 3).all(event => event.kind == 3)
+  })
+}
+
+test "a small pit spills in a ten-minute power cut that the usual one rides out" {
+  (flags, spill) = each(("--area 50", [(3_780, 5), (4_201, 6)]), ("", List<(Int, Int)>()))
+  with_pit(flags, () => {
+    set_rain(200)
+    cut_power(3_600, 600, carries: 0, delay: 1)
+    advance_hours(1)
+    advance_to(4_500)
+    expect events().filter(event => event.kind is 5 | 6).map(event => (event.time, event.kind))
+      == spill
+    expect (totals().overflowed == 0) == spill.is_empty()
+  })
+}
+
+test "a clog is found in a small pit and a wide one, and none is made up" {
+  (area, clog) = (each(50, 1_000), each(0, 40))
+  with_pit("--area {area}", () => {
+    set_rain(60)
+    order(0x26, [(1, 0), (1, clog)])
+    advance_hours(4)
+    accused = events().filter(event => event.kind == 9).map(event => event.pump)
+    if clog == 0 {
+      expect accused.is_empty()
+    } else {
+      row = ask_rows(0x06, [1, 1, 1])[0]
+      expect 35 <= row[0] <= 45 and row[2] == 1 and accused == [0]
+    }
+  })
+}
+
+test "an area that isn't a whole number from 2 to 1,000 is refused" {
+  scenarios.run(main, autostart: false, () => {
+    for bad in ["0", "1", "1001", "12.5", "wide", "-50", "99999999999999999999", ""] {
+      outcome = scenarios.run_command("--listen 127.0.0.1:8090 --area {bad}".trim())
+      expect outcome.exit_code == 2 and outcome.stderr.contains("--area")
+      expect outcome.stdout.is_empty()
+    }
+  })
+}
+
 // ## The largest station
 
 test "eight pumps and two days of the heaviest rain are reported in full" {

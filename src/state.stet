@@ -36,8 +36,8 @@ pub fn State.new(designs: Designs, speed: Speed = 0, area: Area = usual_area) ->
 
 fn State.visit_tables(edit self, edit visitor: Visitor) { @log.visit(edit visitor) }
 
-pub fn new(designs: Designs, speed: Speed) -> SharedState<State> {
-  shared_state.new(State.new(designs, speed), State.visit_tables)
+pub fn new(designs: Designs, speed: Speed, area: Area) -> SharedState<State> {
+  shared_state.new(State.new(designs, speed, area), State.visit_tables)
 }
 
 pub fn State.apply(edit self, command: Command) {
