@@ -1,5 +1,5 @@
 // Plays generated commands, and audits each second as a control room would: from the level, the
-// totals and the event log. It calls none of the code's rules.
+// totals and the event log. It calls none of the code's rules, apart from the formula for the flow.
 import random
 import ./caller
 import ./duty { Stage }
@@ -33,6 +33,7 @@ type Record {
 }
 
 type Audit {
+  area: Int,
   pumps: List<Record>,
   events_seen: u64 = 0,
   inflow: Int = 0,
@@ -49,7 +50,9 @@ fn Audit.play_second(edit self, edit state: State) {
   (now, level_before) = (state.station.now, state.station.pit.level())
   modes = state.station.pumps.map(pump => pump.mode)
   expected = @change_supply_and_trip(now)
-  will_run = @who_runs(modes, state.station.stages, level_before, now)
+  called = @who_is_called(modes, state.station.stages, level_before, now)
+  will_run = @who_runs(called, state)
+  overflowed_before = state.station.pit.overflowed
   earlier = copy @pumps
   state.apply(:advance(1))
 
@@ -68,7 +71,10 @@ fn Audit.play_second(edit self, edit state: State) {
         @pumps[pump].starts.push(entry.time)
         @pumps[pump].is_running = true
       }
-      :stopped(pump) | :cut_out(pump) => @pumps[pump].is_running = false
+      :stopped(pump) | :cut_out(pump) => {
+        expect (entry.event is :cut_out(_)) == (level_before < 700 or called.has(pump))
+        @pumps[pump].is_running = false
+      }
       else => {}
     }
   }
@@ -93,6 +99,8 @@ fn Audit.play_second(edit self, edit state: State) {
   @pumped += state.station.discharge
   expect (pit.inflow, pit.pumped) == (@inflow, @pumped)
   expect @inflow == @pumped + pit.stored + pit.overflowed
+  expect pit.level() == pit.stored / @area and pit.stored <= 5_000 * @area
+  expect pit.overflowed == overflowed_before or pit.stored == 5_000 * @area
 }
 
 // Returns the events that this second has to begin with.
@@ -124,8 +132,8 @@ fn Audit.starts_allowed(self, now: Int) -> Int {
   Int(is_rested and @pumps.count(record => record.is_running) < @carried)
 }
 
-// A plain model of which pumps run in the coming second.
-fn Audit.who_runs(self, modes: [Mode], stages: [Stage], level: Int, now: Int) -> List<Bool> {
+// A plain model of which pumps run in the coming second, if there's water for them all.
+fn Audit.who_is_called(self, modes: [Mode], stages: [Stage], level: Int, now: Int) -> List<Int> {
   var running = List<Int>(), able = List<Int>()
   for index, record in @pumps {
     if record.is_tripped or @supply == 1 or modes[index] is :off { continue }
@@ -146,11 +154,30 @@ fn Audit.who_runs(self, modes: [Mode], stages: [Stage], level: Int, now: Int) ->
     running = running.filter(index => index != next)
   }
 
+  running
+}
+
+fn Audit.who_runs(self, called: [Int], state: State) -> List<Bool> {
+  var running = List<Int>()
+  for index in called.sorted_by(index => (not @pumps[index].is_running, index)) {
+    if @has_water_for(running + [index], state) { running.push(index) }
+  }
+
   List.filled_by(@pumps.size, index => running.has(index))
+}
+
+fn Audit.has_water_for(self, pumps: [Int], state: State) -> Bool {
+  stored = state.station.pit.stored
+  flow = hydraulics.combined_flow(
+    pumps.map(index => state.station.pumps[index].impeller),
+    max(state.weather.sea_level(), 5_000) - stored / @area,
+  )
+  stored - flow >= 500 * @area
 }
 
 // What PUMPS and POWER tell a caller has to agree with what the events have told it.
 fn Audit.expect_replies(self, state: State) {
+  running = List.filled_by(@pumps.size, index => index).filter(index => @pumps[index].is_running)
   var expected = List<u8>()
   for index, record in @pumps {
     left = record.allowed - record.starts_in_past_hour(state.station.now)
@@ -160,7 +187,7 @@ fn Audit.expect_replies(self, state: State) {
       3
     } else if @starts_allowed(state.station.now) == 0 {
       4
-    } else if state.station.pit.level() < 900 {
+    } else if state.station.pit.level() < 900 or not @has_water_for(running + [index], state) {
       1
     } else if left == 0 {
       2
@@ -192,9 +219,13 @@ fn expect_was_next(chosen: Int, pumps: [Record], modes: [Mode], now: Int) {
   }
 }
 
-fn audit(designs: Designs, steps: [Step]) -> Audit {
-  var state = State.new(designs)
-  var books = Audit { pumps: designs.map(design => Record { allowed: design.starts_per_hour }) }
+fn audit(designs: Designs, steps: [Step], area: Area = 200) -> Audit {
+  var state = State.new(designs, area: area)
+  var books = Audit {
+    area,
+    pumps: designs.map(design => Record { allowed: design.starts_per_hour }),
+  }
+
   for step in [Step.rain(:steady(100)), :pass(1_200)] + steps {
     match step {
       :rain(rain) => state.apply(:set_rain(rain))
@@ -227,6 +258,10 @@ test "the rules hold in every second, whatever callers do" (designs: Designs, st
   _ = audit(designs, steps)
 }
 
+test "they hold in a pit of any area" (designs: Designs, steps: Steps, area: Area) {
+  _ = audit(designs, steps, area)
+}
+
 // Waits and pauses are short here, so that cuts, trips and starts often fall in the same second.
 fn hectic_step(edit rng: random.Rng) -> Step {
   pump = u8(rng.below(8))
@@ -249,15 +284,26 @@ fn hectic_step(edit rng: random.Rng) -> Step {
   }
 }
 
-test "the rules hold through a hectic run of cuts, trips and settings" (seed: u32) {
-  set_time_limit(120s)
-  var rng = random.stream(seed, 0)
+fn audit_hectic_run(edit rng: random.Rng, area: Area) {
   designs = List.filled_by(rng.between(1, 8), _ => pump.Design {
     curve: hydraulics.Curve { shutoff: 12_000, free_flow: rng.between(500, 5_000) },
     starts_per_hour: [2, 6, 255][rng.below(3)],
   })
 
-  _ = audit(designs, List.filled_by(1_000, _ => hectic_step(edit rng)))
+  _ = audit(designs, List.filled_by(1_000, _ => hectic_step(edit rng)), area)
+}
+
+test "the rules hold through a hectic run of cuts, trips and settings" (seed: u32) {
+  set_time_limit(120s)
+  var rng = random.stream(seed, 0)
+  audit_hectic_run(edit rng, area: 200)
+}
+
+test "they hold through one in a pit that's too small for its pumps" (seed: u32) {
+  set_time_limit(120s)
+  var rng = random.stream(seed, 0)
+  area = [2, 2, 3, 5, 8, 15][rng.below(6)]
+  audit_hectic_run(edit rng, area)
 }
 
 test "the rules hold for the largest pumps, left on or set to drain the pit" {
@@ -270,5 +316,6 @@ test "the rules hold for the largest pumps, left on or set to drain the pit" {
   steps = List.filled_by(8, index => Step.mode(u8(index), mode))
     + [Step.levels(Stage { start: 1, stop: 0 })]
     + List.filled(6, Step.pass(1_500))
-  expect audit(List.filled(8, largest), steps).pumps.all(record => record.starts.size > 3)
+  area = each(2, 24, 25, 200)
+  expect audit(List.filled(8, largest), steps, area).pumps.all(record => record.starts.size > 3)
 }
