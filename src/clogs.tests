@@ -371,8 +371,9 @@ test "a clean pump is never reported, whatever the pumps, the weather and the ca
   designs: Designs,
   clog: Percent,
   steps: Steps,
+  area: Area,
 ) {
-  var state = State.new(designs)
+  var state = State.new(designs, area: each(200, area))
   state.play([:set_clog(0, clog), :set_rain(:steady(200)), :advance(1_200)], hours: 0)
   for step in steps {
     state.apply(match step {
@@ -386,11 +387,13 @@ test "a clean pump is never reported, whatever the pumps, the weather and the ca
   expect state.accused().all(pump => pump == 0 and clog >= 15)
 }
 
-// Unequal pumps of a likely size in steady rain, which keeps the same ones running for hours.
+// Unequal pumps of a likely size in steady rain, which keeps the same ones running for hours. Half
+// of them are in the usual pit.
 fn likely_station(edit rng: random.Rng) -> State {
   count = rng.between(2, 5)
   var state = State.new(
-    List.filled_by(count, _ => design(rng.between(6_000, 20_000), rng.between(200, 2_000)))
+    List.filled_by(count, _ => design(rng.between(6_000, 20_000), rng.between(200, 2_000))),
+    area: [200, 200, 200, rng.between(2, 24), rng.between(25, 1_000), 1_000][rng.below(6)],
   )
   low = rng.between(5_000, 10_000)
   high = low + rng.between(0, 4_000)
