@@ -1,21 +1,25 @@
 // Keeps the pumps' intakes covered. In a small pit, one second's flow can be more than all the
 // water between the cutout and the intakes, so the level alone can't say whether it's safe to run.
-import ./hydraulics { Impeller, max_pipe_flow }
+import ./hydraulics { Impeller, max_pipe_flow, max_pumps }
 import ./pit { Pit }
 import ./pump { Pump }
 import ./weather { SeaLevel }
 
 const intake_level = 500
 
+// Some of the pumps, by their numbers. It's not a List, since one is made in every second.
+pub type Choice = [Bool; max_pumps]
+
+pub const nobody: Choice = [false; max_pumps]
+
 // Whether the chosen pumps can run for a second, even if nothing flows in.
-fn is_safe(pumps: [Pump], chosen: [Bool], pit: Pit, sea: SeaLevel) -> Bool {
+fn is_safe(pumps: [Pump], chosen: Choice, pit: Pit, sea: SeaLevel) -> Bool {
   spare = pit.stored - intake_level * pit.area
-  spare >= max_pipe_flow
-    or spare
-      >= hydraulics.combined_flow(impellers(pumps, chosen), hydraulics.lift(pit.level(), sea))
+  if spare >= max_pipe_flow { return true }
+  spare >= hydraulics.combined_flow(impellers(pumps, chosen), hydraulics.lift(pit.level(), sea))
 }
 
-fn impellers(pumps: [Pump], chosen: [Bool]) -> List<Impeller> {
+fn impellers(pumps: [Pump], chosen: Choice) -> List<Impeller> {
   var found = List<Impeller>()
   for index, pump in pumps {
     if chosen[index] { found.push(pump.impeller) }
@@ -24,19 +28,19 @@ fn impellers(pumps: [Pump], chosen: [Bool]) -> List<Impeller> {
   found
 }
 
-// Whether the pump at this index could safely join those that are running.
-pub fn allows_start(pumps: [Pump], index: Size, pit: Pit, sea: SeaLevel) -> Bool {
-  is_safe(pumps, List.filled_by(pumps.size, i => i == index or pumps[i].is_running), pit, sea)
+// Whether one more pump could safely join those that are running.
+pub fn allows_start(pumps: [Pump], starter: Size, pit: Pit, sea: SeaLevel) -> Bool {
+  var chosen = nobody
+  for index, pump in pumps { chosen[index] = pump.is_running or index == starter }
+  is_safe(pumps, chosen, pit, sea)
 }
 
 // Returns which of the pumps that are called can run in the coming second.
-pub fn admit(pumps: [Pump], called: [Bool], pit: Pit, sea: SeaLevel) -> List<Bool> {
-  require called.size == pumps.size
-
-  if is_safe(pumps, called, pit, sea) { return copy called }
+pub fn admit(pumps: [Pump], called: Choice, pit: Pit, sea: SeaLevel) -> Choice {
+  if called == nobody or is_safe(pumps, called, pit, sea) { return called }
 
   // Running pumps go first, so that none is stopped to make room for a start.
-  var admitted = List.filled(pumps.size, false)
+  var admitted = nobody
   for is_running in [true, false] {
     for index, pump in pumps {
       if called[index] and pump.is_running == is_running {

@@ -287,10 +287,11 @@ pub fn Station.tick(edit self, inflow: Liters, sea: SeaLevel) {
     rules.in_service(@pumps, @power.supply, level, @now) > 0
   }
 
-  called = List.filled_by(@pumps.size, index => {
-    each = @pumps[index]
-    each.will_run(change.calls_for(index, each), share.covers(index, each), level, @now)
-  })
+  var called = intake.nobody
+  for index, each in @pumps {
+    is_on_duty = change.calls_for(index, each)
+    called[index] = each.will_run(is_on_duty, share.covers(index, each), level, @now)
+  }
 
   admitted = intake.admit(@pumps, called, @pit, sea)
   for index, edit each in @pumps { each.tick(called[index], admitted[index], @now) }
