@@ -2,7 +2,7 @@
 import shared_state { Queue, Visitor }
 import ./hydraulics { Percent }
 import ./power { Source }
-import ./pump { Mode, is_low_water }
+import ./pump { Mode, Pump, is_low_water }
 import ./station { Station }
 import ./weather { Second }
 
@@ -27,11 +27,14 @@ pub type Event =
 pub fn between(before: Station, after: Station) -> List<Event> {
   require before.pumps.size == after.pumps.size
 
-  // Every start and stop is told, and none is made up. It's a cut-out exactly if the water was low.
+  // Every start and stop is told, and none is made up. It's a cut-out exactly if the water was low,
+  // or the pump was held back.
   claim every i in 0..after.pumps.size {
     result.has(:started(i)) == (after.pumps[i].is_running and not before.pumps[i].is_running)
-      and result.has(:stopped(i)) == (has_stopped(before, after, i) and before.pit.level() >= 700)
-      and result.has(:cut_out(i)) == (has_stopped(before, after, i) and before.pit.level() < 700)
+      and result.has(:stopped(i))
+        == (has_stopped(before, after, i) and not lacked_water(before, after.pumps[i]))
+      and result.has(:cut_out(i))
+        == (has_stopped(before, after, i) and lacked_water(before, after.pumps[i]))
   }
 
   var events = List<Event>()
@@ -47,9 +50,11 @@ pub fn between(before: Station, after: Station) -> List<Event> {
       events.has(:started(i))
           == (i < index and after.pumps[i].is_running and not before.pumps[i].is_running)
         and events.has(:stopped(i))
-          == (i < index and has_stopped(before, after, i) and before.pit.level() >= 700)
+          == (i < index
+            and has_stopped(before, after, i)
+            and not lacked_water(before, after.pumps[i]))
         and events.has(:cut_out(i))
-          == (i < index and has_stopped(before, after, i) and before.pit.level() < 700)
+          == (i < index and has_stopped(before, after, i) and lacked_water(before, after.pumps[i]))
     }
 
     was_running = before.pumps[index].is_running
@@ -76,6 +81,10 @@ spec fn has_stopped(before: Station, after: Station, index: Int) -> Bool {
     and was.is_running
     and after.pumps.get(index) is some(now)
     and not now.is_running
+}
+
+spec fn lacked_water(before: Station, pump: Pump) -> Bool {
+  before.pit.level() < 700 or pump.is_held_back
 }
 
 // Entries are numbered from 1 with no gaps, so a caller can tell if it has missed some.

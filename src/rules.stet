@@ -37,6 +37,9 @@ pub spec fn is_in_service(pump: Pump, level: Int, now: Int) -> Bool {
     }
 }
 
+// Whether it ran in the latest second, or would have but for the intakes.
+pub spec fn was_called(pump: Pump) -> Bool { pump.is_running or pump.is_held_back }
+
 // Whether that's the supply in the second that begins `elapsed` seconds after the cut was staged.
 pub spec fn follows(supply: Supply, cut: Cut, elapsed: Int) -> Bool {
   if elapsed < cut.wait or elapsed >= Int(cut.wait) + cut.seconds {
@@ -133,6 +136,14 @@ pub spec fn is_next_to_stop(pumps: [Pump], index: Int, now: Int) -> Bool {
 pub fn flow_of(pumps: [Pump], level: Int, sea: Int) -> Int {
   hydraulics.combined_flow(
     pumps.filter(pump => pump.is_running).map(pump => pump.impeller),
+    max(sea, 5_000) - level,
+  )
+}
+
+// What the flow would have been if no pump had been held back.
+pub fn flow_called_for(pumps: [Pump], level: Int, sea: Int) -> Int {
+  hydraulics.combined_flow(
+    pumps.filter(pump => pump.is_running or pump.is_held_back).map(pump => pump.impeller),
     max(sea, 5_000) - level,
   )
 }

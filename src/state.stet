@@ -26,7 +26,12 @@ pub type State {
   claim @weather.fallen.liters
     == @weather.on_streets + @station.pit.pumped + @station.pit.stored + @station.pit.overflowed
 
+  // **Area.** Neither a command nor time changes it.
+  claim every method { @station.pit.area == old @station.pit.area }
+
 pub fn State.new(designs: Designs, speed: Speed = 0, area: Area = usual_area) -> State {
+  claim result.station.pit.area == area
+
   State {
     station: Station.new(designs, area),
     detector: Detector.new(designs.map(design => design.curve), area),

@@ -1,14 +1,14 @@
 // The pit and its pumps. Settings take effect in the next second, so `tick` is the only place where
 // a pump starts or stops.
-import ./duty { Stages }
+import ./duty { Change, Stages }
 import ./hydraulics { Curve, Flow, Impeller, max_pumps, Percent }
-import ./intake
-import ./pit { Area, Liters, Pit, usual_area }
-import ./power { Cut, Power }
+import ./intake { Choice }
+import ./pit { Area, Level, Liters, Pit, usual_area }
+import ./power { Cut, Power, Share }
 import ./pump { Design, Hold, Mode, Pump }
 import ./rules {
   has_power, has_start_left, is_available, is_in_service, is_next_to_start, is_next_to_stop,
-  is_tripped, needs_one_fewer, needs_one_more,
+  is_tripped, needs_one_fewer, needs_one_more, was_called,
 }
 import ./weather { SeaLevel, Second }
 
@@ -52,6 +52,9 @@ pub type Station {
       and @now >= old @now
       and every i in 0..@pumps.size { is_logged((old @pumps)[i], @pumps[i], old @now, @now) }
   }
+
+  // **Area.** It's fixed for the whole run.
+  claim every method { @pit.area == old @pit.area }
 
   // **Running hours.** Whatever is done to a station, they only grow as its clock moves on.
   claim every method {
@@ -143,6 +146,17 @@ pub fn Station.tick(edit self, inflow: Liters, sea: SeaLevel) {
     @discharge == 0
   }
 
+  // **Holding back.** A pump that's called runs, unless those that are called would together
+  // uncover the intakes. That can only happen in a small pit, and well below its weir.
+  claim every each in @pumps {
+    if each.is_held_back {
+      not each.is_running
+        and old @pit.stored - rules.flow_called_for(@pumps, old @pit.level(), sea) < 500 * @pit.area
+        and @pit.area < 25
+        and old @pit.level() < 3_000
+    }
+  }
+
   // **Flow.** The discharge is that of all the running pumps, as clogged as they are, against the
   // sea.
   claim @discharge == rules.flow_of(@pumps, old @pit.level(), sea) and @inflow == inflow
@@ -174,15 +188,15 @@ pub fn Station.tick(edit self, inflow: Liters, sea: SeaLevel) {
     }
   }
 
-  // **Switched on.** On the mains, a pump that's on runs, if there's water for it, it isn't tripped
-  // and it has a start left.
+  // **Switched on.** On the mains, a pump that's on is called, if there's water for it, it isn't
+  // tripped and it has a start left.
   claim every i, each in old @pumps {
     if each.mode is :on
         and @power.supply.source is :mains
         and not @pumps[i].is_tripped
         and old @pit.level() >= 900
         and (each.is_running or has_start_left(each, old @now)) {
-      @pumps[i].is_running
+      was_called(@pumps[i])
     }
   }
 
@@ -203,17 +217,17 @@ pub fn Station.tick(edit self, inflow: Liters, sea: SeaLevel) {
   // **Manual control.** A pump that's on or off does exactly as it's told, within the interlocks.
   claim every i, each in old @pumps {
     if each.mode is not :auto {
-      @pumps[i].is_running
+      was_called(@pumps[i])
         == (is_in_service(each, old @pit.level(), old @now)
           and has_power(old @pumps, i, @power.supply, old @pit.level(), old @now))
     }
   }
 
-  // **Start levels.** An automatic pump starts exactly when there's water and power for it, the
+  // **Start levels.** An automatic pump is called exactly when there's water and power for it, the
   // level calls for one more, and it's the next in line.
   claim every i, each in old @pumps {
     if each.mode is :auto and not each.is_running {
-      @pumps[i].is_running
+      was_called(@pumps[i])
         == (old @pit.level() >= 900
           and has_power(old @pumps, i, @power.supply, old @pit.level(), old @now)
           and needs_one_more(old @pumps, @power.supply, @stages, old @pit.level(), old @now)
@@ -221,11 +235,11 @@ pub fn Station.tick(edit self, inflow: Liters, sea: SeaLevel) {
     }
   }
 
-  // **Stop levels.** It stops exactly when the water is low, it trips or there's no supply, or when
-  // the level calls for one fewer and it's the next in line.
+  // **Stop levels.** Its call ends exactly when the water is low, it trips or there's no supply, or
+  // when the level calls for one fewer and it's the next in line.
   claim every i, each in old @pumps {
     if each.mode is :auto and each.is_running {
-      @pumps[i].is_running
+      was_called(@pumps[i])
         != (old @pit.level() < 700
           or @pumps[i].is_tripped
           or @power.supply.source is :nothing
@@ -244,14 +258,14 @@ pub fn Station.tick(edit self, inflow: Liters, sea: SeaLevel) {
   }
 
   // While the water is above every stop level and the cutout, no pump stops unless it's switched
-  // off, trips or has no supply. So none is stopped to make room on the generator.
+  // off, trips, has no supply or is held back. So none is stopped to make room on the generator.
   claim if old @pit.level() >= 700 and every stage in @stages { old @pit.level() > stage.stop } {
     every i, each in old @pumps {
       if each.is_running
           and each.mode is not :off
           and not @pumps[i].is_tripped
           and @power.supply.source is not :nothing {
-        @pumps[i].is_running
+        was_called(@pumps[i])
       }
     }
   }
@@ -262,14 +276,14 @@ pub fn Station.tick(edit self, inflow: Liters, sea: SeaLevel) {
   }
 
   // **High water.** Once the water is at the last start level, the station never leaves all of its
-  // available pumps standing, if there's power for one.
+  // available pumps uncalled, if there's power for one.
   claim if old @pit.level() >= max(@stages[@stages.size - 1].start, 900)
       and any i, each in old @pumps {
         is_available(each, old @now)
           and has_power(old @pumps, i, @power.supply, old @pit.level(), old @now)
       } {
     any i in 0..@pumps.size {
-      is_available((old @pumps)[i], old @now) and @pumps[i].is_running
+      is_available((old @pumps)[i], old @now) and was_called(@pumps[i])
     }
   }
 
@@ -287,23 +301,41 @@ pub fn Station.tick(edit self, inflow: Liters, sea: SeaLevel) {
     rules.in_service(@pumps, @power.supply, level, @now) > 0
   }
 
-  var called = intake.nobody
-  for index, each in @pumps {
-    is_on_duty = change.calls_for(index, each)
-    called[index] = each.will_run(is_on_duty, share.covers(index, each), level, @now)
-  }
-
+  called = who_is_called(@pumps, change, share, level, @now)
   admitted = intake.admit(@pumps, called, @pit, sea)
   for index, edit each in @pumps { each.tick(called[index], admitted[index], @now) }
 
+  prove every i, each in @pumps {
+    each.is_running == admitted[i]
+      and each.is_held_back == (called[i] and not admitted[i])
+      and was_called(each) == called[i]
+      and each.impeller == (old @pumps)[i].impeller
+  }
+
   prove if change is :start(chosen) {
     is_available((old @pumps)[chosen], @now)
-      and @pumps[chosen].is_running == has_power(old @pumps, chosen, @power.supply, level, @now)
+      and was_called(@pumps[chosen]) == has_power(old @pumps, chosen, @power.supply, level, @now)
   }
 
   prove if change is :stop(chosen) and chosen < @pumps.size { not @pumps[chosen].is_running }
 
-  proof at_most_one_more(old @pumps, @pumps)
+  // On the generator, this is the only pump that may have started.
+  spec starter = if share is :running_and(by_hand) {
+    by_hand
+  } else if change is :start(chosen) {
+    chosen
+  } else {
+    0
+  }
+
+  prove if @power.supply.source is :generator {
+    every i in 0..@pumps.size {
+      i == starter or (old @pumps)[i].is_running or not @pumps[i].is_running
+    }
+  }
+
+  proof at_most_one_more(old @pumps, @pumps, starter)
+  proof same_impellers(old @pumps, @pumps, called, admitted)
 
   running = @pumps.filter(each => each.is_running).map(each => each.impeller)
   @inflow = inflow
@@ -312,22 +344,55 @@ pub fn Station.tick(edit self, inflow: Liters, sea: SeaLevel) {
   @now += 1
 }
 
+// The pumps that will run in the coming second, if there's water for them all.
+fn who_is_called(pumps: [Pump], change: Change, share: Share, level: Level, now: Second) -> Choice {
+  require pumps.size <= max_pumps
+  claim every i, each in pumps {
+    result[i] == each.will_run(change.calls_for(i, each), share.covers(i, each), level, now)
+  }
+
+  var called = intake.nobody
+  for index, each in pumps {
+    called[index] =
+      each.will_run(change.calls_for(index, each), share.covers(index, each), level, now)
+  }
+
+  called
+}
+
+// The flows that the intakes were judged by are those of the pumps as they then ran.
+proof fn same_impellers(before: [Pump], after: [Pump], called: Choice, admitted: Choice) {
+  require before.size == after.size <= max_pumps
+  require every i, each in after {
+    each.impeller == before[i].impeller
+      and each.is_running == admitted[i]
+      and was_called(each) == called[i]
+  }
+
+  claim intake.chosen_impellers(before, admitted)
+    == after.filter(each => each.is_running).map(each => each.impeller)
+  claim intake.chosen_impellers(before, called)
+    == after.filter(each => each.is_running or each.is_held_back).map(each => each.impeller)
+
+  if after.size > 0 {
+    same_impellers(before[..after.size - 1], after[..after.size - 1], called, admitted)
+  }
+}
+
 // If no two pumps start together, the count rises by one at most, and only if one does start.
-proof fn at_most_one_more(before: [Pump], after: [Pump]) {
+proof fn at_most_one_more(before: [Pump], after: [Pump], starter: Int) {
   require before.size == after.size
   claim if every i in 0..after.size { before[i].is_running or not after[i].is_running } {
     rules.running_count(after) <= rules.running_count(before)
   }
 
-  claim every starter: Int {
-    if every i in 0..after.size {
-      i == starter or before[i].is_running or not after[i].is_running
-    } {
-      rules.running_count(after) <= rules.running_count(before) + 1
-    }
+  claim if every i in 0..after.size {
+    i == starter or before[i].is_running or not after[i].is_running
+  } {
+    rules.running_count(after) <= rules.running_count(before) + 1
   }
 
   if after.size > 0 {
-    at_most_one_more(before[..after.size - 1], after[..after.size - 1])
+    at_most_one_more(before[..after.size - 1], after[..after.size - 1], starter)
   }
 }
