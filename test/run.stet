@@ -103,14 +103,46 @@ fn check_longest_cut(edit panel: Caller) {
   check(panel.ask(0x07) == [2, 8] and panel.running() == 8, "the generator didn't carry every pump")
 }
 
-fn main() {
-  program = Env.get("PROGRAM") else panic("PROGRAM isn't set")
-  port = settings.port("PORT") else panic("PORT isn't set")
-  words = "--listen 127.0.0.1:{port} --speed 0" + " --pump 50000 5000 255".repeat(8)
-  command = exec.any_program(program, words.words().map(word => "{word}"))
+// The largest pumps are left on in a pit of this area, and then the heaviest rain fills it.
+fn check_area(program: Str, port: net.Port, area: Int) {
+  server = start(largest_station(program, port, "--area {area}"))
+  var panel = Caller(port)
+  for pump in 0..8 { _ = panel.ask(0x10, [u8(pump), 1]) }
+  _ = panel.ask(0x22, shorts([400]))
+  _ = panel.ask(0x20, shorts([3_600]))
+  for _ in 0..600 {
+    _ = panel.ask(0x20, shorts([1]))
+    check(number_at(panel.ask(0x02), 16) >= 500 * area, "the intakes were uncovered")
+  }
+
+  check(number_at(panel.ask(0x02), 8) > 0, "nothing was pumped")
+  _ = panel.ask(0x22, shorts([5_000]))
+  _ = panel.ask(0x20, shorts([3_600]))
+  check(number_at(panel.ask(0x02), 16) == 5_000 * area, "a full pit holds the wrong amount")
+  stop(server)
+}
+
+fn largest_station(program: Str, port: net.Port, flags: Str = "") -> exec.Command {
+  words = "--listen 127.0.0.1:{port} --speed 0 {flags}" + " --pump 50000 5000 255".repeat(8)
+  exec.any_program(program, words.words().map(word => "{word}"))
+}
+
+fn start(command: exec.Command) -> exec.Child {
   :started(server) = exec.start(command, exec.Start { output: :pipe, error: :inherit })
     else panic("the server didn't start")
   if Exec.stream(server, :output)?.next() is none { panic("the server didn't start") }
+  server
+}
+
+fn stop(server: exec.Child) {
+  check(exec.stop(server, :term, 10s) is :exited(0), "the server didn't stop cleanly")
+}
+
+fn main() {
+  program = Env.get("PROGRAM") else panic("PROGRAM isn't set")
+  port = settings.port("PORT") else panic("PORT isn't set")
+  command = largest_station(program, port)
+  server = start(command)
 
   :started(second) = exec.start(command, exec.Start {}) else panic("a second server didn't start")
   check(exec.wait_for_end(second) is :exited(1), "a second server on the port didn't exit with 1")
@@ -120,6 +152,7 @@ fn main() {
   check_full_log(edit panel)
   check_top_speed_in_heaviest_rain(edit panel)
   check_longest_cut(edit panel)
+  stop(server)
 
-  check(exec.stop(server, :term, 10s) is :exited(0), "the server didn't stop cleanly")
+  for area in [2, 1_000] { check_area(program, port, area) }
 }
