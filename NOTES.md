@@ -29,7 +29,7 @@
 - One second with no overflow ends a spill, so a spill can be a single liter. Control rooms group spills by their own regulator's rule.
 - A pump that seems clogged is still available. The estimate is advice, and it's for the control room to switch that pump off.
 - A clog is estimated from the level, the inflow, the tide and which pumps run, over a minute at a time. Nothing is learned during a spill or from a run of under ten seconds, and a stopped pump keeps its last estimate, unless the pumps that it ran with go on to show whose loss it was.
-- A loss that's within what the gauges can resolve, about 1% for one of the usual pumps in the usual pit, moves no estimate, however long it lasts. In a wider pit the level moves less, so that's about 3% at 1,000 m², and the margins are wider.
+- A loss that's within what the gauges can resolve, about 1% for one of the usual pumps in the usual pit, moves no estimate, however long it lasts. In a wider pit the level moves less, so that's about 3% at 1,000 m², and the margins are wider. There, a clog in a pump of under 200 liters a second is seldom reported.
 - If flow is lost while several pumps run, they share the estimate with a wide margin, and none is reported until they've run apart, except in the false alarms below.
 - Missing a clog is worse than a rare wrong alarm, so the false alarms below are accepted.
 - A loss that comes near a start can be put down to the pump that started, while the clogged one is shown as clean. With the usual pumps and pit and a sea of up to 8 m, a random search found that from 57 seconds before the start to 84 after. Against a sea of 13 to 14 m it's been seen 223 seconds after. Time in which the loss can't be read doesn't count, so it can come any time before, if the sea is too high for the clogged pump or the runs are all under ten seconds.
