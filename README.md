@@ -28,12 +28,13 @@ These hold for any area, pumps, rain, tide, cuts, trips and settings, in every s
 
 **Pumps** (src/station.stet, src/intake.stet and src/starts.stet, with the rules spelled out in src/rules.stet)
 - No pump runs dry, in any mode. The water covers the intakes throughout every second in which a pump runs.
-- A pump is held back only if the pumps that are called to run would together uncover the intakes in that second, with nothing flowing in. That never happens in a pit of 25 m² or more, or from 3,000 mm up. Which of them are held back is only tested. Where the lines below say that a pump starts or keeps running, they mean unless it's held back.
+- A pump is held back only if the pumps that would otherwise run would together uncover the intakes in that second, with nothing flowing in. That never happens in a pit of 25 m² or more, or from 3,000 mm up. Which of them are held back is only tested. Where the lines below say that a pump starts or keeps running, they mean unless it's held back.
 - No pump has more than its allowed starts in any 3,600 seconds, in any mode.
-- A pump that starts automatically was available, and no available pump had fewer running hours. A tie goes to the lowest number.
-- An automatic pump starts exactly when it's next, there's power for it, and the water is at the next stage's start level, and at least 900 mm deep. It stops exactly when the water is under 700 mm, when it's held back, when it trips or has no supply, or when it has the most hours of the running automatic pumps that aren't tripping, and the water is down to the current stage's stop level.
-- So at the last start level, given 900 mm and power, an available pump does start. Once the water is down to every stop level, a running automatic pump does stop. Above them all, and from 700 mm up, a pump stops only if it's switched off, trips, has no supply or is held back.
-- A pump that's off doesn't run. One that's on, has power and isn't tripped keeps running down to 700 mm, and starts exactly when there's 900 mm of water and it has a start left.
+- A pump that starts automatically is the available one with the fewest running hours, and a tie goes to the lowest number. A pump is available if it's in automatic, is stopped, isn't tripped and has a start left.
+- That pump starts exactly when there's power for it, and the water has reached both 900 mm and the next stage's start level. While it's held back, no other starts in its stead, even one that safely could.
+- An automatic pump stops exactly when the water is under 700 mm, when it's held back, trips or has no supply, or when it's next to stop and the water is down to the current stage's stop level. The next to stop is the running automatic pump with the most hours, leaving out any that's tripping.
+- So at the last start level, given 900 mm and power, an available pump does start, unless the next one is held back. Once the water is down to every stop level, a running automatic pump does stop. Above them all, and from 700 mm up, a pump stops only if it's switched off, trips, has no supply or is held back.
+- A pump that's off doesn't run. One that's on by hand, has power and isn't tripped keeps running down to 700 mm, and starts exactly when there's 900 mm of water and it has a start left.
 
 **Power and trips** (src/power.stet, src/station.stet and src/state.stet)
 - No pump runs while it's tripped or has no supply, and no more run than the generator carries, in any mode.
@@ -49,12 +50,12 @@ These hold for any area, pumps, rain, tide, cuts, trips and settings, in every s
 
 **Commands** (src/state.stet). These begin once a request has been read, which is only tested.
 - The station refuses a command exactly when it names a pump that isn't there or has the wrong number of stages, and then nothing changes.
-- Modes and levels change only when a caller sets them, and to what was asked. ADVANCE passes exactly the seconds that it names.
+- Modes, start levels and stop levels change only when a caller sets them, and to what was asked. ADVANCE passes exactly the seconds that it names.
 
 **What callers are told** (src/queries.stet, src/events.stet and src/clogs.stet). These stop at a reply's body. Picking the body for a request, and framing it, are only tested.
 - STATUS has the station's real numbers. TOTALS has its real liters, and those add up as they're sent.
 - Every start, stop and cut-out gives its event, and none is made up. No two different events have the same kind, pump and value. Keeping them in the log and writing them out are only tested.
-- A clog alarm is raised exactly when the estimate less its margin reaches 15%, and cleared exactly when the estimate plus its margin is under 10%. That's before they're rounded to whole percents. That the estimate is right, and that CLOGS shows those same numbers, are only tested.
+- A clog alarm is raised exactly when the estimate less its margin reaches 15%, and cleared exactly when the estimate plus its margin is under 10%. That's before they're rounded to whole percents. That CLOGS shows those same numbers is only tested. Nothing proves that an estimate or its margin is right: a clog can be missed or blamed on a clean pump, and a cleaned pump can stay reported. REVIEWS.md has cases.
 
 ## What's only tested
 - The combined flow, against a plain model in floating point.
