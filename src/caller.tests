@@ -56,13 +56,19 @@ pub fn advance_hours(hours: Int) {
   for _ in 0..hours { advance(3_600) }
 }
 
-pub fn advance_to(time: Int) { advance(time - status().now) }
+pub fn advance_to(time: Int) {
+  seconds = time - status().now
+  advance_hours(seconds / 3_600)
+  advance(seconds % 3_600)
+}
 
 pub fn set_rain(rate: Int) { order(0x22, [(2, rate)]) }
 
 pub fn start_storm(peak: Int, seconds: Int) { order(0x23, [(2, peak), (4, seconds)]) }
 
 pub fn hold_sea_at(level: Int) { order(0x25, [(2, level), (2, level), (4, 0)]) }
+
+pub fn set_clog(pump: Int, percent: Int) { order(0x26, [(1, pump), (1, percent)]) }
 
 pub fn trip(pump: Int, wait: Int) { order(0x27, [(1, pump), (4, wait)]) }
 
@@ -129,6 +135,12 @@ pub fn pumps() -> List<Pump> {
     starts_left: n[3],
     seconds: n[4],
   })
+}
+
+pub data Estimate { clog: Int, margin: Int, is_reported: Bool }
+
+pub fn estimates() -> List<Estimate> {
+  ask_rows(0x06, [1, 1, 1]).map(n => Estimate { clog: n[0], margin: n[1], is_reported: n[2] == 1 })
 }
 
 pub data Event { number: Int, time: Int, kind: Int, pump: Int, value: Int }

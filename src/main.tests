@@ -2,9 +2,9 @@
 import tasks
 import server/scenarios { checkpoint, send_sigterm, wait, write_bytes }
 import ./caller {
-  advance, advance_hours, advance_to, ask_rows, cut_power, Event, events, frame, hold_sea_at, order,
-  power, Pump, pumps, reset, send, set_mode, set_rain, stage_fields, start_storm, status, totals,
-  trip,
+  advance, advance_hours, advance_to, ask_rows, cut_power, estimates, Event, events, frame,
+  hold_sea_at, order, power, Pump, pumps, reset, send, set_clog, set_mode, set_rain, stage_fields,
+  start_storm, status, totals, trip,
 }
 
 with scenarios
@@ -439,6 +439,57 @@ test "an alarm and an all-clear carry the estimate that CLOGS gave then" {
   })
 }
 
+// The pump of each event 9 so far.
+fn accused() -> List<Int> {
+  events().filter(event => event.kind == 9).map(event => event.pump)
+}
+
+fn clog_by_the_minute(pump: Int, up_to: Int) {
+  for percent in 1..=up_to {
+    set_clog(pump, percent)
+    advance(60)
+  }
+}
+
+test "a clog that grows while four pumps run is pinned on nobody until they've run apart" {
+  with_server(() => {
+    hold_sea_at(8_000)
+    set_rain(310)
+    advance_to(14_400)
+    clog_by_the_minute(0, up_to: 100)
+    expect status().now == 20_400 and accused().is_empty()
+    expect estimates()[0].clog + estimates()[0].margin >= 100
+
+    set_rain(60)
+    advance_to(43_200)
+    expect estimates()[0].is_reported and accused() == [0]
+  })
+}
+
+test "in a wide pit, a clog isn't put down to the pump that started last" {
+  with_pit("--area 1000", () => {
+    set_rain(375)
+    advance_to(14_400)
+    set_clog(0, 40)
+    advance_to(18_000)
+    expect accused().is_empty()
+    expect (estimates()[0].clog - 40).abs() <= estimates()[0].margin
+  })
+}
+
+test "a clog that grows in a large pump isn't put down to a small one" {
+  with_pit("--pump 9000 400 10 --pump 15000 1200 4", () => {
+    hold_sea_at(7_000)
+    set_rain(222)
+    advance_to(7_200)
+    clog_by_the_minute(1, up_to: 60)
+    expect status().now == 10_800 and not accused().has(0)
+
+    // By then it has lost more than the small one ever moved.
+    expect accused() == [1]
+  })
+}
+
 // ## Trips
 
 // It's time 1,000, every pump is in automatic and has yet to start, and the pit stays full.
@@ -866,12 +917,11 @@ test "a clog is found in a small pit and a wide one, and none is made up" {
     set_rain(60)
     order(0x26, [(1, 0), (1, clog)])
     advance_hours(4)
-    accused = events().filter(event => event.kind == 9).map(event => event.pump)
     if clog == 0 {
-      expect accused.is_empty()
+      expect accused().is_empty()
     } else {
       row = ask_rows(0x06, [1, 1, 1])[0]
-      expect 35 <= row[0] <= 45 and row[2] == 1 and accused == [0]
+      expect 35 <= row[0] <= 45 and row[2] == 1 and accused() == [0]
     }
   })
 }
