@@ -114,6 +114,135 @@ test "a clog that comes just as another pump starts is blamed on it, until they'
   expect state.clogged() == [true, false, false, false]
 }
 
+// ## Flow that's lost while the same pumps run
+
+fn pick<T: Copy>(edit rng: random.Rng, choices: [T]) -> T { choices[rng.below(choices.size)] }
+
+// Equal or very unequal pumps, all switched off, in a pit of any area.
+fn varied_station(edit rng: random.Rng) -> State {
+  are_equal = rng.below(2) == 0
+  designs = List.filled_by(pick(edit rng, [2, 2, 3, 4, 5, 8]), _ => {
+    curve = Curve {
+      shutoff: if are_equal { 12_000 } else { rng.between(9_000, 16_000) },
+      free_flow: if are_equal { 850 } else { pick(edit rng, [60, 200, 400, 850, 2_000]) },
+    }
+
+    Design { curve, starts_per_hour: 255 }
+  })
+
+  var state = State.new(designs, area: pick(edit rng, [200, 1_000, rng.between(2, 1_000), 2]))
+  for pump in 0..designs.size { state.apply(:set_mode(u8(pump), :off)) }
+
+  low = rng.between(5_000, 8_000)
+  high = low + pick(edit rng, [0, 2_000])
+  state.apply(:set_tide(Tide { low, high, seconds_to_high: u32(rng.below(44_712)) }))
+  state
+}
+
+// The rain that would keep the pit half full, with those pumps running.
+fn State.rain_for(self, pumps: [pump.Pump]) -> Command {
+  lift = hydraulics.lift(2_500, @weather.sea_level())
+  :set_rain(:steady(hydraulics.combined_flow(pumps.map(each => each.impeller), lift) / 5))
+}
+
+fn State.running(self) -> List<Bool> { @station.pumps.map(each => each.is_running) }
+
+// The running pumps that aren't held shut by the pressure.
+fn State.moving_water(self) -> List<Bool> {
+  lift = hydraulics.lift(@station.pit.level(), @weather.sea_level())
+  head = pipe_head(lift, @station.discharge)
+  @station.pumps.map(each => each.is_running and head < 1_000 * each.impeller.curve.shutoff)
+}
+
+// Returns false, and passes no more time, once a pump starts, stops, opens or shuts.
+fn State.run_steadily(edit self, seconds: Int) -> Bool {
+  before = (@running(), @moving_water())
+  for _ in 0..seconds {
+    @apply(:advance(1))
+    if (@running(), @moving_water()) != before { return false }
+  }
+
+  true
+}
+
+// Clean pumps, started together or apart, that have all been read. The last may have just stopped.
+fn steady_station(edit rng: random.Rng) -> State {
+  loop {
+    var state = varied_station(edit rng)
+    count = state.station.pumps.size
+    kept = max(count - rng.below(2), 2)
+    state.apply(state.rain_for(state.station.pumps[..kept]))
+    while state.station.pit.level() < 2_500 { state.apply(:advance(60)) }
+    for pump in 0..count {
+      state.play([:set_mode(u8(pump), :on), :advance(pick(edit rng, [0, 15, 200]))], hours: 0)
+    }
+
+    state.apply(:advance(rng.between(0, 3_600)))
+    if not state.run_steadily(61) { continue }
+
+    moving = state.moving_water()
+    if kept < count { state.apply(:set_mode(u8(kept), :off)) }
+    state.apply(:advance(1))
+    if moving[..kept].count(each => each) > 1 and state.moving_water()[..kept] == moving[..kept] {
+      return state
+    }
+  }
+}
+
+test "at any pace, a clog gets no other pump reported, and the margins admit the truth" (
+  seed: u32,
+) {
+  set_time_limit(120s)
+  var rng = random.stream(seed, 0)
+  var state = steady_station(edit rng)
+  expect state.detector.estimates().all(each => each.clog == 0)
+
+  moving = state.moving_water()
+  culprit = pick(edit rng, List.filled_by(moving.size, pump => pump).filter(pump => moving[pump]))
+  (step, seconds) = (pick(edit rng, [1, 3, 10, 40, 100]), pick(edit rng, [5, 60, 121, 300]))
+
+  // It grows until the pump is all but blocked, and then shrinks again.
+  peak = 100 / step
+  for index in 1..=2 * peak {
+    clog = step * (peak - (peak - index).abs())
+    state.apply(:set_clog(u8(culprit), clog))
+    if not state.run_steadily(if index == peak { 300 } else { seconds }) { return }
+    expect state.accused().all(pump => pump == culprit)
+
+    // Any two minutes hold a whole reading.
+    if seconds > 120 or index == peak {
+      for pump, shown in state.detector.estimates() {
+        truth = if pump == culprit { clog } else { 0 }
+        expect not moving[pump] or (shown.clog - truth).abs() <= shown.margin + 1
+      }
+    }
+  }
+}
+
+test "a large pump isn't reported for a loss that three small ones could account for" {
+  designs = [design(12_000, 800)] + List.filled(3, design(12_000, 200))
+  var state = by_hand(0, sea: 7_000, rate: 150, designs: designs)
+  state.apply(:advance(1_200))
+  pause = each(0, 61)
+  for pump in 0..4 {
+    state.play([:set_mode(u8(pump), :on), :advance(pause)], hours: 0)
+  }
+
+  state.apply(:advance(120))
+  for pump in 1..4 { state.apply(:set_clog(u8(pump), 100)) }
+  expect state.run_steadily(300) and not state.station.pit.is_spilling
+  expect state.accused().is_empty()
+  expect state.detector.estimates()[1..].all(each => each.clog + each.margin >= 100)
+}
+
+test "a clog just after a stop isn't put down to a pump that had started with the one that stopped" {
+  var state = by_hand(1, sea: 7_000, rate: 220)
+  state.play([:advance(1_500), :set_mode(1, :on), :set_mode(2, :on), :advance(130)], hours: 0)
+  state.play([:set_mode(2, :off), :advance(1), :set_clog(0, 40)], hours: 0)
+  expect state.run_steadily(300) and not state.station.pit.is_spilling
+  expect state.accused().is_empty()
+}
+
 // ## Alarms and the numbers that callers are shown
 
 // Plays each pause and then its clog, a second at a time. An alarm or an all-clear has to be borne
