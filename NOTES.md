@@ -13,7 +13,7 @@
 7. No pump runs while it's tripped or has no supply, and no more run than the generator carries, even under manual control.
 8. Neither a power cut nor a trip is taken for a clog.
 9. A pit of N m² never stores more than 5,000 × N liters, and overflows only when it holds exactly that.
-10. With no `--area`, or with `--area 200`, every request is answered as it was before there was such an option.
+10. When the running pumps are all rightly shown as clean, and one clogs at any pace, none of the others is reported while the same pumps go on moving water. A pump that has just started has to have been read first (see the false alarms below).
 
 ## Other rules
 - The pit starts empty, and each millimeter of depth holds a liter for each square meter of its floor. The level is rounded down. The catchment, the pipe, the tide and the usual levels don't depend on the area.
@@ -30,10 +30,11 @@
 - A pump that seems clogged is still available. The estimate is advice, and it's for the control room to switch that pump off.
 - A clog is estimated from the level, the inflow, the tide and which pumps run, over a minute at a time. Nothing is learned during a spill or from a run of under ten seconds, and a stopped pump keeps its last estimate, unless the pumps that it ran with go on to show whose loss it was.
 - A loss that's within what the gauges can resolve, about 1% for one of the usual pumps in the usual pit, moves no estimate, however long it lasts. In a wider pit the level moves less, so that's about 3% at 1,000 m², and the margins are wider. There, a clog in a pump of under 200 liters a second is seldom reported.
-- If flow is lost while several pumps run, they share the estimate with a wide margin, and none is reported until they've run apart, except in the false alarms below.
+- If flow is lost while the same pumps run together, however slowly and in whatever pit, they share the estimate, and each one's margin admits that it may be the whole cause. Until they've run apart, one is reported only if the others couldn't account for the loss, even if they were blocked. That goes for a loss that the tide brings to light, too.
+- So pumps that run together have wider margins than one that runs alone, even when they're clean, since any of them may be hiding a loss that the gauges can't resolve.
 - Missing a clog is worse than a rare wrong alarm, so the false alarms below are accepted.
-- A loss that comes near a start can be put down to the pump that started, while the clogged one is shown as clean. With the usual pumps and pit and a sea of up to 8 m, a random search found that from 57 seconds before the start to 84 after. Against a sea of 13 to 14 m it's been seen 223 seconds after. Time in which the loss can't be read doesn't count, so it can come any time before, if the sea is too high for the clogged pump or the runs are all under ten seconds.
-- A clean pump can also be reported if it stops just as a loss that it shared is cleaned from another. Among unequal pumps that can happen with no start or stop near, as when a weak one is held shut by the pressure until a strong one clogs.
+- A loss that comes near a start can be put down to the pump that started, while the clogged one is shown as clean. That's from about a minute before the start until the first reading after it, which takes a minute at most. Time in which the loss can't be read doesn't count, so it can come any time before, if the sea is too high for the clogged pump or the runs are all under ten seconds.
+- A clean pump can also be reported if it stops just as a loss that it shared is cleaned from another, or if it was held shut by the pressure, and opens at a stop just as another clogs.
 - A false alarm has no time limit. It stands for as long as the two pumps only run together, and clears once they've run apart and the clean one has been read again. Running that one alone for a minute by hand normally clears it.
 - If the server is held up for more than a second, simulated time resumes from there and doesn't catch up.
 

@@ -8,7 +8,7 @@ const margin_deviations = 2.0
 const surprise_deviations = 3.0
 
 // How many liters a second a pump's loss may have changed by, when a reading is a little off. This
-// lets an estimate follow a clog that grows slowly.
+// lets the estimate of a pump that runs alone follow a clog that grows slowly.
 const drift = 3.0
 
 // Flows are in liters a second.
@@ -16,6 +16,26 @@ pub data Reading {
   clean_flows: List<F64>,  // What each pump should have moved, which is 0 if it was stopped.
   shortfall: F64,          // How much less than that they moved together.
   noise: F64,              // How far off the shortfall may be, which is more than 0.
+}
+
+// The pumps that should have moved some water.
+pub fn Reading.open_pumps(self) -> List<Size> {
+  List.filled_by(@clean_flows.size, pump => Size(pump)).filter(pump => @clean_flows[pump] > 0.0)
+}
+
+// The clog that would cost a pump that much flow, or else the nearest that it can have.
+pub fn Reading.share(self, pump: Size, loss: F64) -> F64 {
+  flow = @clean_flows[pump]
+  if max(loss, 0.0) >= flow { 1.0 } else { max(loss, 0.0) / flow }
+}
+
+// What a pump has lost even if all the others are blocked.
+pub fn Reading.least_clog(self, pump: Size) -> F64 {
+  @share(pump, @shortfall - @noise - (@clean_flows.sum() - @clean_flows[pump]))
+}
+
+pub fn Reading.beyond_noise(self, loss: F64) -> F64 {
+  if loss.abs() > @noise { loss } else { 0.0 }
 }
 
 pub type Blame {
@@ -33,6 +53,8 @@ pub fn Blame.new(pump_count: Size) -> Blame {
   for pump in 0..pump_count { blame.doubt(pump) }
   blame
 }
+
+pub fn Blame.pump_count(self) -> Size { @clogs.size }
 
 pub fn Blame.clog(self, pump: Size) -> F64 {
   // **Estimates.** Alarms and replies both use this, so it's never a loss that a pump can't have.
@@ -53,8 +75,50 @@ pub fn Blame.doubt(edit self, pump: Size) {
   @covariance[pump][pump] = unknown_variance
 }
 
+// Keeps the estimate for a pump, though its clog may since have changed by that share of its flow.
+pub fn Blame.allow_change(edit self, pump: Size, share: F64) {
+  variance = share * share
+  if variance >= unknown_variance { @doubt(pump) } else { @covariance[pump][pump] += variance }
+}
+
+// A stop shows whose loss it was. But if more is missing now than that loss could come to, the rest
+// is new, and may be any running pump's. `earlier_flows` are the last reading's clean flows.
+pub fn Blame.allow_new_loss(edit self, earlier_flows: [F64], reading: Reading) {
+  var growth = 0.0
+  for pump in reading.open_pumps() {
+    if earlier_flows[pump] == 0.0 { return }  // It may have brought any loss with it.
+    growth = max(growth, reading.clean_flows[pump] / earlier_flows[pump])
+  }
+
+  new_loss = reading.beyond_noise(reading.shortfall - growth * dot(earlier_flows, @clogs))
+  for pump in reading.open_pumps() { @allow_change(pump, reading.share(pump, new_loss)) }
+}
+
+// Makes a pump's margin at least that wide. The others that it's among follow, as far as they're
+// linked to it, so that what's known of their sum can still settle the blame later.
+pub fn Blame.widen(edit self, pump: Size, margin: F64, among: [Size]) {
+  if margin <= @margin(pump) { return }
+  links = @covariance[pump]
+  added = (margin / margin_deviations).powi(2) - links[pump]
+  for one in among {
+    for other in among {
+      @covariance[one][other] += added * (links[one] / links[pump]) * (links[other] / links[pump])
+    }
+  }
+}
+
+// How much more is missing than the estimates account for.
+pub fn Blame.unexplained(self, reading: Reading) -> F64 {
+  reading.shortfall - dot(reading.clean_flows, @clogs)
+}
+
+// A surprise means that a running pump has changed, and there's no telling yet which.
+pub fn Blame.is_surprise(self, reading: Reading) -> Bool {
+  @unexplained(reading).abs() > surprise_deviations * @expected_variance(reading).sqrt()
+}
+
 pub fn Blame.learn(edit self, reading: Reading) {
-  unexplained = reading.shortfall - dot(reading.clean_flows, @clogs)
+  unexplained = @unexplained(reading)
 
   // Rounding doesn't average out, since the same rounded level gives both the shortfall and the
   // clean flows. So a reading that's as expected, to within its noise, moves no estimate, and such
@@ -65,8 +129,7 @@ pub fn Blame.learn(edit self, reading: Reading) {
     return
   }
 
-  // A surprise means that a running pump has changed, and there's no telling yet which.
-  is_surprise = unexplained.abs() > surprise_deviations * @expected_variance(reading).sqrt()
+  is_surprise = @is_surprise(reading)
   for pump, flow in reading.clean_flows {
     if flow == 0.0 { continue }
     if is_surprise {
@@ -80,7 +143,7 @@ pub fn Blame.learn(edit self, reading: Reading) {
 }
 
 // Shares out `unexplained` by how much each pump is in doubt, and narrows those doubts.
-fn Blame.update(edit self, reading: Reading, unexplained: F64) {
+pub fn Blame.update(edit self, reading: Reading, unexplained: F64) {
   links = @links(reading)
   variance = @expected_variance(reading)
   for pump, link in links {

@@ -4,6 +4,7 @@ import ./blame { Blame, Reading }
 import ./events { Event }
 import ./hydraulics { Curve, Impeller, Lift, Percent, pipe_head }
 import ./pit { Area, Level, Liters }
+import ./stretch { Stretch }
 
 const longest_window = 60
 const shortest_window = 10  // In less time than this, the level moves too little to read.
@@ -25,7 +26,7 @@ pub data Gauges {
 
 pub data Estimate { clog: Percent, margin: Percent, is_clogged: Bool }
 
-// A stretch of time in which the same pumps ran.
+// Up to a minute in which the same pumps ran.
 type Window {
   running: List<Bool>,
   seconds: Size = 0,
@@ -40,7 +41,9 @@ pub type Detector {
   area: Area,
   blame: Blame,
   window: Window? = none,
-  watched: List<Bool>,  // The pumps that have been read without a break until now.
+  stretch: Stretch? = none,    // This is none unless the latest reading was of several pumps.
+  last_flows: List<F64> = [],  // The clean flows of the latest reading.
+  watched: List<Bool>,         // The pumps that have been read without a break until now.
   clogged: List<Bool>,
 }
 
@@ -96,8 +99,32 @@ fn Detector.read(edit self, window: Window) {
     if is_running and not @watched[pump] { @blame.doubt(pump) }
   }
 
+  reading = window.reading(@curves, @area)
+  if window.running != @watched { @stretch = none }
+  if edit @stretch is some(stretch) {
+    @blame = stretch.learn(reading)
+  } else if window.running.count(is_running => is_running) > 1 {
+    @begin_stretch(reading)
+  } else {
+    @blame.learn(reading)
+  }
+
   @watched = window.running
-  @blame.learn(window.reading(@curves, @area))
+  @last_flows = reading.clean_flows
+}
+
+fn Detector.begin_stretch(edit self, reading: Reading) {
+  if reading.open_pumps().any(pump => @watched[pump]) {
+    // Some ran on through a start or a stop, so this one reading tells them apart from the rest.
+    @blame.allow_new_loss(@last_flows, reading)
+    @blame.learn(reading)
+    @stretch = Stretch.new(@blame)
+  } else {
+    var stretch = Stretch.new(@blame)
+    stretch.doubt(reading.open_pumps())
+    @blame = stretch.learn(reading)
+    @stretch = stretch
+  }
 }
 
 // The outflow gives the pressure in the pipe, and that gives what each pump should have moved.

@@ -342,28 +342,29 @@ fn misblamed(take state: State, start: Int, offset: Int, clog: Percent) -> Set<S
   state.accused().difference(Set.of([Size(0)]))
 }
 
-test "a clog from a minute before a start to a few minutes after can be blamed on a clean pump" {
+test "a clog from a minute before a start to a minute after can be blamed on a clean pump" {
   expect misblamed(by_hand(1, sea: 6_861, rate: 242), start: 1_627, offset: -57, clog: 100).keys()
     == [1]
-  expect misblamed(by_hand(3, sea: 7_784, rate: 394), start: 1_091, offset: 84, clog: 33).keys()
-    == [3]
-  expect misblamed(by_hand(3, sea: 13_725, rate: 140), start: 1_362, offset: 223, clog: 60).keys()
+  expect misblamed(by_hand(3, sea: 7_784, rate: 394), start: 1_091, offset: 40, clog: 100).keys()
     == [3]
 }
 
-test "that late, it usually isn't" {
+test "later than that, it isn't" {
+  expect misblamed(by_hand(3, sea: 7_784, rate: 394), start: 1_091, offset: 84, clog: 33).is_empty()
+  expect misblamed(by_hand(3, sea: 13_725, rate: 140), start: 1_362, offset: 223, clog: 60)
+    .is_empty()
   expect misblamed(by_hand(3, sea: 7_702, rate: 373), start: 1_094, offset: 85, clog: 39).is_empty()
   expect misblamed(by_hand(3, sea: 13_441, rate: 74), start: 1_686, offset: 214, clog: 100)
     .is_empty()
 }
 
 // The start is tried all through the minute that a reading takes.
-test "with the usual pumps and seas, a clog 70 seconds before or 120 after isn't" {
+test "with the usual pumps and seas, a clog 70 seconds before or 60 after isn't" {
   (running, sea, clog) = (each(1..=3), each(5_000, 8_000), each(30, 100))
   var state = by_hand(running, sea, rate: [260, 340, 400][running - 1])
   state.apply(:advance(1_200))
   for start in 1_300..1_360 by 5 {
-    for offset in [-70, 120] { expect misblamed(state, start, offset, clog).is_empty() }
+    for offset in [-70, 60, 120] { expect misblamed(state, start, offset, clog).is_empty() }
   }
 }
 
@@ -405,12 +406,12 @@ test "a shared loss that's cleaned as a pump stops is put down to that pump" {
   expect state.accused() == Set.of([Size(1)])
 }
 
-test "a weak pump that only opens when a strong one clogs can be blamed, with no start near" {
+test "a weak pump that only opens when a strong one clogs isn't blamed, with no start near" {
   var state =
     by_hand(2, sea: 10_000, rate: 270, designs: [design(20_000, 2_000), design(9_000, 1_000)])
   state.play([], hours: 2)
   state.play([:set_clog(0, 60), :advance(300)], hours: 0)
-  expect state.accused().has(1)
+  expect state.accused() == Set.of([Size(0)])
 }
 
 // ## When nothing is learned
