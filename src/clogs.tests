@@ -189,10 +189,7 @@ fn steady_station(edit rng: random.Rng) -> State {
   }
 }
 
-test "at any pace, a clog gets no other pump reported, and the margins admit the truth" (
-  seed: u32,
-) {
-  set_time_limit(120s)
+fn expect_fair_blame(seed: u32) {
   var rng = random.stream(seed, 0)
   var state = steady_station(edit rng)
   expect state.detector.estimates().all(each => each.clog == 0)
@@ -218,6 +215,15 @@ test "at any pace, a clog gets no other pump reported, and the margins admit the
     }
   }
 }
+
+test "at any pace, a clog gets no other pump reported, and the margins admit the truth" (
+  seed: u32,
+) {
+  set_time_limit(120s)
+  expect_fair_blame(seed)
+}
+
+test "they admit a clog that goes on growing through a spill" { expect_fair_blame(seed: 3_600) }
 
 test "a large pump isn't reported for a loss that three small ones could account for" {
   designs = [design(12_000, 800)] + List.filled(3, design(12_000, 200))

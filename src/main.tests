@@ -2,9 +2,9 @@
 import tasks
 import server/scenarios { checkpoint, send_sigterm, wait, write_bytes }
 import ./caller {
-  advance, advance_hours, advance_to, ask_rows, cut_power, estimates, Event, events, frame,
-  hold_sea_at, order, power, Pump, pumps, reset, send, set_clog, set_mode, set_rain, stage_fields,
-  start_storm, status, totals, trip,
+  advance, advance_hours, advance_to, ask_rows, cut_power, Estimate, estimates, Event, events,
+  frame, hold_sea_at, order, power, Pump, pumps, reset, send, set_clog, set_mode, set_rain,
+  stage_fields, start_storm, status, totals, trip,
 }
 
 with scenarios
@@ -487,6 +487,21 @@ test "a clog that grows in a large pump isn't put down to a small one" {
 
     // By then it has lost more than the small one ever moved.
     expect accused() == [1]
+  })
+}
+
+test "pumps that run through a spill may be in any state, until they're read again" {
+  with_pit("", () => {
+    set_rain(420)
+    advance_to(7_200)
+    set_clog(0, 100)
+    advance_to(43_200)
+    expect story(from: 3_000) == [spill_began(3_934)]
+    expect estimates() == List.filled(4, Estimate { clog: 0, margin: 100, is_reported: false })
+
+    set_rain(60)
+    advance_to(64_800)
+    expect accused() == [0]
   })
 }
 
