@@ -314,6 +314,66 @@ test "alarms match the estimates that are shown, as clogs come and go" (seed: u3
   expect_alarms_match_estimates(state, clogs)
 }
 
+// ## What each second may change
+
+// Seconds in a row in which the same pumps ran, and nothing spilled.
+type Run { running: List<Bool>, seconds: Int = 0 }
+
+// Works out from NOTES.md when pumps are read, and checks every second against that.
+type Watcher { run: Run, unread_since_spill: List<Bool> }
+
+fn Watcher.play_second(edit self, edit state: State) {
+  before = state.detector.estimates()
+  state.apply(:advance(1))
+  (running, is_spilling) = (state.running(), state.station.pit.is_spilling)
+  has_ended = @run.seconds == 60 or @run.running != running or is_spilling
+  is_read = has_ended and @run.seconds >= 10
+
+  for pump, shown in state.detector.estimates() {
+    if is_read and @run.running[pump] { @unread_since_spill[pump] = false }
+    if is_spilling and running[pump] { @unread_since_spill[pump] = true }
+
+    if @unread_since_spill[pump] {
+      expect shown.margin == 100
+      expect is_read or shown == Estimate { ..before[pump], margin: 100 }
+    } else {
+      expect is_read or shown == before[pump]
+    }
+  }
+
+  if has_ended { @run = Run { running } }
+  if not is_spilling { @run.seconds += 1 }
+}
+
+// Clogs come and go, often just as pumps start and stop, with spills and seas that stop the pumps.
+fn hectic_commands(edit rng: random.Rng, state: State) -> List<Command> {
+  count = state.station.pumps.size
+  pump = rng.below(count)
+  match rng.below(10) {
+    0 => [state.rain_for(state.station.pumps[pump..])]
+    1 => [still_sea(pick(edit rng, [5_000, 5_000, 8_000, rng.between(5_000, 20_000), 20_000]))]
+    2 | 3 =>
+      List.filled_by(count, each => :set_mode(u8(each), if each == pump { :on } else { :off }))
+    4 | 5 | 6 => [:set_mode(u8(pump), pick(edit rng, [Mode.on, :on, :auto, :off]))]
+    else => [:set_clog(u8(pump), pick(edit rng, [0, 0, 0, 10, 25, 25, 40, 100]))]
+  }
+}
+
+test "in a hectic run, CLOGS changes only as readings and spills allow" (seed: u32) {
+  set_time_limit(120s)
+  var rng = random.stream(seed, 0)
+  var state = varied_station(edit rng)
+  state.apply(state.rain_for(state.station.pumps))
+  while state.station.pit.level() < 2_500 { state.apply(:advance(60)) }
+
+  nobody = state.running()
+  var watcher = Watcher { run: Run { running: nobody }, unread_since_spill: nobody }
+  for _ in 0..300 {
+    state.play(hectic_commands(edit rng, state), hours: 0)
+    for _ in 0..pick(edit rng, [0, 0, 9, 10, 61, 130, 300]) { watcher.play_second(edit state) }
+  }
+}
+
 // ## The limits that NOTES.md gives for a false alarm
 
 fn still_sea(level: Int) -> Command {
