@@ -29,6 +29,7 @@
 - One second with no overflow ends a spill, so a spill can be a single liter. Control rooms group spills by their own regulator's rule.
 - A pump that seems clogged is still available. The estimate is advice, and it's for the control room to switch that pump off.
 - A clog is estimated from the level, the inflow, the tide and which pumps run, over a minute at a time. Nothing is learned during a spill or from a run of under ten seconds, and a stopped pump keeps its last estimate, unless the pumps that it ran with go on to show whose loss it was.
+- A pump that runs during a spill shows a margin of 100 from then until it's next read. The spill itself changes no estimate or alarm. The seconds just before it are read as it begins, and can raise or clear one.
 - A loss that's within what the gauges can resolve, about 1% for one of the usual pumps in the usual pit, moves no estimate, however long it lasts. In a wider pit the level moves less, so that's about 3% at 1,000 m², and the margins are wider. There, a clog in a pump of under 200 liters a second is seldom reported.
 - If flow is lost while the same pumps run together, however slowly and in whatever pit, they share the estimate, and each one's margin admits that it may be the whole cause. Until they've run apart, one is reported only if the others couldn't account for the loss, even if they were blocked. That goes for a loss that the tide brings to light, too.
 - So pumps that run together have wider margins than one that runs alone, even when they're clean, since any of them may be hiding a loss that the gauges can't resolve.

@@ -64,17 +64,21 @@ fn nearest_percent(share: F64) -> Percent { (100.0 * share).round().to_int_clamp
 
 // Takes in one second, and returns the clogs that have just been found or cleared.
 pub fn Detector.observe(edit self, gauges: Gauges) -> List<Event> {
+  var events = List<Event>()
   if @window is some(window)
       and (window.seconds == longest_window
         or window.running != gauges.running
         or gauges.is_spilling) {
-    if window.seconds >= shortest_window { @read(window) }
+    if window.seconds >= shortest_window { events = @read(window) }
     @window = none
   }
 
   if gauges.is_spilling {
     // The level is stuck at the weir, so it says nothing about the pumps.
-    for edit is_watched in @watched { is_watched = false }
+    for pump, is_running in gauges.running {
+      @watched[pump] = false
+      if is_running { @blame.doubt(pump) }
+    }
   } else {
     var window = @window.take()
       else Window { running: gauges.running, lowest_lift: gauges.lift, highest_lift: gauges.lift }
@@ -82,7 +86,7 @@ pub fn Detector.observe(edit self, gauges: Gauges) -> List<Event> {
     @window = window
   }
 
-  @update_alarms()
+  events
 }
 
 fn Window.add(edit self, gauges: Gauges, area: Area) {
@@ -93,7 +97,7 @@ fn Window.add(edit self, gauges: Gauges, area: Area) {
   @highest_lift = max(@highest_lift, gauges.lift)
 }
 
-fn Detector.read(edit self, window: Window) {
+fn Detector.read(edit self, window: Window) -> List<Event> {
   // Anything may have happened to a pump while it wasn't being watched.
   for pump, is_running in window.running {
     if is_running and not @watched[pump] { @blame.doubt(pump) }
@@ -111,6 +115,7 @@ fn Detector.read(edit self, window: Window) {
 
   @watched = window.running
   @last_flows = reading.clean_flows
+  @update_alarms()
 }
 
 fn Detector.begin_stretch(edit self, reading: Reading) {

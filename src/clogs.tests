@@ -259,8 +259,16 @@ fn expect_alarms_match_estimates(take state: State, clogs: [(Int, u8, Percent)])
       before = state.clogged()
       state.apply(:advance(1))
       for pump, shown in state.detector.estimates() {
-        if shown.is_clogged and not before[pump] { expect shown.clog - shown.margin >= 14 }
-        if before[pump] and not shown.is_clogged { expect shown.clog + shown.margin <= 11 }
+        if shown.is_clogged == before[pump] { continue }
+
+        // A spill that has just begun hides the margin that the reading left.
+        margin = if state.station.pit.is_spilling and state.running()[pump] {
+          0
+        } else {
+          shown.margin
+        }
+
+        expect if shown.is_clogged { shown.clog - margin >= 14 } else { shown.clog + margin <= 11 }
       }
     }
 
@@ -516,6 +524,17 @@ test "the seconds just before a spill are read as it begins" {
   while state.station.pit.level() < 4_970 { state.apply(:advance(1)) }
   state.play([:set_clog(0, 60), :set_mode(0, :on), :advance(50)], hours: 0)
   expect state.station.pit.is_spilling and state.clogged()[0]
+}
+
+test "they can clear an alarm too" {
+  var state = by_hand(1, sea: 7_000, rate: 170)
+  state.play([:set_clog(0, 60), :advance(1_200), :set_mode(0, :off), :set_clog(0, 0)], hours: 0)
+  while state.station.pit.level() < 4_990 { state.apply(:advance(1)) }
+  expect state.clogged()[0]
+
+  state.play([:set_mode(0, :on), :advance(50)], hours: 0)
+  expect state.station.pit.is_spilling
+  expect state.detector.estimates()[0] is Estimate { margin: 100, is_clogged: false, .. }
 }
 
 // ## Clean pumps
