@@ -444,6 +444,11 @@ fn accused() -> List<Int> {
   events().filter(event => event.kind == 9).map(event => event.pump)
 }
 
+// The pump of each event 10 so far.
+fn cleared() -> List<Int> {
+  events().filter(event => event.kind == 10).map(event => event.pump)
+}
+
 fn clog_by_the_minute(pump: Int, up_to: Int) {
   for percent in 1..=up_to {
     set_clog(pump, percent)
@@ -502,6 +507,56 @@ test "pumps that run through a spill may be in any state, until they're read aga
     set_rain(60)
     advance_to(64_800)
     expect accused() == [0]
+  })
+}
+
+test "a clogged pump gets no all-clear when another is cleaned as it starts" {
+  with_server(() => {
+    hold_sea_at(7_000)
+    set_rain(60)
+    for pump in [0, 1] { set_clog(pump, 40) }
+    for pump in [2, 3] { set_mode(pump, :off) }
+    advance_to(7_200)
+    expect estimates().map(each => each.is_reported) == [true, true, false, false]
+
+    set_rain(180)
+    advance_to(8_118)
+    set_clog(1, 0)
+    advance_to(9_000)
+    expect cleared().is_empty()
+
+    set_mode(0, :off)
+    advance_to(9_180)
+    expect cleared() == [1]
+    expect estimates().map(each => each.is_reported) == [true, false, false, false]
+  })
+}
+
+test "nor does it get one when nothing is cleaned, and another is blocked" {
+  with_server(() => {
+    set_rain(185)
+    for pump in [1, 2] { set_clog(pump, 40) }
+    advance_to(7_800)
+    set_clog(0, 100)
+    advance_to(30_000)
+    expect estimates()[1].is_reported and cleared().is_empty()
+  })
+}
+
+test "a manhole's pump gets the all-clear once it's cleaned, and a new alarm if it clogs again" {
+  with_pit("--area 2 --pump 9000 60 20 --pump 9000 60 20", () => {
+    set_rain(4)
+    set_clog(0, 40)
+    advance_to(3_600)
+    expect estimates()[0].is_reported
+
+    set_clog(0, 0)
+    advance_to(7_200)
+    expect cleared() == [0]
+
+    set_clog(0, 60)
+    advance_to(10_800)
+    expect accused() == [0, 0]
   })
 }
 
