@@ -64,6 +64,15 @@ fn nearest_percent(share: F64) -> Percent { (100.0 * share).round().to_int_clamp
 
 // Takes in one second, and returns the clogs that have just been found or cleared.
 pub fn Detector.observe(edit self, gauges: Gauges) -> List<Event> {
+  // **All-clears.** No alarm is cleared, or said to be, except by a reading of that pump alone.
+  claim @clogged.size == old @clogged.size and every pump, was_clogged in old @clogged {
+    if was_clogged and not @clogged[pump] { (old self).has_run_alone(pump) }
+  }
+
+  claim every event in result {
+    if event is :clog_cleared(pump, _) { (old self).has_run_alone(pump) }
+  }
+
   var events = List<Event>()
   if @window is some(window)
       and (window.seconds == longest_window
@@ -87,6 +96,16 @@ pub fn Detector.observe(edit self, gauges: Gauges) -> List<Event> {
   }
 
   events
+}
+
+// It has been the only one running for long enough to be read, against a lift that it can overcome.
+spec fn Detector.has_run_alone(self, pump: Int) -> Bool {
+  @window is some(window)
+    and window.seconds >= 10
+    and @curves.get(pump) is some(curve)
+    and window.lowest_lift < curve.shutoff
+    and window.running.get(pump) == true
+    and every other, is_running in window.running { other == pump or not is_running }
 }
 
 fn Window.add(edit self, gauges: Gauges, area: Area) {

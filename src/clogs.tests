@@ -325,13 +325,19 @@ test "alarms match the estimates that are shown, as clogs come and go" (seed: u3
 // ## What each second may change
 
 // Seconds in a row in which the same pumps ran, and nothing spilled.
-type Run { running: List<Bool>, seconds: Int = 0 }
+type Run {
+  running: List<Bool>,
+  seconds: Int = 0,
+  least_clog: Int = 100,  // Of any of them, in any of those seconds.
+  could_move_water: Bool = false,
+}
 
 // Works out from NOTES.md when pumps are read, and checks every second against that.
 type Watcher { run: Run, unread_since_spill: List<Bool> }
 
 fn Watcher.play_second(edit self, edit state: State) {
   before = state.detector.estimates()
+  lift = hydraulics.lift(state.station.pit.level(), state.weather.sea_level())
   state.apply(:advance(1))
   (running, is_spilling) = (state.running(), state.station.pit.is_spilling)
   has_ended = @run.seconds == 60 or @run.running != running or is_spilling
@@ -347,10 +353,27 @@ fn Watcher.play_second(edit self, edit state: State) {
     } else {
       expect is_read or shown == before[pump]
     }
+
+    // The numbers that are shown are rounded, so 10 and 15 can go either way.
+    is_read_alone = is_read and @run.running[pump] and @run.running.count(each => each) == 1
+    if before[pump].is_clogged and not shown.is_clogged {
+      expect is_read_alone and @run.could_move_water
+      expect @run.least_clog < 25
+      expect shown.clog <= 10 and (shown.margin <= 15 or @unread_since_spill[pump])
+    } else if shown.is_clogged and is_read_alone and @run.could_move_water {
+      expect shown.clog >= 10 or shown.margin >= 15
+    }
   }
 
   if has_ended { @run = Run { running } }
-  if not is_spilling { @run.seconds += 1 }
+  if is_spilling { return }
+
+  @run.seconds += 1
+  for each in state.station.pumps {
+    if not each.is_running { continue }
+    @run.least_clog = min(@run.least_clog, each.impeller.clog)
+    if lift < each.impeller.curve.shutoff { @run.could_move_water = true }
+  }
 }
 
 // Clogs come and go, often just as pumps start and stop, with spills and seas that stop the pumps.
@@ -367,7 +390,7 @@ fn hectic_commands(edit rng: random.Rng, state: State) -> List<Command> {
   }
 }
 
-test "in a hectic run, CLOGS changes only as readings and spills allow" (seed: u32) {
+test "in a hectic run, spills and all-clears keep to their rules" (seed: u32) {
   set_time_limit(120s)
   var rng = random.stream(seed, 0)
   var state = varied_station(edit rng)
@@ -380,6 +403,55 @@ test "in a hectic run, CLOGS changes only as readings and spills allow" (seed: u
     state.play(hectic_commands(edit rng, state), hours: 0)
     for _ in 0..pick(edit rng, [0, 0, 9, 10, 61, 130, 300]) { watcher.play_second(edit state) }
   }
+}
+
+// ## All-clears
+
+// Pump 0 is stopped, and rightly reported. But it seems clean, since pump 1 was cleaned just as it
+// joined in.
+fn with_hidden_clog(clog: Percent, area: Area) -> State {
+  var state = State.new(usual_designs[..2], area: area)
+  state.play([still_sea(5_000), :set_rain(:steady(100))], hours: 0)
+  for pump in 0..2 {
+    state.play([:set_clog(u8(pump), clog), :set_mode(u8(pump), :off)], hours: 0)
+  }
+
+  while state.station.pit.level() < 4_000 { state.apply(:advance(10)) }
+
+  state.play([:set_mode(0, :on), :advance(120), :set_mode(0, :off)], hours: 0)
+  state.play([:set_mode(1, :on), :advance(120), :set_clog(1, 0), :set_mode(0, :on)], hours: 0)
+  state.play([:advance(120), :set_mode(0, :off), :set_mode(1, :off), :advance(1)], hours: 0)
+  shown = state.detector.estimates()[0]
+  expect shown.is_clogged and shown.clog < 10 and shown.margin < 15
+  state
+}
+
+test "a run alone that's too short or too weak to show a clog doesn't clear it" {
+  var hidden = with_hidden_clog(each(25, 40), area: each(100, 200, 1_000))
+  hidden.apply(:advance(each(0, 10)))
+
+  // The pump is shut at a lift of 12,000 mm.
+  for lift in 9_000..12_200 by 50 {
+    for seconds in [10, 11, 15, 30, 60, 130] {
+      var state = copy hidden
+      state.play([still_sea(state.station.pit.level() + lift), :set_mode(0, :on)], hours: 0)
+      state.play([:advance(seconds), :set_mode(0, :off), :advance(1)], hours: 0)
+      expect not state.log.after(0, 100).any(entry => entry.event is :clog_cleared(0, _))
+    }
+  }
+}
+
+test "a cleaned pump that runs alone is cleared, unless it can't be read closely" (seed: u32) {
+  set_time_limit(120s)
+  var rng = random.stream(seed, 0)
+  var state = varied_station(edit rng)
+  state.play([:set_clog(0, rng.between(25, 70)), :set_mode(0, :on)], hours: 0)
+  state.apply(state.rain_for(state.station.pumps[..1]))
+  while not state.running()[0] { state.apply(:advance(60)) }
+
+  state.play([:advance(rng.between(600, 3_600)), :set_clog(0, 0)], hours: 2)
+  shown = state.detector.estimates()[0]
+  expect not shown.is_clogged or shown.margin >= 15
 }
 
 // ## The limits that NOTES.md gives for a false alarm
