@@ -14,6 +14,8 @@
 8. Neither a power cut nor a trip is taken for a clog.
 9. A pit of N m² never stores more than 5,000 × N liters, and overflows only when it holds exactly that.
 10. When the running pumps are all rightly shown as clean, and one clogs at any pace, none of the others is reported while the same pumps go on moving water. A pump that has just started has to have been read first (see the false alarms below).
+11. No alarm is cleared except by a reading of that pump running alone.
+12. A pump that had lost 25% or more all through that reading doesn't get the all-clear.
 
 ## Other rules
 - The pit starts empty, and each millimeter of depth holds a liter for each square meter of its floor. The level is rounded down. The catchment, the pipe, the tide and the usual levels don't depend on the area.
@@ -36,7 +38,9 @@
 - Missing a clog is worse than a rare wrong alarm, so the false alarms below are accepted.
 - A loss that comes near a start can be put down to the pump that started, while the clogged one is shown as clean. That's from about a minute before the start until the first reading after it, which takes a minute at most. Time in which the loss can't be read doesn't count, so it can come any time before, if the sea is too high for the clogged pump or the runs are all under ten seconds.
 - A clean pump can also be reported if it stops just as a loss that it shared is cleaned from another, or if it was held shut by the pressure, and opens at a stop just as another clogs.
-- A false alarm has no time limit. It stands for as long as the two pumps only run together, and clears once they've run apart and the clean one has been read again. Running that one alone for a minute by hand normally clears it.
+- An alarm is cleared exactly when its pump has just been read running alone, and that leaves its estimate under 10% and its margin at most 15, before rounding. Otherwise it stands, even a false one, whatever the estimate shows.
+- A pump isn't alone if another is running, even one that's blocked or held shut. A run in which a clean pump would have moved no water doesn't count.
+- When a reported pump is read alone, its margin reaches at least the worst clog that this one reading allows. So a short or weak run can widen it.
 - If the server is held up for more than a second, simulated time resumes from there and doesn't catch up.
 
 ### Small pits

@@ -38,6 +38,8 @@ Times are simulated seconds since the server started. Levels are millimeters abo
 
 A hold says why a stopped pump may not start: 0 is nothing, 1 is low water, 2 is no starts left, 3 is tripped, and 4 is waiting for power, which covers no supply, a full generator and the 10 seconds between starts on it. If several apply, it's the first of 3, 4, 1 and 2. The water is low under 900 mm, and in a small pit whenever one more second of pumping, with that pump too, would uncover the intakes.
 
+In CLOGS, a pump stays reported until its event 10, whatever its estimate shows. One that runs during a spill has a margin of 100 until it's next read.
+
 Events are numbered from 1. The latest 100,000 are kept, so a gap in the numbers means that a caller fell further behind than that.
 
 | Kind | Event | Value |
@@ -51,7 +53,7 @@ Events are numbered from 1. The latest 100,000 are kept, so a gap in the numbers
 | 7 | A caller set a pump's mode. | the mode |
 | 8 | A caller set the levels. | 0 |
 | 9 | A pump has surely lost 15% of its flow, and is reported as clogged. | the estimate |
-| 10 | That pump has now surely lost less than 10%. | the estimate |
+| 10 | That pump is no longer reported. It has just been read running alone, which left its estimate under 10% and its margin at most 15. | the estimate |
 | 11 | A pump tripped. | 0 |
 | 12 | A tripped pump was reset. | 0 |
 | 13 | The supply changed. | the new supply |

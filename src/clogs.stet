@@ -9,10 +9,12 @@ import ./stretch { Stretch }
 const longest_window = 60
 const shortest_window = 10  // In less time than this, the level moves too little to read.
 
-// A pump is reported once it has surely lost the first share of its flow, and until it has surely
-// lost less than the second.
-const alarm_share = 0.15
+const alarm_share = 0.15  // A pump is reported once it has surely lost this share of its flow.
+
+// It stays reported until a run alone leaves its estimate under this share, with a margin no wider
+// than this.
 const all_clear_share = 0.10
+const all_clear_margin = 0.15
 
 // What the gauges showed over one second.
 pub data Gauges {
@@ -116,6 +118,15 @@ fn Window.add(edit self, gauges: Gauges, area: Area) {
   @highest_lift = max(@highest_lift, gauges.lift)
 }
 
+// Whether only that pump ran, and would have moved some water if it were clean.
+fn Window.is_run_alone(self, pump: Size, curves: [Curve]) -> Bool {
+  for other, is_running in @running {
+    if is_running and other != pump { return false }
+  }
+
+  @running[pump] and @lowest_lift < curves[pump].shutoff
+}
+
 fn Detector.read(edit self, window: Window) -> List<Event> {
   // Anything may have happened to a pump while it wasn't being watched.
   for pump, is_running in window.running {
@@ -132,9 +143,18 @@ fn Detector.read(edit self, window: Window) -> List<Event> {
     @blame.learn(reading)
   }
 
+  // An all-clear mustn't rest on earlier readings, which may have been shared or be out of date. So
+  // the margin has to reach the worst clog that this one allows.
+  for pump, is_clogged in @clogged {
+    if is_clogged and window.is_run_alone(pump, @curves) {
+      worst = reading.share(pump, reading.shortfall + reading.noise)
+      @blame.widen(pump, worst - @blame.clog(pump), among: [pump])
+    }
+  }
+
   @watched = window.running
   @last_flows = reading.clean_flows
-  @update_alarms()
+  @update_alarms(window)
 }
 
 fn Detector.begin_stretch(edit self, reading: Reading) {
@@ -193,16 +213,22 @@ fn Window.clean_flows(self, curves: [Curve], flow: Int, lift: Size) -> List<F64>
   })
 }
 
-fn Detector.update_alarms(edit self) -> List<Event> {
+fn Detector.update_alarms(edit self, window: Window) -> List<Event> {
   claim @clogged.size == old @clogged.size and every pump, is_clogged in @clogged {
-    is_clogged == is_reported((old @clogged)[pump], @blame.clog(pump), @blame.margin(pump))
+    is_clogged == is_reported(
+      (old @clogged)[pump],
+      window.is_run_alone(pump, @curves),
+      @blame.clog(pump),
+      @blame.margin(pump),
+    )
   }
 
   var events = List<Event>()
   for pump, edit is_clogged in @clogged {
     clog = @blame.clog(pump)
     was_clogged = is_clogged
-    is_clogged = is_reported(was_clogged, clog, @blame.margin(pump))
+    is_clogged =
+      is_reported(was_clogged, window.is_run_alone(pump, @curves), clog, @blame.margin(pump))
     if is_clogged and not was_clogged {
       events.push(:clog_found(pump, nearest_percent(clog)))
     } else if was_clogged and not is_clogged {
@@ -213,11 +239,15 @@ fn Detector.update_alarms(edit self) -> List<Event> {
   events
 }
 
-fn is_reported(was_reported: Bool, clog: F64, margin: F64) -> Bool {
-  // **Alarms.** One is raised exactly when the loss is surely 15%, and cleared exactly when it's
-  // surely under 10%.
+fn is_reported(was_reported: Bool, ran_alone: Bool, clog: F64, margin: F64) -> Bool {
+  // **Alarms.** One is raised exactly when the loss is surely 15%, and cleared exactly when a run
+  // alone leaves an estimate under 10% and a margin of at most 15.
   claim if not was_reported { result == (clog - margin >= 0.15) }
-  claim if was_reported { result != (clog + margin < 0.10) }
+  claim if was_reported { result != (ran_alone and clog < 0.10 and margin <= 0.15) }
 
-  if was_reported { not (clog + margin < all_clear_share) } else { clog - margin >= alarm_share }
+  if was_reported {
+    not (ran_alone and clog < all_clear_share and margin <= all_clear_margin)
+  } else {
+    clog - margin >= alarm_share
+  }
 }

@@ -51,14 +51,15 @@ test "a clog is measured by the pit's own area, and a wider pit gives a wider ma
 }
 
 test is_reported {
-  false, 0.151, 0.0  => true
-  false, 0.149, 0.0  => false
-  false, 0.50, 0.349 => true
-  false, 0.50, 0.351 => false
-  true, 0.099, 0.0   => false
-  true, 0.101, 0.0   => true
-  true, 0.02, 0.079  => false
-  true, 0.02, 0.081  => true
+  false, false, 0.151, 0.0  => true
+  false, true, 0.149, 0.0   => false
+  false, true, 0.50, 0.349  => true
+  false, false, 0.50, 0.351 => false
+  true, true, 0.099, 0.0    => false
+  true, true, 0.10, 0.0     => true
+  true, true, 0.099, 0.15   => false
+  true, true, 0.02, 0.151   => true
+  true, false, 0.0, 0.0     => true
 }
 
 // With one pump left on, the estimate's margin is between 1% and 2%.
@@ -74,7 +75,7 @@ test "a clog that grows is reported just past 15%, and cleared as it shrinks jus
     if state.clogged() != before { changes.push(clog) }
   }
 
-  expect changes == [17, 8]
+  expect changes == [17, 9]
 }
 
 test "a clog that comes while all the pumps run is pinned on nobody until they stop" {
@@ -268,7 +269,11 @@ fn expect_alarms_match_estimates(take state: State, clogs: [(Int, u8, Percent)])
           shown.margin
         }
 
-        expect if shown.is_clogged { shown.clog - margin >= 14 } else { shown.clog + margin <= 11 }
+        expect if shown.is_clogged {
+          shown.clog - margin >= 14
+        } else {
+          shown.clog <= 10 and margin <= 15
+        }
       }
     }
 
@@ -441,6 +446,14 @@ test "a run alone that's too short or too weak to show a clog doesn't clear it" 
   }
 }
 
+// Nothing is learned from a run of under ten seconds. Only one pump may have run.
+fn State.last_run_was_too_short(self) -> Bool {
+  log = @log.after(0, events.max_kept)
+  end = log.find_last_where(entry => entry.event is :cut_out(_)) else return false
+  start = log[..end].last_where(entry => entry.event is :started(_)) else panic("it had started")
+  log[end].time - start.time < 10
+}
+
 test "a cleaned pump that runs alone is cleared, unless it can't be read closely" (seed: u32) {
   set_time_limit(120s)
   var rng = random.stream(seed, 0)
@@ -451,7 +464,7 @@ test "a cleaned pump that runs alone is cleared, unless it can't be read closely
 
   state.play([:advance(rng.between(600, 3_600)), :set_clog(0, 0)], hours: 2)
   shown = state.detector.estimates()[0]
-  expect not shown.is_clogged or shown.margin >= 15
+  expect not shown.is_clogged or shown.margin >= 15 or state.last_run_was_too_short()
 }
 
 // ## The limits that NOTES.md gives for a false alarm
@@ -514,7 +527,7 @@ test "with the usual pumps and seas, a clog 70 seconds before or 60 after isn't"
   }
 }
 
-test "a false alarm stands until the two pumps have run apart, and the clean one is read again" {
+test "a false alarm stands until the clean pump is read alone, whatever its estimate shows" {
   var state = by_hand(1, sea: 7_000, rate: 180)
   state.play([:advance(1_200), :set_clog(0, 50), :set_mode(1, :on)], hours: 12)
   expect state.clogged() == [false, true, false, false]
@@ -523,6 +536,10 @@ test "a false alarm stands until the two pumps have run apart, and the clean one
   expect state.clogged() == [true, true, false, false]
 
   state.play([:set_mode(1, :on), :advance(61)], hours: 0)
+  shown = state.detector.estimates()[1]
+  expect shown.is_clogged and shown.clog + shown.margin < 10
+
+  state.play([:set_mode(0, :off), :advance(61)], hours: 0)
   expect state.clogged() == [true, false, false, false]
 }
 
