@@ -608,6 +608,15 @@ test "a clog that comes during a spill isn't seen, or blamed afterward on a pump
   expect state.detector.estimates()[..2].all(each => each.clog > 15 and each.margin > 50)
 }
 
+test "pumps that stop during a spill are still in doubt after it" {
+  var state = by_hand(1, sea: 7_000, rate: 400)
+  state.play([:advance(900), :set_mode(1, :on)], hours: 0)
+  while not state.station.pit.is_spilling { state.apply(:advance(1)) }
+  state.play([:set_mode(0, :off), :set_mode(1, :off), :set_rain(:steady(0))], hours: 3)
+  expect not state.station.pit.is_spilling
+  expect state.detector.estimates().all(each => each.margin == 100)
+}
+
 test "the seconds just before a spill are read as it begins" {
   var state = by_hand(0, sea: 7_000, rate: 100)
   while state.station.pit.level() < 4_970 { state.apply(:advance(1)) }
