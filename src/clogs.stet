@@ -86,6 +86,7 @@ pub fn Detector.observe(edit self, gauges: Gauges) -> List<Event> {
 
   if gauges.is_spilling {
     // The level is stuck at the weir, so it says nothing about the pumps.
+    @stretch = none
     for pump, is_running in gauges.running {
       @watched[pump] = false
       if is_running { @blame.doubt(pump) }
