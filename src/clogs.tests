@@ -454,8 +454,7 @@ fn State.last_run_was_too_short(self) -> Bool {
   log[end].time - start.time < 10
 }
 
-test "a cleaned pump that runs alone is cleared, unless it can't be read closely" (seed: u32) {
-  set_time_limit(120s)
+fn expect_all_clear_after_cleaning(seed: u32) {
   var rng = random.stream(seed, 0)
   var state = varied_station(edit rng)
   state.play([:set_clog(0, rng.between(25, 70)), :set_mode(0, :on)], hours: 0)
@@ -465,6 +464,15 @@ test "a cleaned pump that runs alone is cleared, unless it can't be read closely
   state.play([:advance(rng.between(600, 3_600)), :set_clog(0, 0)], hours: 2)
   shown = state.detector.estimates()[0]
   expect not shown.is_clogged or shown.margin >= 15 or state.last_run_was_too_short()
+}
+
+test "a cleaned pump that runs alone is cleared, unless it can't be read closely" (seed: u32) {
+  set_time_limit(120s)
+  expect_all_clear_after_cleaning(seed)
+}
+
+test "its estimate doesn't stall just over 10%, where the gauges resolve only 13%" {
+  expect_all_clear_after_cleaning(seed: 480_371_665)
 }
 
 // ## The limits that NOTES.md gives for a false alarm
