@@ -40,7 +40,7 @@
 - A clean pump can also be reported if it stops just as a loss that it shared is cleaned from another, or if it was held shut by the pressure, and opens at a stop just as another clogs.
 - An alarm is cleared exactly when its pump has just been read running alone, and that leaves its estimate under 10% and its margin at most 15, before rounding. Otherwise it stands, even a false one, whatever the estimate shows.
 - A pump isn't alone if another is running, even one that's blocked or held shut. A run in which a clean pump would have moved no water doesn't count.
-- When a reported pump is read alone, its margin reaches at least the worst clog that this one reading allows. So a short or weak run can widen it.
+- When a reported pump is read alone, its margin reaches at least the worst clog that this one reading allows. So a short or weak run can widen it. Once its estimate is near 10%, that follows even readings that differ by less than the gauges can resolve.
 - If the server is held up for more than a second, simulated time resumes from there and doesn't catch up.
 
 ### Small pits

@@ -152,6 +152,11 @@ pub fn Blame.update(edit self, reading: Reading, unexplained: F64) {
   }
 }
 
+// Moves one pump's estimate toward a reading, however near they are, and leaves it no surer.
+pub fn Blame.follow(edit self, pump: Size, reading: Reading) {
+  @clogs[pump] += @links(reading)[pump] * @unexplained(reading) / @expected_variance(reading)
+}
+
 // How each pump's clog varies with this reading's shortfall.
 fn Blame.links(self, reading: Reading) -> List<F64> {
   @covariance.map(row => dot(row, reading.clean_flows))

@@ -144,13 +144,8 @@ fn Detector.read(edit self, window: Window) -> List<Event> {
     @blame.learn(reading)
   }
 
-  // An all-clear mustn't rest on earlier readings, which may have been shared or be out of date. So
-  // the margin has to reach the worst clog that this one allows.
   for pump, is_clogged in @clogged {
-    if is_clogged and window.is_run_alone(pump, @curves) {
-      worst = reading.share(pump, reading.shortfall + reading.noise)
-      @blame.widen(pump, worst - @blame.clog(pump), among: [pump])
-    }
+    if is_clogged and window.is_run_alone(pump, @curves) { recheck(edit @blame, pump, reading) }
   }
 
   @watched = window.running
@@ -170,6 +165,20 @@ fn Detector.begin_stretch(edit self, reading: Reading) {
     @blame = stretch.learn(reading)
     @stretch = stretch
   }
+}
+
+// Takes a closer look at a reported pump that has run alone, since it may be due its all-clear.
+fn recheck(edit blame: Blame, pump: Size, reading: Reading) {
+  // Readings that are within their noise usually move no estimate, so that of a cleaned pump could
+  // stall just short of the all-clear.
+  if blame.clog(pump) - reading.share(pump, reading.noise) < all_clear_share {
+    blame.follow(pump, reading)
+  }
+
+  // Earlier readings may have been shared, or be out of date. So the margin has to reach the worst
+  // clog that this one allows, which an all-clear then keeps under 25%.
+  worst = reading.share(pump, reading.shortfall + reading.noise)
+  blame.widen(pump, worst - blame.clog(pump), among: [pump])
 }
 
 // The outflow gives the pressure in the pipe, and that gives what each pump should have moved.
