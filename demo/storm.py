@@ -33,16 +33,25 @@ def call(code, layout="", *values):
     return link.read(size)
 
 
+def events_after(number):
+    while page := call(EVENTS, "Q", number):
+        for number, _, kind, pump, value in struct.iter_unpack(">QQBBQ", page):
+            yield number, kind, pump, value
+
+
 call(SET_SPEED, "H", 0)
+
+# What's already in the log isn't part of this storm.
+seen = max((number for number, *_ in events_after(0)), default=0)
+
 call(SET_TIDE, "HHI", 5000, 9000, 5400)
 call(SET_CLOG, "BB", 2, 45)
 call(STORM, "HI", 450, 3 * 3600)
 
 print(" time  rain mm/h  sea m  level m  in L/s  out L/s  pumps")
-seen = 0
 for _ in range(16):
     call(ADVANCE, "H", 900)
-    for seen, _, kind, pump, value in struct.iter_unpack(">QQBBQ", call(EVENTS, "Q", seen)):
+    for seen, kind, pump, value in events_after(seen):
         if kind in ALARMS:
             print("       ! " + ALARMS[kind].format(pump=pump, value=value))
 
