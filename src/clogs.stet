@@ -121,6 +121,12 @@ fn Window.add(edit self, gauges: Gauges, area: Area) {
 
 // Whether only that pump ran, and would have moved some water if it were clean.
 fn Window.is_run_alone(self, pump: Size, curves: [Curve]) -> Bool {
+  claim result
+    == (@running.get(pump) == true
+      and (every other, is_running in @running { other == pump or not is_running })
+      and curves.get(pump) is some(curve)
+      and @lowest_lift < curve.shutoff)
+
   for other, is_running in @running {
     if is_running and other != pump { return false }
   }
