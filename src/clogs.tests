@@ -585,6 +585,16 @@ test "a weak pump that only opens when a strong one clogs isn't blamed, with no 
   expect state.accused() == Set.of([Size(0)])
 }
 
+test "it can be, if it opens at a stop just as the strong one clogs" {
+  designs = [design(20_000, 2_000), design(11_000, 1_000), design(20_000, 200)]
+  var state = by_hand(3, sea: 10_000, rate: 290, designs: designs)
+  state.play([], hours: 2)
+  expect state.moving_water() == [true, false, true]
+
+  state.play([:set_clog(0, 25), :set_mode(2, :off), :advance(120)], hours: 0)
+  expect state.accused().has(1)
+}
+
 // ## When nothing is learned
 
 test "a run of ten seconds is read, and one of nine isn't" {
