@@ -1,7 +1,7 @@
 # Notes
 
 ## Open questions
-- **What should happen when the pumps are too big for the pit?** In 2 m², one of the usual pumps draws over 300 mm in a second, so the cut-out at 700 mm would let it run dry. Rule 1 wins: every area is accepted with any pumps, and a pump is held back in just the seconds when it would uncover the intakes (see "Small pits"). The other ways are to refuse such a station at startup, or to raise its cut-out for the whole run.
+None.
 
 ## Rules that must always hold
 1. No pump runs dry, even under manual control.
@@ -33,7 +33,7 @@
 - A clog is estimated from the level, the inflow, the tide and which pumps run, over a minute at a time. Nothing is learned during a spill or from a run of under ten seconds, and a stopped pump keeps its last estimate, unless the pumps that it ran with go on to show whose loss it was.
 - A pump that runs during a spill shows a margin of 100 from then until it's next read. The spill itself changes no estimate or alarm. The seconds just before it are read as it begins, and can raise or clear one.
 - A loss that's within what the gauges can resolve, about 1% for one of the usual pumps in the usual pit, moves no estimate, however long it lasts. In a wider pit the level moves less, so that's about 3% at 1,000 m², and the margins are wider. There, a clog in a pump of under 200 liters a second is seldom reported.
-- If flow is lost while the same pumps run together, however slowly and in whatever pit, they share the estimate, and each one's margin admits that it may be the whole cause. Until they've run apart, one is reported only if the others couldn't account for the loss, even if they were blocked. That goes for a loss that the tide brings to light, too.
+- If flow is lost while the same pumps run together, however slowly and in whatever pit, they share the estimate, and each one's margin admits that it may be the whole cause. Until they've run apart, one is reported only if the others couldn't account for the loss, even if they were blocked. That also goes for a loss that their first reading together missed, since it looks the same.
 - So pumps that run together have wider margins than one that runs alone, even when they're clean, since any of them may be hiding a loss that the gauges can't resolve.
 - Missing a clog is worse than a rare wrong alarm, so the false alarms below are accepted.
 - A loss that comes near a start can be put down to the pump that started, while the clogged one is shown as clean. That's from about a minute before the start until the first reading after it, which takes a minute at most. Time in which the loss can't be read doesn't count, so it can come any time before, if the sea is too high for the clogged pump or the runs are all under ten seconds.
@@ -44,6 +44,7 @@
 - If the server is held up for more than a second, simulated time resumes from there and doesn't catch up.
 
 ### Small pits
+- Every area is accepted with any pumps, even ones that are too big for it.
 - Pumps run only if a second of their combined flow would leave the intakes covered, with nothing flowing in. This holds a pump back only in a pit of under 25 m², and below 3,000 mm.
 - If the pumps that are called to run would draw too much, each in turn runs if it safely can beside those before it. Those that are running go first, and then those that would start, each by lowest number.
 - A running pump that's held back gives a cut-out. One that would have started waits, and uses no start.

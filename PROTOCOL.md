@@ -21,7 +21,7 @@ Requests and replies are frames of the same shape. All numbers are unsigned and 
 
 A refusal has no body, and changes nothing. A request that's wrong in several ways gets the outcome for just one of them.
 
-A caller that opens with an HTTP request, a TLS handshake or a STUN message is closed with no reply, and not with outcome 1, so that a web page can't use its visitor's browser to work the pumps. It does get outcome 1 if too little of that has arrived to recognize it, or if it sent a proper frame first. No frame is judged until its first four bytes have arrived.
+A caller that opens with an HTTP request, a TLS handshake or a STUN message is closed with no reply, and not with outcome 1, so that a web page can't use its visitor's browser to work the pumps. It does get outcome 1 if too little of that has arrived to recognize it, or if it sent a proper frame first. No frame is judged until its first four bytes have arrived. A first request whose body begins `21 12 A4 42`, as for SHOWERS with seed 554,869,826, is taken for STUN, so send any other before it.
 
 Times are simulated seconds since the server started. Levels are millimeters above the pit's floor, flows are liters a second, and rain is in tenths of a millimeter an hour.
 

@@ -21,6 +21,8 @@ The pit is 5 m deep, and its floor is 200 m² unless `--area` gives another whol
 
 Pumps that are too big for their pit are accepted, but are held back in any second when they'd uncover their intakes.
 
+A clog alarm's all-clear takes a run alone. The pump has to be read with no other running, which takes from ten seconds to a minute, and that has to leave its estimate under 10% and its margin at most 15. So once a pump has been cleaned, or if you doubt its alarm, run it by hand with the others off. A pump that can't be read that closely stays reported, such as a small one in a wide pit, or one that empties its pit in under ten seconds.
+
 There's no sign-in, so listen only where you trust every caller. Nothing is saved when the server stops.
 
 ## What's proved
@@ -55,16 +57,22 @@ These hold for any area, pumps, rain, tide, cuts, trips and settings, in every s
 **What callers are told** (src/queries.stet, src/events.stet and src/clogs.stet). These stop at a reply's body. Picking the body for a request, and framing it, are only tested.
 - STATUS has the station's real numbers. TOTALS has its real liters, and those add up as they're sent.
 - Every start, stop and cut-out gives its event, and none is made up. No two different events have the same kind, pump and value. Keeping them in the log and writing them out are only tested.
-- A clog alarm is raised exactly when the estimate less its margin reaches 15%, and cleared exactly when the estimate plus its margin is under 10%. That's before they're rounded to whole percents. That CLOGS shows those same numbers is only tested. Nothing proves that an estimate or its margin is right: a clog can be missed or blamed on a clean pump, and a cleaned pump can stay reported. REVIEWS.md has cases.
+- No clog alarm is cleared except by a reading of that pump running alone, for ten seconds or more, against a lift that it could overcome at some point.
+- At each reading, an alarm is raised exactly when the estimate less its margin reaches 15%. One is cleared exactly when the reading is of such a run alone, and leaves the estimate under 10% and its margin at most 15. That's before they're rounded to whole percents. Gathering seconds into readings is only tested, and so is that CLOGS shows those same numbers.
+- Nothing proves that an estimate or its margin is right. A clog can be missed, or blamed on a clean pump around a start or a stop.
 
 ## What's only tested
 - The combined flow, against a plain model in floating point.
 - Which pumps are held back in a small pit, and that the rest run, against a plain model in every second.
-- The clog estimates, and the events for alarms, spills, settings, used-up starts, trips, resets and the supply, with their order. In generated storms and 36-hour runs of unequal pumps, in pits from 2 to 1,000 m², with no clog or one that's there from the beginning, no clean pump is reported. One can be if a clog comes or goes later. NOTES.md says when, and src/clogs.tests has examples.
+- The clog estimates, and the events for alarms, spills, settings, used-up starts, trips, resets and the supply, with their order. In generated storms and 36-hour runs of unequal pumps, in pits from 2 to 1,000 m², with no clog or one that's there from the beginning, no clean pump is reported. One can be if a clog comes or goes around a start or a stop. NOTES.md says when, and src/clogs.tests has examples.
+- That while the same clean pumps go on moving water, a clog in one gets no other reported, and every margin reaches the truth. That's tried at many paces, with equal and unequal pumps, in pits of every area.
+- That a pump that has lost 25% gets no all-clear, and that a cleaned one does if it can be read closely, in generated runs.
+- That a pump that runs during a spill shows a margin of 100 until it's next read, in every second of generated runs.
 - That neither a cut nor a trip is taken for a clog, in generated runs of both.
 - The shapes of the rain and the tide, the clock, and that commands for those and for clogs take effect.
 - Reading flags and requests, refusing malformed ones without changing anything, and closing connections.
 - The replies to PUMPS, with its holds, and to LEVELS, EVENTS, CLOGS and POWER, and the spill counts in TOTALS.
+- That the demo prints just the alarms of its own storm, in test/demo.py.
 - Load: test/run.stet drives the built server with 200 callers, eight of the largest pumps, a full event log and the longest power cut, and runs those pumps in the smallest and widest pits.
 
 The ranges of numbers and indexes are checked at run time where they aren't proved. The proofs are about calls that return, and don't rule out a failed check.

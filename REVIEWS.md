@@ -1,4 +1,5 @@
 # Reviews
+The bugs in both reviews below have since been fixed, apart from the request that's taken for STUN, which PROTOCOL.md now describes. Of the points for the owner, only the margins during a spill called for a change.
 
 ## 2027-01-08, at 91bd03e, a second look
 Four more bugs: two in clog alarms, and two small ones. The two bugs of the review below are still open. Each case begins on a new server with `--speed 0`, and the usual pumps, pit and tide unless it says otherwise. "Sea 8,000" means SET_TIDE 8,000, 8,000, 0, and "24 ± 10" is an estimate and its margin in CLOGS.
