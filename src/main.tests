@@ -9,9 +9,47 @@ import ./caller {
 
 with scenarios
 
+// ## Starting a server
+
+const manhole = "--area 2 --pump 9000 60 20 --pump 9000 60 20"
+
+fn arguments(flags: Str) -> Text { "--listen 127.0.0.1:8090 {flags}".trim() }
+
+fn with_unpaused_server(flags: Str = "", scenario: fn()) {
+  scenarios.run(main, settings: arguments(flags).words().list(), scenario)
+}
+
 // The server starts paused, so that only the test moves its time.
-fn with_server(scenario: fn()) {
-  scenarios.run(main, settings: ["--listen", "127.0.0.1:8090", "--speed", "0"], scenario)
+fn with_server(flags: Str = "", scenario: fn()) {
+  with_unpaused_server("--speed 0 {flags}", scenario)
+}
+
+// It's time 1,000, every pump is in automatic and has yet to start, and the pit stays full.
+fn with_full_pit(flags: Str = "", scenario: fn()) {
+  with_server(flags, () => {
+    count = pumps().size
+    for pump in 0..count { set_mode(pump, :off) }
+    set_rain(1_000)
+    advance(1_000)
+    for pump in 0..count { set_mode(pump, :auto) }
+    scenario()
+  })
+}
+
+// The mains are off from 1,100 to 1,700, and from 1,130 a generator carries two pumps.
+fn with_generator(scenario: fn()) {
+  with_full_pit(() => {
+    cut_power(100, 600, carries: 2, delay: 30)
+    scenario()
+  })
+}
+
+fn expect_bad_flags(flags: Str, naming: Str) {
+  scenarios.run(main, autostart: false, () => {
+    outcome = scenarios.run_command(arguments(flags))
+    expect outcome.exit_code == 2 and outcome.stderr.contains(naming)
+    expect outcome.stdout.is_empty()
+  })
 }
 
 // ## Frames and connections
@@ -90,7 +128,7 @@ test "a shutdown doesn't wait for an idle caller" {
 
 // The clock moves every 100 ms, and each request takes the test as long again.
 test "time passes by itself at the speed that's set, and stops at 0" {
-  scenarios.run(main, settings: ["--listen", "127.0.0.1:8090"], () => {
+  with_unpaused_server(() => {
     wait(10.5s)
     expect status() is caller.Status { now: 10, speed: 1, .. }
 
@@ -247,8 +285,7 @@ test "callers who work one pump at once can't get extra starts from it, and lose
 }
 
 test "each pump has the curve and the starts that it was given" {
-  words = "--listen 127.0.0.1:8090 --speed 0 --pump 9000 400 2 --pump 15000 1200 10"
-  scenarios.run(main, settings: words.words().list(), () => {
+  with_server("--pump 9000 400 2 --pump 15000 1200 10", () => {
     expect pumps().map(pump => pump.starts_left) == [2, 10]
 
     // The pit is full, so the lift is 3,000 mm.
@@ -268,12 +305,8 @@ test "each pump has the curve and the starts that it was given" {
 
 test "a pump that's out of range, or a ninth one, is refused" {
   nine = "--pump 9000 400 2 ".repeat(9)
-  scenarios.run(main, autostart: false, () => {
-    for bad in ["--pump 999 400 2", "--pump 9000 0 2", "--pump 9000 400 0", nine.trim()] {
-      outcome = scenarios.run_command("--listen 127.0.0.1:8090 {bad}")
-      expect outcome.exit_code == 2 and outcome.stderr.contains("pump")
-    }
-  })
+  bad = each("--pump 999 400 2", "--pump 9000 0 2", "--pump 9000 400 0", nine.trim())
+  expect_bad_flags(bad, naming: "pump")
 }
 
 // ## Automatic control
@@ -337,8 +370,7 @@ test "a storm's events tell of its pumps and its spill" {
 }
 
 test "a pump's events tell a stop from a cut-out, and say when its starts are used up" {
-  words = "--listen 127.0.0.1:8090 --speed 0 --pump 12000 850 6 --pump 12000 850 2"
-  scenarios.run(main, settings: words.words().list(), () => {
+  with_server("--pump 12000 850 6 --pump 12000 850 2", () => {
     set_rain(20)
     advance(2_700)
     set_rain(0)
@@ -472,7 +504,8 @@ test "a clog that grows while four pumps run is pinned on nobody until they've r
 }
 
 test "in a wide pit, a clog isn't put down to the pump that started last" {
-  with_pit("--area 1000", () => {
+  with_server("--area 1000", () => {
+    hold_sea_at(5_000)
     set_rain(375)
     advance_to(14_400)
     set_clog(0, 40)
@@ -483,7 +516,7 @@ test "in a wide pit, a clog isn't put down to the pump that started last" {
 }
 
 test "a clog that grows in a large pump isn't put down to a small one" {
-  with_pit("--pump 9000 400 10 --pump 15000 1200 4", () => {
+  with_server("--pump 9000 400 10 --pump 15000 1200 4", () => {
     hold_sea_at(7_000)
     set_rain(222)
     advance_to(7_200)
@@ -496,7 +529,8 @@ test "a clog that grows in a large pump isn't put down to a small one" {
 }
 
 test "pumps that run through a spill may be in any state, until they're read again" {
-  with_pit("", () => {
+  with_server(() => {
+    hold_sea_at(5_000)
     set_rain(420)
     advance_to(7_200)
     set_clog(0, 100)
@@ -544,7 +578,8 @@ test "nor does it get one when nothing is cleaned, and another is blocked" {
 }
 
 test "a manhole's pump gets the all-clear once it's cleaned, and a new alarm if it clogs again" {
-  with_pit("--area 2 --pump 9000 60 20 --pump 9000 60 20", () => {
+  with_server(manhole, () => {
+    hold_sea_at(5_000)
     set_rain(4)
     set_clog(0, 40)
     advance_to(3_600)
@@ -561,19 +596,6 @@ test "a manhole's pump gets the all-clear once it's cleaned, and a new alarm if 
 }
 
 // ## Trips
-
-// It's time 1,000, every pump is in automatic and has yet to start, and the pit stays full.
-fn with_full_pit(flags: Str = "", scenario: fn()) {
-  words = "--listen 127.0.0.1:8090 --speed 0 {flags}"
-  scenarios.run(main, settings: words.words().list(), () => {
-    count = pumps().size
-    for pump in 0..count { set_mode(pump, :off) }
-    set_rain(1_000)
-    advance(1_000)
-    for pump in 0..count { set_mode(pump, :auto) }
-    scenario()
-  })
-}
 
 // The time, kind, pump and value of each event from that time on, apart from modes being set.
 fn story(from: Int) -> List<(Int, Int, Int, Int)> {
@@ -711,14 +733,6 @@ test "restarts after a cut use up a pump's starts, though the pit is spilling" {
 }
 
 // ## The generator
-
-// The mains are off from 1,100 to 1,700, and from 1,130 a generator carries two pumps.
-fn with_generator(scenario: fn()) {
-  with_full_pit(() => {
-    cut_power(100, 600, carries: 2, delay: 30)
-    scenario()
-  })
-}
 
 test "a generator starts the pumps that it carries ten seconds apart, and refusals don't upset it" {
   has_refusals = each(false, true)
@@ -868,14 +882,6 @@ test "callers who switch pumps on at once can't overload the generator" {
 
 // ## The pit's area
 
-fn with_pit(flags: Str, scenario: fn()) {
-  words = "--listen 127.0.0.1:8090 --speed 0 {flags}"
-  scenarios.run(main, settings: words.words().list(), () => {
-    hold_sea_at(5_000)
-    scenario()
-  })
-}
-
 fn let_it_fill() {
   for pump in 0..4 { set_mode(pump, :off) }
   set_rain(100)
@@ -884,7 +890,8 @@ fn let_it_fill() {
 fn spill_began(time: Int) -> (Int, Int, Int, Int) { (time, 5, 255, 0) }
 
 test "a small pit fills and spills" {
-  with_pit("--area 50", () => {
+  with_server("--area 50", () => {
+    hold_sea_at(5_000)
     let_it_fill()
     advance_to(600)
     expect totals().stored == 110_781 and status().level == 2_215
@@ -904,7 +911,8 @@ test "a small pit fills and spills" {
 
 test "a wider pit stores the same rain at a lower level" {
   (area, level) = each((333, 4_509), (1_000, 1_501))
-  with_pit("--area {area}", () => {
+  with_server("--area {area}", () => {
+    hold_sea_at(5_000)
     let_it_fill()
     advance_to(3_600)
     expect status().level == level and totals().stored == 1_501_570
@@ -912,7 +920,8 @@ test "a wider pit stores the same rain at a lower level" {
 }
 
 test "the pit is 200 square meters unless it's given" {
-  with_pit(each("", "--area 200"), () => {
+  with_server(each("", "--area 200"), () => {
+    hold_sea_at(5_000)
     let_it_fill()
     advance_to(3_600)
     expect story(from: 0) == [spill_began(2_590)] and totals().overflowed == 501_570
@@ -920,7 +929,8 @@ test "the pit is 200 square meters unless it's given" {
 }
 
 test "duty comes round sooner in a small pit" {
-  with_pit("--area 50", () => {
+  with_server("--area 50", () => {
+    hold_sea_at(5_000)
     set_rain(60)
     advance_to(1_500)
     expect story(from: 0)
@@ -930,7 +940,8 @@ test "duty comes round sooner in a small pit" {
 }
 
 test "in the usual pit, that rain has yet to start a pump" {
-  with_pit("", () => {
+  with_server(() => {
+    hold_sea_at(5_000)
     set_rain(60)
     advance_to(1_500)
     expect events().is_empty()
@@ -938,7 +949,8 @@ test "in the usual pit, that rain has yet to start a pump" {
 }
 
 test "a manhole is kept down by two small pumps" {
-  with_pit("--area 2 --pump 9000 60 20 --pump 9000 60 20", () => {
+  with_server(manhole, () => {
+    hold_sea_at(5_000)
     set_rain(4)
     advance_to(1_500)
     expect story(from: 0)[..4]
@@ -949,7 +961,9 @@ test "a manhole is kept down by two small pumps" {
 }
 
 test "the usual pumps don't run dry in a manhole, and callers are told why they stand" {
-  with_pit("--area 2", () => {
+  with_server("--area 2", () => {
+    hold_sea_at(5_000)
+
     // This rain is about what one pump moves.
     let_it_fill()
     set_rain(135)
@@ -970,7 +984,8 @@ test "the usual pumps don't run dry in a manhole, and callers are told why they 
 
 test "a small pit spills in a ten-minute power cut that the usual one rides out" {
   (flags, spill) = each(("--area 50", [(3_780, 5), (4_201, 6)]), ("", List<(Int, Int)>()))
-  with_pit(flags, () => {
+  with_server(flags, () => {
+    hold_sea_at(5_000)
     set_rain(200)
     cut_power(3_600, 600, carries: 0, delay: 1)
     advance_hours(1)
@@ -983,7 +998,8 @@ test "a small pit spills in a ten-minute power cut that the usual one rides out"
 
 test "a clog is found in a small pit and a wide one, and none is made up" {
   (area, clog) = (each(50, 1_000), each(0, 40))
-  with_pit("--area {area}", () => {
+  with_server("--area {area}", () => {
+    hold_sea_at(5_000)
     set_rain(60)
     order(0x26, [(1, 0), (1, clog)])
     advance_hours(4)
@@ -997,20 +1013,14 @@ test "a clog is found in a small pit and a wide one, and none is made up" {
 }
 
 test "an area that isn't a whole number from 2 to 1,000 is refused" {
-  scenarios.run(main, autostart: false, () => {
-    for bad in ["0", "1", "1001", "12.5", "wide", "-50", "99999999999999999999", ""] {
-      outcome = scenarios.run_command("--listen 127.0.0.1:8090 --area {bad}".trim())
-      expect outcome.exit_code == 2 and outcome.stderr.contains("--area")
-      expect outcome.stdout.is_empty()
-    }
-  })
+  bad = each("0", "1", "1001", "12.5", "wide", "-50", "99999999999999999999", "")
+  expect_bad_flags("--area {bad}", naming: "--area")
 }
 
 // ## The largest station
 
 test "eight pumps and two days of the heaviest rain are reported in full" {
-  words = "--listen 127.0.0.1:8090 --speed 0" + " --pump 12000 850 6".repeat(8)
-  scenarios.run(main, settings: words.words().list(), () => {
+  with_server("--pump 12000 850 6 ".repeat(8), () => {
     expect ask_rows(0x04, [2, 2])[5..] == [[4_000, 2_500], [4_400, 2_800], [4_800, 3_100]]
 
     order(0x26, [(1, 7), (1, 50)])
