@@ -21,7 +21,7 @@ pub fn send(code: Int, fields: [(Int, Int)] = [], connection: Str = "panel") -> 
 }
 
 // Sends a query, and splits its reply into rows of numbers that have these sizes.
-pub fn ask_rows(code: Int, sizes: [Int], fields: [(Int, Int)] = []) -> List<List<Int>> {
+fn ask_rows(code: Int, sizes: [Int], fields: [(Int, Int)] = []) -> List<List<Int>> {
   reply = send(code, fields)
   expect reply[..4] == encode([(1, 0xA5), (1, 0), (2, reply.size - 4)])
 
@@ -33,13 +33,18 @@ pub fn ask_rows(code: Int, sizes: [Int], fields: [(Int, Int)] = []) -> List<List
   rows
 }
 
-pub fn ask(code: Int, sizes: [Int]) -> List<Int> {
+fn ask(code: Int, sizes: [Int]) -> List<Int> {
   [row] = ask_rows(code, sizes) else panic("the reply has the wrong size")
   row
 }
 
+fn flag(byte: Int) -> Bool {
+  expect byte is 0 | 1
+  byte == 1
+}
+
 // Sends a command, which has to be accepted.
-pub fn order(code: Int, fields: [(Int, Int)]) { expect send(code, fields) == frame(0) }
+fn order(code: Int, fields: [(Int, Int)]) { expect send(code, fields) == frame(0) }
 
 pub type Mode = auto | on | off
 
@@ -49,6 +54,10 @@ pub fn set_mode(pump: Int, mode: Mode) { order(0x10, [(1, pump), (1, Int(mode))]
 pub fn stage_fields(stages: [(Int, Int)]) -> List<(Int, Int)> {
   stages.flat_map(((start, stop)) => [(2, start), (2, stop)])
 }
+
+pub fn set_levels(stages: [(Int, Int)]) { order(0x11, stage_fields(stages)) }
+
+pub fn levels() -> List<(Int, Int)> { ask_rows(0x04, [2, 2]).map(n => (n[0], n[1])) }
 
 pub fn advance(seconds: Int) { order(0x20, [(2, seconds)]) }
 
@@ -62,11 +71,19 @@ pub fn advance_to(time: Int) {
   advance(seconds % 3_600)
 }
 
+pub fn set_speed(speed: Int) { order(0x21, [(2, speed)]) }
+
 pub fn set_rain(rate: Int) { order(0x22, [(2, rate)]) }
 
 pub fn start_storm(peak: Int, seconds: Int) { order(0x23, [(2, peak), (4, seconds)]) }
 
-pub fn hold_sea_at(level: Int) { order(0x25, [(2, level), (2, level), (4, 0)]) }
+pub fn start_showers(seed: Int) { order(0x24, [(4, seed)]) }
+
+pub fn set_tide(low: Int, high: Int, seconds_to_high: Int) {
+  order(0x25, [(2, low), (2, high), (4, seconds_to_high)])
+}
+
+pub fn hold_sea_at(level: Int) { set_tide(level, level, seconds_to_high: 0) }
 
 pub fn set_clog(pump: Int, percent: Int) { order(0x26, [(1, pump), (1, percent)]) }
 
@@ -130,7 +147,7 @@ pub data Pump { mode: Mode, is_running: Bool, hold: Int, starts_left: Int, secon
 pub fn pumps() -> List<Pump> {
   ask_rows(0x03, [1, 1, 1, 1, 8]).map(n => Pump {
     mode: Mode.all[n[0]],
-    is_running: n[1] == 1,
+    is_running: flag(n[1]),
     hold: n[2],
     starts_left: n[3],
     seconds: n[4],
@@ -140,7 +157,7 @@ pub fn pumps() -> List<Pump> {
 pub data Estimate { clog: Int, margin: Int, is_reported: Bool }
 
 pub fn estimates() -> List<Estimate> {
-  ask_rows(0x06, [1, 1, 1]).map(n => Estimate { clog: n[0], margin: n[1], is_reported: n[2] == 1 })
+  ask_rows(0x06, [1, 1, 1]).map(n => Estimate { clog: n[0], margin: n[1], is_reported: flag(n[2]) })
 }
 
 pub data Event { number: Int, time: Int, kind: Int, pump: Int, value: Int }

@@ -2,9 +2,9 @@
 import tasks
 import server/scenarios { checkpoint, send_sigterm, wait, write_bytes }
 import ./caller {
-  advance, advance_hours, advance_to, ask_rows, cut_power, Estimate, estimates, Event, events,
-  frame, hold_sea_at, order, power, Pump, pumps, reset, send, set_clog, set_mode, set_rain,
-  stage_fields, start_storm, status, totals, trip,
+  advance, advance_hours, advance_to, cut_power, Estimate, estimates, Event, events, frame,
+  hold_sea_at, levels, power, Pump, pumps, reset, send, set_clog, set_levels, set_mode, set_rain,
+  set_speed, set_tide, stage_fields, start_showers, start_storm, status, totals, trip,
 }
 
 with scenarios
@@ -50,6 +50,18 @@ fn expect_bad_flags(flags: Str, naming: Str) {
     expect outcome.exit_code == 2 and outcome.stderr.contains(naming)
     expect outcome.stdout.is_empty()
   })
+}
+
+// ## Reading the station
+
+fn holds() -> List<Int> { pumps().map(pump => pump.hold) }
+
+const unknown = Estimate { clog: 0, margin: 100, is_reported: false }
+
+// The pumps that CLOGS shows as reported.
+fn reported() -> List<Int> {
+  shown = estimates()
+  List.filled_by(shown.size, pump => pump).filter(pump => shown[pump].is_reported)
 }
 
 // ## Frames and connections
@@ -132,16 +144,16 @@ test "time passes by itself at the speed that's set, and stops at 0" {
     wait(10.5s)
     expect status() is caller.Status { now: 10, speed: 1, .. }
 
-    order(0x21, [(2, 600)])
+    set_speed(600)
     wait(5s)
-    order(0x21, [(2, 0)])
+    set_speed(0)
     paused_at = status().now
     expect 3_010 <= paused_at <= 3_010 + 2 * 60 + 1
 
     wait(5s)
     expect status().now == paused_at
 
-    order(0x21, [(2, 3_600)])
+    set_speed(3_600)
     expect status().speed == 3_600
   })
 }
@@ -174,7 +186,7 @@ test "a storm and a tide are timed from when they're set" {
   with_server(() => {
     advance(500)
     start_storm(800, 900)
-    order(0x25, [(2, 3_000), (2, 9_000), (4, 300)])
+    set_tide(3_000, 9_000, seconds_to_high: 300)
     advance(300)
     expect status() is caller.Status { now: 800, rain: 800, sea: 9_000, .. }
   })
@@ -182,8 +194,7 @@ test "a storm and a tide are timed from when they're set" {
 
 test "a new server has the tide, the showers and the levels that PROTOCOL.md gives" {
   with_server(() => {
-    expect ask_rows(0x04, [2, 2])
-      == [[2_000, 1_000], [2_400, 1_300], [2_800, 1_600], [3_200, 1_900]]
+    expect levels() == [(2_000, 1_000), (2_400, 1_300), (2_800, 1_600), (3_200, 1_900)]
 
     advance(1_800)
     first_rain = status().rain
@@ -195,7 +206,7 @@ test "a new server has the tide, the showers and the levels that PROTOCOL.md giv
     advance(756)
     expect status().sea == 5_000
 
-    order(0x24, [(4, 1)])
+    start_showers(seed: 1)
     advance(1_800)
     expect first_rain > 0 and status().rain == first_rain
   })
@@ -217,7 +228,7 @@ test "setting the rain leaves the tide alone, and setting the tide leaves the ra
 test "a seed plays the same showers again" {
   with_server(() => {
     rates = [7, 8, 7].map(seed => {
-      order(0x24, [(4, seed)])
+      start_showers(seed)
       advance(1_800)
       status().rain
     })
@@ -313,9 +324,9 @@ test "a pump that's out of range, or a ninth one, is refused" {
 
 test "start levels are read back, and decide when pumps start" {
   with_server(() => {
-    expect ask_rows(0x04, [2, 2])[1] == [2_400, 1_300]
-    order(0x11, stage_fields([(4_000, 0), (4_100, 10), (4_200, 20), (4_200, 30)]))
-    expect ask_rows(0x04, [2, 2]) == [[4_000, 0], [4_100, 10], [4_200, 20], [4_200, 30]]
+    expect levels()[1] == (2_400, 1_300)
+    set_levels([(4_000, 0), (4_100, 10), (4_200, 20), (4_200, 30)])
+    expect levels() == [(4_000, 0), (4_100, 10), (4_200, 20), (4_200, 30)]
 
     set_rain(40)
     advance_hours(1)
@@ -348,7 +359,7 @@ test "every caller's settings are in the log, which is read on from a number" {
   with_server(() => {
     advance(5)
     expect send(0x10, [(1, 3), (1, 2)], "another-panel") == frame(0)
-    order(0x11, stage_fields([(2_000, 1_000); 4]))
+    set_levels([(2_000, 1_000); 4])
     expect events() == [
       Event { number: 1, time: 5, kind: 7, pump: 3, value: 2 },
       Event { number: 2, time: 5, kind: 8, pump: 255, value: 0 },
@@ -416,16 +427,15 @@ test "events come a thousand at a time" {
 
 test "a staged clog isn't shown until the pump has run, and is cleared once it's gone" {
   with_server(() => {
-    order(0x26, [(1, 1), (1, 40)])
-    expect ask_rows(0x06, [1, 1, 1])[1] == [0, 100, 0] and events().is_empty()
+    set_clog(1, 40)
+    expect estimates()[1] == unknown and events().is_empty()
 
     set_rain(50)
     advance_hours(3)
-    estimates = ask_rows(0x06, [1, 1, 1])
-    expect estimates.map(row => row[2]) == [0, 1, 0, 0]
-    expect (estimates[1][0] - 40).abs() <= estimates[1][1] <= 3
+    expect reported() == [1]
+    expect (estimates()[1].clog - 40).abs() <= estimates()[1].margin <= 3
 
-    order(0x26, [(1, 1), (1, 0)])
+    set_clog(1, 0)
     advance_hours(3)
     expect events().filter(event => event.kind >= 9).map(event => (event.kind, event.pump))
       == [(9, 1), (10, 1)]
@@ -439,10 +449,11 @@ test "two equal pumps that have only run together share a loss, with a wide marg
       set_mode(pump, if pump < 2 { :on } else { :off })
     }
 
-    order(0x26, [(1, 0), (1, 40)])
+    set_clog(0, 40)
     set_rain(220)
     advance(1_200)
-    expect ask_rows(0x06, [1, 1, 1]) == [[20, 71, 0], [20, 71, 0], [0, 100, 0], [0, 100, 0]]
+    half = Estimate { clog: 20, margin: 71, is_reported: false }
+    expect estimates() == [half, half, unknown, unknown]
   })
 }
 
@@ -459,13 +470,13 @@ test "an alarm and an all-clear carry the estimate that CLOGS gave then" {
     started = events().last() else panic("the pump has started")
     advance(60 - (1_800 - started.time) % 60)
     for (clog, kind) in [(40, 9), (5, 10)] {
-      order(0x26, [(1, 2), (1, clog)])
+      set_clog(2, clog)
       advance(61)
-      row = ask_rows(0x06, [1, 1, 1])[2]
-      expect (row[0] - clog).abs() <= 1 and row[2] == if kind == 9 { 1 } else { 0 }
+      shown = estimates()[2]
+      expect (shown.clog - clog).abs() <= 1 and shown.is_reported == (kind == 9)
 
       last = events().last() else panic("there are events")
-      expect (last.kind, last.pump, last.value) == (kind, 2, row[0])
+      expect (last.kind, last.pump, last.value) == (kind, 2, shown.clog)
       advance(59)
     }
   })
@@ -536,7 +547,7 @@ test "pumps that run through a spill may be in any state, until they're read aga
     set_clog(0, 100)
     advance_to(43_200)
     expect story(from: 3_000) == [spill_began(3_934)]
-    expect estimates() == List.filled(4, Estimate { clog: 0, margin: 100, is_reported: false })
+    expect estimates() == List.filled(4, unknown)
 
     set_rain(60)
     advance_to(64_800)
@@ -551,7 +562,7 @@ test "a clogged pump gets no all-clear when another is cleaned as it starts" {
     for pump in [0, 1] { set_clog(pump, 40) }
     for pump in [2, 3] { set_mode(pump, :off) }
     advance_to(7_200)
-    expect estimates().map(each => each.is_reported) == [true, true, false, false]
+    expect reported() == [0, 1]
 
     set_rain(180)
     advance_to(8_118)
@@ -562,7 +573,7 @@ test "a clogged pump gets no all-clear when another is cleaned as it starts" {
     set_mode(0, :off)
     advance_to(9_180)
     expect cleared() == [1]
-    expect estimates().map(each => each.is_reported) == [true, false, false, false]
+    expect reported() == [0]
   })
 }
 
@@ -608,8 +619,6 @@ fn started(time: Int, pump: Int) -> (Int, Int, Int, Int) { (time, 1, pump, 0) }
 fn stopped(time: Int, pump: Int) -> (Int, Int, Int, Int) { (time, 2, pump, 0) }
 fn tripped(time: Int, pump: Int) -> (Int, Int, Int, Int) { (time, 11, pump, 0) }
 fn was_reset(time: Int, pump: Int) -> (Int, Int, Int, Int) { (time, 12, pump, 0) }
-
-fn holds() -> List<Int> { pumps().map(pump => pump.hold) }
 
 test "a trip waits for its time, unless another replaces it, and a reset doesn't cancel it" {
   with_full_pit(() => {
@@ -1001,13 +1010,13 @@ test "a clog is found in a small pit and a wide one, and none is made up" {
   with_server("--area {area}", () => {
     hold_sea_at(5_000)
     set_rain(60)
-    order(0x26, [(1, 0), (1, clog)])
+    set_clog(0, clog)
     advance_hours(4)
     if clog == 0 {
       expect accused().is_empty()
     } else {
-      row = ask_rows(0x06, [1, 1, 1])[0]
-      expect 35 <= row[0] <= 45 and row[2] == 1 and accused() == [0]
+      shown = estimates()[0]
+      expect 35 <= shown.clog <= 45 and shown.is_reported and accused() == [0]
     }
   })
 }
@@ -1021,9 +1030,9 @@ test "an area that isn't a whole number from 2 to 1,000 is refused" {
 
 test "eight pumps and two days of the heaviest rain are reported in full" {
   with_server("--pump 12000 850 6 ".repeat(8), () => {
-    expect ask_rows(0x04, [2, 2])[5..] == [[4_000, 2_500], [4_400, 2_800], [4_800, 3_100]]
+    expect levels()[5..] == [(4_000, 2_500), (4_400, 2_800), (4_800, 3_100)]
 
-    order(0x26, [(1, 7), (1, 50)])
+    set_clog(7, 50)
     set_rain(5_000)
     advance_hours(54)
     first_start = events()[0]
@@ -1040,7 +1049,7 @@ test "eight pumps and two days of the heaviest rain are reported in full" {
     set_mode(7, :on)
     set_rain(100)
     advance_hours(1)
-    expect ask_rows(0x06, [1, 1, 1]).map(row => row[2]) == [0, 0, 0, 0, 0, 0, 0, 1]
+    expect reported() == [7] and estimates().size == 8
   })
 }
 
