@@ -3,6 +3,8 @@
 import cursor
 import server/scenarios { write_bytes }
 
+// ## Frames
+
 // Encodes numbers, each with its size in bytes.
 pub fn encode(fields: [(Int, Int)]) -> List<u8> {
   fields.flat_map(((size, value)) => copy u64(value).be_bytes()[8 - size..])
@@ -46,6 +48,8 @@ fn flag(byte: Int) -> Bool {
 // Sends a command, which has to be accepted.
 fn order(code: Int, fields: [(Int, Int)]) { expect send(code, fields) == frame(0) }
 
+// ## Commands
+
 pub type Mode = auto | on | off
 
 pub fn set_mode(pump: Int, mode: Mode) { order(0x10, [(1, pump), (1, Int(mode))]) }
@@ -56,8 +60,6 @@ pub fn stage_fields(stages: [(Int, Int)]) -> List<(Int, Int)> {
 }
 
 pub fn set_levels(stages: [(Int, Int)]) { order(0x11, stage_fields(stages)) }
-
-pub fn levels() -> List<(Int, Int)> { ask_rows(0x04, [2, 2]).map(n => (n[0], n[1])) }
 
 pub fn advance(seconds: Int) { order(0x20, [(2, seconds)]) }
 
@@ -94,6 +96,10 @@ pub fn reset(pump: Int) { order(0x12, [(1, pump)]) }
 pub fn cut_power(wait: Int, seconds: Int, carries: Int, delay: Int) {
   order(0x28, [(4, wait), (4, seconds), (1, carries), (2, delay)])
 }
+
+// ## Queries
+
+pub fn levels() -> List<(Int, Int)> { ask_rows(0x04, [2, 2]).map(n => (n[0], n[1])) }
 
 // The supply, and the pumps that the generator carries.
 pub fn power() -> List<Int> { ask(0x07, [1, 1]) }
@@ -160,9 +166,43 @@ pub fn estimates() -> List<Estimate> {
   ask_rows(0x06, [1, 1, 1]).map(n => Estimate { clog: n[0], margin: n[1], is_reported: flag(n[2]) })
 }
 
-pub data Event { number: Int, time: Int, kind: Int, pump: Int, value: Int }
+// ## Events
+
+pub table Kind   | code: Int {
+  started        | 1
+  stopped        | 2
+  cut_out        | 3
+  starts_used_up | 4
+  spill_began    | 5
+  spill_ended    | 6
+  mode_set       | 7
+  levels_set     | 8
+  alarm          | 9
+  all_clear      | 10
+  tripped        | 11
+  was_reset      | 12
+  supply         | 13
+}
+
+pub const no_pump = 255
+
+pub data Event { time: Int, kind: Kind, pump: Int = no_pump, value: Int = 0 }
+
+fn event_rows(after: Int) -> List<List<Int>> { ask_rows(0x05, [8, 8, 1, 1, 8], [(8, after)]) }
+
+pub fn event_numbers(after: Int = 0) -> List<Int> { event_rows(after).map(n => n[0]) }
 
 pub fn events(after: Int = 0) -> List<Event> {
-  ask_rows(0x05, [8, 8, 1, 1, 8], [(8, after)])
-    .map(n => Event { number: n[0], time: n[1], kind: n[2], pump: n[3], value: n[4] })
+  event_rows(after).map(n => {
+    kind = Kind.all.first_where(each => each.code == n[2]) else panic("there's no such event")
+    Event { time: n[1], kind, pump: n[3], value: n[4] }
+  })
 }
+
+pub fn started(time: Int, pump: Int) -> Event { Event { time, kind: :started, pump } }
+pub fn stopped(time: Int, pump: Int) -> Event { Event { time, kind: :stopped, pump } }
+pub fn starts_used_up(time: Int, pump: Int) -> Event { Event { time, kind: :starts_used_up, pump } }
+pub fn first_spill(time: Int) -> Event { Event { time, kind: :spill_began } }
+pub fn tripped(time: Int, pump: Int) -> Event { Event { time, kind: :tripped, pump } }
+pub fn was_reset(time: Int, pump: Int) -> Event { Event { time, kind: :was_reset, pump } }
+pub fn supply(time: Int, code: Int) -> Event { Event { time, kind: :supply, value: code } }

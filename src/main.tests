@@ -2,9 +2,10 @@
 import tasks
 import server/scenarios { checkpoint, send_sigterm, wait, write_bytes }
 import ./caller {
-  advance, advance_hours, advance_to, cut_power, Estimate, estimates, Event, events, frame,
-  hold_sea_at, levels, power, Pump, pumps, reset, send, set_clog, set_levels, set_mode, set_rain,
-  set_speed, set_tide, stage_fields, start_showers, start_storm, status, totals, trip,
+  advance, advance_hours, advance_to, cut_power, Estimate, estimates, Event, event_numbers, events,
+  first_spill, frame, hold_sea_at, Kind, levels, no_pump, power, Pump, pumps, reset, send, set_clog,
+  set_levels, set_mode, set_rain, set_speed, set_tide, stage_fields, start_showers, start_storm,
+  started, starts_used_up, status, stopped, supply, totals, trip, tripped, was_reset,
 }
 
 with scenarios
@@ -63,6 +64,17 @@ fn reported() -> List<Int> {
   shown = estimates()
   List.filled_by(shown.size, pump => pump).filter(pump => shown[pump].is_reported)
 }
+
+fn events_of(kinds: [Kind]) -> List<Event> { events().filter(event => kinds.has(event.kind)) }
+
+// The events from that time on, apart from modes being set.
+fn story(from: Int) -> List<Event> {
+  events().filter(event => event.time >= from and event.kind is not :mode_set)
+}
+
+// The pump of each alarm so far, and of each all-clear.
+fn accused() -> List<Int> { events_of([:alarm]).map(event => event.pump) }
+fn cleared() -> List<Int> { events_of([:all_clear]).map(event => event.pump) }
 
 // ## Frames and connections
 
@@ -361,9 +373,10 @@ test "every caller's settings are in the log, which is read on from a number" {
     expect send(0x10, [(1, 3), (1, 2)], "another-panel") == frame(0)
     set_levels([(2_000, 1_000); 4])
     expect events() == [
-      Event { number: 1, time: 5, kind: 7, pump: 3, value: 2 },
-      Event { number: 2, time: 5, kind: 8, pump: 255, value: 0 },
+      Event { time: 5, kind: :mode_set, pump: 3, value: 2 },
+      Event { time: 5, kind: :levels_set },
     ]
+    expect event_numbers() == [1, 2]
     expect events(after: 1) == events()[1..] and events(after: 2).is_empty()
   })
 }
@@ -373,8 +386,11 @@ test "a storm's events tell of its pumps and its spill" {
     start_storm(900, 3_600)
     advance_hours(2)
     log = events()
-    expect log.map(event => event.kind)[..10] == [1, 1, 1, 1, 5, 6, 2, 2, 2, 2]
-    expect log.map(event => event.pump)[..5] == [0, 1, 2, 3, 255]
+    expect log.map(event => event.kind)[..10]
+      == List.filled(4, Kind.started)
+        + [Kind.spill_began, :spill_ended]
+        + List.filled(4, Kind.stopped)
+    expect log.map(event => event.pump)[..5] == [0, 1, 2, 3, no_pump]
     expect log[4].value == 0 and log[5].value == totals().overflowed
     expect log[5].time - log[4].time == totals().spill_seconds
   })
@@ -390,11 +406,16 @@ test "a pump's events tell a stop from a cut-out, and say when its starts are us
       advance(seconds)
     }
 
-    log = events()
-    expect log.map(event => (event.kind, event.pump, event.value))
-      == [(7, 1, 1), (1, 1, 0), (7, 1, 2), (2, 1, 0), (7, 1, 1), (1, 1, 0), (4, 1, 0), (3, 1, 0)]
-    expect log.map(event => event.time)[..7] == [2_700, 2_700, 2_705, 2_705, 2_710, 2_710, 2_710]
-    expect log[7].time == 2_710 + pumps()[1].seconds - 5
+    expect events() == [
+      Event { time: 2_700, kind: :mode_set, pump: 1, value: 1 },
+      started(2_700, 1),
+      Event { time: 2_705, kind: :mode_set, pump: 1, value: 2 },
+      stopped(2_705, 1),
+      Event { time: 2_710, kind: :mode_set, pump: 1, value: 1 },
+      started(2_710, 1),
+      starts_used_up(2_710, 1),
+      Event { time: 2_710 + pumps()[1].seconds - 5, kind: :cut_out, pump: 1 },
+    ]
   })
 }
 
@@ -407,10 +428,11 @@ test "a second spill's events carry on from the first one's liters" {
     })
 
     expect 0 < overflowed[0] < overflowed[1]
-    expect events()
-        .filter(event => event.kind is 5 | 6)
-        .map(event => (event.kind, event.pump, event.value))
-      == [(5, 255, 0), (6, 255, overflowed[0]), (5, 255, overflowed[0]), (6, 255, overflowed[1])]
+    spills = events_of([:spill_began, :spill_ended])
+    expect spills.map(event => event.kind)
+      == [:spill_began, :spill_ended, :spill_began, :spill_ended]
+    expect spills.map(event => event.value) == [0, overflowed[0], overflowed[0], overflowed[1]]
+    expect spills.all(event => event.pump == no_pump)
   })
 }
 
@@ -419,7 +441,7 @@ test "events come a thousand at a time" {
     request = frame(0x10, [(1, 0), (1, 0)])
     _ = write_bytes("panel", List.filled(1_001, request).flat_map(bytes => bytes), 1s)
     expect events().size == 1_000
-    expect events(after: 1_000).map(event => event.number) == [1_001]
+    expect event_numbers(after: 1_000) == [1_001]
   })
 }
 
@@ -437,8 +459,8 @@ test "a staged clog isn't shown until the pump has run, and is cleared once it's
 
     set_clog(1, 0)
     advance_hours(3)
-    expect events().filter(event => event.kind >= 9).map(event => (event.kind, event.pump))
-      == [(9, 1), (10, 1)]
+    expect events().filter(event => event.kind.code >= 9).map(event => (event.kind, event.pump))
+      == [(:alarm, 1), (:all_clear, 1)]
   })
 }
 
@@ -469,27 +491,17 @@ test "an alarm and an all-clear carry the estimate that CLOGS gave then" {
     // Each change is staged as a minute's reading begins, and the event comes as it ends.
     started = events().last() else panic("the pump has started")
     advance(60 - (1_800 - started.time) % 60)
-    for (clog, kind) in [(40, 9), (5, 10)] {
+    for (clog, kind) in [(40, Kind.alarm), (5, :all_clear)] {
       set_clog(2, clog)
       advance(61)
       shown = estimates()[2]
-      expect (shown.clog - clog).abs() <= 1 and shown.is_reported == (kind == 9)
+      expect (shown.clog - clog).abs() <= 1 and shown.is_reported == (kind is :alarm)
 
       last = events().last() else panic("there are events")
       expect (last.kind, last.pump, last.value) == (kind, 2, shown.clog)
       advance(59)
     }
   })
-}
-
-// The pump of each event 9 so far.
-fn accused() -> List<Int> {
-  events().filter(event => event.kind == 9).map(event => event.pump)
-}
-
-// The pump of each event 10 so far.
-fn cleared() -> List<Int> {
-  events().filter(event => event.kind == 10).map(event => event.pump)
 }
 
 fn clog_by_the_minute(pump: Int, up_to: Int) {
@@ -546,7 +558,7 @@ test "pumps that run through a spill may be in any state, until they're read aga
     advance_to(7_200)
     set_clog(0, 100)
     advance_to(43_200)
-    expect story(from: 3_000) == [spill_began(3_934)]
+    expect story(from: 3_000) == [first_spill(3_934)]
     expect estimates() == List.filled(4, unknown)
 
     set_rain(60)
@@ -577,7 +589,7 @@ test "a clogged pump gets no all-clear when another is cleaned as it starts" {
   })
 }
 
-test "nor does it get one when nothing is cleaned, and another is blocked" {
+test "a clogged pump gets no all-clear when nothing is cleaned, and another is blocked" {
   with_server(() => {
     set_rain(185)
     for pump in [1, 2] { set_clog(pump, 40) }
@@ -607,18 +619,6 @@ test "a manhole's pump gets the all-clear once it's cleaned, and a new alarm if 
 }
 
 // ## Trips
-
-// The time, kind, pump and value of each event from that time on, apart from modes being set.
-fn story(from: Int) -> List<(Int, Int, Int, Int)> {
-  events()
-    .filter(event => event.time >= from and event.kind != 7)
-    .map(event => (event.time, event.kind, event.pump, event.value))
-}
-
-fn started(time: Int, pump: Int) -> (Int, Int, Int, Int) { (time, 1, pump, 0) }
-fn stopped(time: Int, pump: Int) -> (Int, Int, Int, Int) { (time, 2, pump, 0) }
-fn tripped(time: Int, pump: Int) -> (Int, Int, Int, Int) { (time, 11, pump, 0) }
-fn was_reset(time: Int, pump: Int) -> (Int, Int, Int, Int) { (time, 12, pump, 0) }
 
 test "a trip waits for its time, unless another replaces it, and a reset doesn't cancel it" {
   with_full_pit(() => {
@@ -674,8 +674,6 @@ test "a trip does nothing to a pump that's still tripped, but trips one that was
 
 // ## Power cuts
 
-fn supply(time: Int, code: Int) -> (Int, Int, Int, Int) { (time, 13, 255, code) }
-
 test "a cut stops every pump, and they keep their modes and start as usual when it ends" {
   with_full_pit(() => {
     set_mode(2, :on)
@@ -730,13 +728,13 @@ test "restarts after a cut use up a pump's starts, though the pit is spilling" {
       stopped(1_100, 0),
       supply(1_110, 0),
       started(1_110, 0),
-      (1_110, 4, 0, 0),
+      starts_used_up(1_110, 0),
       supply(1_200, 1),
       stopped(1_200, 0),
       supply(1_220, 2),
       supply(1_300, 0),
       started(4_600, 0),
-      (4_600, 4, 0, 0),
+      starts_used_up(4_600, 0),
     ]
   })
 }
@@ -791,7 +789,7 @@ test "a generator starts the pumps that it carries ten seconds apart, and refusa
   })
 }
 
-test "pumps that are on by hand go first, lowest number first" {
+test "on the generator, pumps that are on by hand go first, lowest number first" {
   with_generator(() => {
     advance_to(1_110)
     set_mode(1, :on)
@@ -883,7 +881,7 @@ test "callers who switch pumps on at once can't overload the generator" {
     })
 
     advance(30)
-    starts = events().filter(event => event.kind == 1 and event.time > 1_100)
+    starts = events_of([:started]).filter(event => event.time > 1_100)
     expect starts.size == 2 and starts[1].time - starts[0].time >= 10
     expect holds().sorted() == [0, 0, 4, 4]
   })
@@ -896,8 +894,6 @@ fn let_it_fill() {
   set_rain(100)
 }
 
-fn spill_began(time: Int) -> (Int, Int, Int, Int) { (time, 5, 255, 0) }
-
 test "a small pit fills and spills" {
   with_server("--area 50", () => {
     hold_sea_at(5_000)
@@ -906,7 +902,7 @@ test "a small pit fills and spills" {
     expect totals().stored == 110_781 and status().level == 2_215
 
     advance_to(3_600)
-    expect story(from: 0) == [spill_began(982)]
+    expect story(from: 0) == [first_spill(982)]
     expect totals() == caller.Totals {
       inflow: 1_501_570,
       pumped: 0,
@@ -933,7 +929,7 @@ test "the pit is 200 square meters unless it's given" {
     hold_sea_at(5_000)
     let_it_fill()
     advance_to(3_600)
-    expect story(from: 0) == [spill_began(2_590)] and totals().overflowed == 501_570
+    expect story(from: 0) == [first_spill(2_590)] and totals().overflowed == 501_570
   })
 }
 
@@ -948,7 +944,7 @@ test "duty comes round sooner in a small pit" {
   })
 }
 
-test "in the usual pit, that rain has yet to start a pump" {
+test "in the usual pit, 25 minutes of light rain start no pump" {
   with_server(() => {
     hold_sea_at(5_000)
     set_rain(60)
@@ -987,20 +983,20 @@ test "the usual pumps don't run dry in a manhole, and callers are told why they 
     }
 
     expect is_held_above_900
-    expect events().filter(event => event.kind is 2 | 3).all(event => event.kind == 3)
+    expect events_of([:stopped]).is_empty()  // Any stop was a cut-out.
   })
 }
 
 test "a small pit spills in a ten-minute power cut that the usual one rides out" {
-  (flags, spill) = each(("--area 50", [(3_780, 5), (4_201, 6)]), ("", List<(Int, Int)>()))
+  one_spill: List<(Int, Kind)> = [(3_780, :spill_began), (4_201, :spill_ended)]
+  (flags, spill) = each(("--area 50", one_spill), ("", List<(Int, Kind)>()))
   with_server(flags, () => {
     hold_sea_at(5_000)
     set_rain(200)
     cut_power(3_600, 600, carries: 0, delay: 1)
     advance_hours(1)
     advance_to(4_500)
-    expect events().filter(event => event.kind is 5 | 6).map(event => (event.time, event.kind))
-      == spill
+    expect events_of([:spill_began, :spill_ended]).map(event => (event.time, event.kind)) == spill
     expect (totals().overflowed == 0) == spill.is_empty()
   })
 }
@@ -1040,7 +1036,7 @@ test "eight pumps and two days of the heaviest rain are reported in full" {
 
     set_rain(0)
     advance_hours(3)
-    [began, ended] = events().filter(event => event.kind is 5 | 6) else panic("it spilled once")
+    [began, ended] = events_of([:spill_began, :spill_ended]) else panic("it spilled once")
     sums = totals()
     expect sums.inflow == 54 * 3_600 * 25_000 and sums.overflowed > u32.max_value()
     expect (ended.value, ended.time - began.time) == (sums.overflowed, sums.spill_seconds)
