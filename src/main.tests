@@ -12,6 +12,7 @@ with scenarios
 
 // ## Starting a server
 
+const two_pumps = "--pump 12000 850 6 --pump 12000 850 6"
 const manhole = "--area 2 --pump 9000 60 20 --pump 9000 60 20"
 
 fn arguments(flags: Str) -> Text { "--listen 127.0.0.1:8090 {flags}".trim() }
@@ -124,6 +125,20 @@ test "a caller that opens with HTTP is closed with no reply, and nothing that it
   })
 }
 
+test "a first request that looks like STUN is closed with no reply, but a later one is run" {
+  with_server(() => {
+    seed = 554_869_826
+    set_rain(77)
+    reply = write_bytes("newcomer", frame(0x24, [(4, seed)]), 1s)
+    expect reply.bytes().is_empty() and reply.is_closed()
+    expect status().rain == 77
+
+    _ = send(0x01, connection: "another")
+    expect send(0x24, [(4, seed)], "another") == frame(0)
+    expect status().rain == 0
+  })
+}
+
 test "a connection is closed after an hour's silence, or 30 seconds into a request" {
   with_server(() => {
     (opening, seconds) = each((frame(0x02), 3_600), (copy frame(0x20, [(2, 9)])[..5], 30))
@@ -168,6 +183,11 @@ test "time passes by itself at the speed that's set, and stops at 0" {
     set_speed(3_600)
     expect status().speed == 3_600
   })
+}
+
+test "a speed that isn't a whole number from 0 to 3,600 is refused" {
+  bad = each("3601", "-1", "1.5")
+  expect_bad_flags("--speed {bad}", naming: "--speed")
 }
 
 // ## Weather
@@ -261,6 +281,21 @@ test "a pump that's switched on in an empty pit waits for water" {
     advance(900)
     expect pumps()[1] is Pump { is_running: true, hold: 0, starts_left: 5, .. }
     expect status().discharge > 500
+  })
+}
+
+test "a running pump that's put back in automatic runs on to its stop level" {
+  with_server(() => {
+    hold_sea_at(5_000)
+    set_rain(60)
+    advance_to(1_500)
+    expect status().level == 1_426
+
+    set_mode(2, :on)
+    advance_to(1_510)
+    set_mode(2, :auto)
+    advance_to(2_000)
+    expect story(from: 0) == [started(1_500, 2), stopped(1_722, 2)]
   })
 }
 
@@ -618,6 +653,59 @@ test "a manhole's pump gets the all-clear once it's cleaned, and a new alarm if 
   })
 }
 
+test "a pump that's reported as clogged keeps its turn" {
+  with_server(two_pumps, () => {
+    hold_sea_at(5_000)
+    set_rain(60)
+    set_clog(0, 30)
+    advance_to(6_026)
+    expect events_of([:started])
+      == [started(1_907, 0), started(3_622, 1), started(4_824, 1), started(6_025, 0)]
+    expect events_of([:alarm, :all_clear]) is [Event { time: 1_967, kind: :alarm, pump: 0, .. }]
+    expect reported() == [0]
+  })
+}
+
+test "a pump that runs beside a blocked one isn't alone, so it gets no all-clear" {
+  with_server(two_pumps, () => {
+    hold_sea_at(5_000)
+    set_rain(120)
+    set_clog(0, 40)
+    set_clog(1, 100)
+    set_mode(0, :on)
+    set_mode(1, :off)
+    advance_to(1_800)
+    set_mode(1, :on)
+    advance_to(2_100)
+    set_clog(0, 0)
+    advance_to(3_000)
+    expect reported() == [0, 1] and cleared().is_empty()
+
+    set_mode(1, :off)
+    advance_to(3_600)
+    expect events_of([:all_clear]) is [Event { time: 3_060, pump: 0, .. }]
+    expect reported() == [1]
+  })
+}
+
+test "a stopped pump's first alarm can come after it was cleaned" {
+  with_server(() => {
+    set_rain(216)
+    advance_to(1_500)
+    set_clog(1, 40)
+    advance_to(2_400)
+    trip(1, wait: 0)
+    seconds = pumps()[1].seconds
+    advance_to(2_700)
+    reset(1)
+    advance_to(4_800)
+    set_clog(1, 0)
+    advance_to(10_000)
+    expect pumps()[1].seconds == seconds
+    expect events_of([:alarm]) == [Event { time: 9_200, kind: :alarm, pump: 1, value: 41 }]
+  })
+}
+
 // ## Trips
 
 test "a trip waits for its time, unless another replaces it, and a reset doesn't cancel it" {
@@ -965,6 +1053,18 @@ test "a manhole is kept down by two small pumps" {
   })
 }
 
+test "a pump of one liter a second moves nothing by itself" {
+  with_server("--area 2 --pump 9000 1 20", () => {
+    hold_sea_at(5_000)
+    set_rain(4)
+    advance_to(3_600)
+    expect story(from: 0) == [started(551, 0), first_spill(967)]
+    expect pumps()[0].seconds == 3_049
+    expect totals()
+      is caller.Totals { inflow: 60_619, pumped: 0, stored: 10_000, overflowed: 50_619, .. }
+  })
+}
+
 test "the usual pumps don't run dry in a manhole, and callers are told why they stand" {
   with_server("--area 2", () => {
     hold_sea_at(5_000)
@@ -1087,5 +1187,16 @@ test "a value that's out of range is refused, and changes nothing" {
 
     expect send(0x11, stage_fields([(10, 5), (20, 5), (30, 5)])) == frame(3)
     expect everything() == before
+  })
+}
+
+test "levels for no stages, or for the most that a request can hold, are refused" {
+  with_server(() => {
+    before = levels()
+    for count in [0, 64] {
+      expect send(0x11, stage_fields(List.filled(count, (2_000, 1_000)))) == frame(3)
+    }
+
+    expect levels() == before and events().is_empty()
   })
 }
