@@ -3,46 +3,32 @@ import random
 import ./power { Cut }
 import ./protocol { Command }
 import ./pump { Design, Mode }
-import ./state { State }
+import ./rig { by_hand, design, Rig, still_sea }
 import ./station { Designs, usual_designs }
 import ./weather { Rain, Storm, Tide }
 
-fn State.play(edit self, commands: [Command], hours: Int) {
-  for command in commands { @apply(command) }
-  for _ in 0..hours { @apply(:advance(3_600)) }
-}
-
-fn State.clogged(self) -> List<Bool> { @detector.estimates().map(each => each.is_clogged) }
-
-// The pumps that have ever been reported as clogged.
-fn State.accused(self) -> Set<Size> {
-  Set.of(@log.after(0, events.max_kept).filter_map(entry => {
-    if entry.event is :clog_found(pump, _) { pump } else { none }
-  }))
-}
-
 test "nothing is known of a pump that hasn't run" {
-  expect State.new(usual_designs).detector.estimates()
+  expect Rig.new(usual_designs).estimates()
     == List.filled(4, Estimate { clog: 0, margin: 100, is_clogged: false })
 }
 
 test "the clogged pump is found and measured, in rain that takes one, two or three pumps" {
   (clogged, clog, rate) = (each(0..4), each(25, 60, 100), each(60, 160, 250))
-  var state = State.new(usual_designs)
-  state.play([:set_clog(u8(clogged), clog), :set_rain(:steady(rate))], hours: 2)
-  state.play([:set_rain(:steady(60))], hours: 6)
+  var rig = Rig.new(usual_designs)
+  rig.play([:set_clog(u8(clogged), clog), :set_rain(:steady(rate))], hours: 2)
+  rig.play([:set_rain(:steady(60))], hours: 6)
 
-  expect state.accused() == Set.of([Size(clogged)])
-  for pump, estimate in state.detector.estimates() {
+  expect rig.accused() == Set.of([Size(clogged)])
+  for pump, estimate in rig.estimates() {
     expect (estimate.clog - if pump == clogged { clog } else { 0 }).abs() <= 3
   }
 }
 
 test "a clog is measured by the pit's own area, and a wider pit gives a wider margin" {
   margins = [50, 200, 1_000].map(area => {
-    var state = State.new(usual_designs[..1], area: area)
-    state.play([:set_clog(0, 40), :set_mode(0, :on), :set_rain(:steady(80))], hours: 2)
-    estimate = state.detector.estimates()[0]
+    var rig = Rig.new(usual_designs[..1], area: area)
+    rig.play([:set_clog(0, 40), :set_mode(0, :on), :set_rain(:steady(80))], hours: 2)
+    estimate = rig.estimates()[0]
     expect estimate.is_clogged and (estimate.clog - 40).abs() <= estimate.margin <= 5
     estimate.margin
   })
@@ -64,55 +50,55 @@ test is_reported {
 
 // With one pump left on, the estimate's margin is between 1% and 2%.
 test "a clog that grows is reported just past 15%, and cleared as it shrinks just under 10%" {
-  var state = State.new(usual_designs[..1])
-  state.play([:set_mode(0, :on), :set_rain(:steady(110))], hours: 1)
+  var rig = Rig.new(usual_designs[..1])
+  rig.play([:set_mode(0, :on), :set_rain(:steady(110))], hours: 1)
 
   var changes = List<Int>()
   for step in -20..=20 {
     clog = 20 - step.abs()
-    before = state.clogged()
-    state.play([:set_clog(0, clog), :advance(600)], hours: 0)
-    if state.clogged() != before { changes.push(clog) }
+    before = rig.reported()
+    rig.play([:set_clog(0, clog), :advance(600)])
+    if rig.reported() != before { changes.push(clog) }
   }
 
   expect changes == [17, 9]
 }
 
 test "a clog that comes while all the pumps run is pinned on nobody until they stop" {
-  var state = State.new(usual_designs)
-  state.play([:set_tide(Tide { low: 7_000, high: 7_000, seconds_to_high: 0 })], hours: 0)
-  state.play([:set_rain(:steady(320))], hours: 2)
-  expect state.station.pumps.all(each => each.is_running)
+  var rig = Rig.new(usual_designs)
+  rig.play([:set_tide(Tide { low: 7_000, high: 7_000, seconds_to_high: 0 })])
+  rig.play([:set_rain(:steady(320))], hours: 2)
+  expect rig.station().pumps.all(each => each.is_running)
 
-  state.play([:set_clog(2, 40)], hours: 1)
-  expect not state.station.pit.is_spilling and state.accused().is_empty()
-  expect state.detector.estimates().all(each => each.clog > 5 and each.margin > 50)
+  rig.play([:set_clog(2, 40)], hours: 1)
+  expect not rig.is_spilling() and rig.accused().is_empty()
+  expect rig.estimates().all(each => each.clog > 5 and each.margin > 50)
 
-  state.play([:set_rain(:steady(0))], hours: 1)
-  expect state.accused() == Set.of([Size(2)])
+  rig.play([:set_rain(:steady(0))], hours: 1)
+  expect rig.accused() == Set.of([Size(2)])
 }
 
 test "two clogs are both found, and one that's removed is cleared" {
-  var state = State.new(usual_designs)
-  state.play([:set_clog(0, 30), :set_clog(3, 50), :set_rain(:steady(50))], hours: 4)
-  expect state.clogged() == [true, false, false, true]
+  var rig = Rig.new(usual_designs)
+  rig.play([:set_clog(0, 30), :set_clog(3, 50), :set_rain(:steady(50))], hours: 4)
+  expect rig.reported() == [true, false, false, true]
 
   // It ran so long while it was clogged that its turn doesn't come, so it needs a trial by hand.
-  state.play([:set_clog(3, 0)], hours: 4)
-  expect state.clogged() == [true, false, false, true]
+  rig.play([:set_clog(3, 0)], hours: 4)
+  expect rig.reported() == [true, false, false, true]
 
-  state.play([:set_mode(3, :on)], hours: 1)
-  expect state.clogged() == [true, false, false, false]
+  rig.play([:set_mode(3, :on)], hours: 1)
+  expect rig.reported() == [true, false, false, false]
 }
 
 test "a clog that comes just as another pump starts is blamed on it, until they've run apart" {
-  var state = State.new(usual_designs)
-  state.play([:set_rain(:steady(160)), :set_mode(0, :on), :advance(1_200)], hours: 0)
-  state.play([:set_clog(0, 50), :set_mode(1, :on), :advance(120)], hours: 0)
-  expect state.clogged() == [false, true, false, false]
+  var rig = Rig.new(usual_designs)
+  rig.play([:set_rain(:steady(160)), :set_mode(0, :on), :advance(1_200)])
+  rig.play([:set_clog(0, 50), :set_mode(1, :on), :advance(120)])
+  expect rig.reported() == [false, true, false, false]
 
-  state.play([:set_mode(0, :auto), :set_mode(1, :auto), :set_rain(:steady(40))], hours: 12)
-  expect state.clogged() == [true, false, false, false]
+  rig.play([:set_mode(0, :auto), :set_mode(1, :auto), :set_rain(:steady(40))], hours: 12)
+  expect rig.reported() == [true, false, false, false]
 }
 
 // ## Flow that's lost while the same pumps run
@@ -120,7 +106,7 @@ test "a clog that comes just as another pump starts is blamed on it, until they'
 fn pick<T: Copy>(edit rng: random.Rng, choices: [T]) -> T { choices[rng.below(choices.size)] }
 
 // Equal or very unequal pumps, all switched off, in a pit of any area.
-fn varied_station(edit rng: random.Rng) -> State {
+fn varied_station(edit rng: random.Rng) -> Rig {
   are_equal = rng.below(2) == 0
   designs = List.filled_by(pick(edit rng, [2, 2, 3, 4, 5, 8]), _ => {
     curve = Curve {
@@ -131,71 +117,51 @@ fn varied_station(edit rng: random.Rng) -> State {
     Design { curve, starts_per_hour: 255 }
   })
 
-  var state = State.new(designs, area: pick(edit rng, [200, 1_000, rng.between(2, 1_000), 2]))
-  for pump in 0..designs.size { state.apply(:set_mode(u8(pump), :off)) }
+  var rig = Rig.new(designs, area: pick(edit rng, [200, 1_000, rng.between(2, 1_000), 2]))
+  for pump in 0..designs.size { rig.apply(:set_mode(u8(pump), :off)) }
 
   low = rng.between(5_000, 8_000)
   high = low + pick(edit rng, [0, 2_000])
-  state.apply(:set_tide(Tide { low, high, seconds_to_high: u32(rng.below(44_712)) }))
-  state
+  rig.apply(:set_tide(Tide { low, high, seconds_to_high: u32(rng.below(44_712)) }))
+  rig
 }
 
 // The rain that would keep the pit half full, with those pumps running.
-fn State.rain_for(self, pumps: [pump.Pump]) -> Command {
-  lift = hydraulics.lift(2_500, @weather.sea_level())
+fn Rig.rain_for(self, pumps: [pump.Pump]) -> Command {
+  lift = hydraulics.lift(2_500, @sea())
   :set_rain(:steady(hydraulics.combined_flow(pumps.map(each => each.impeller), lift) / 5))
 }
 
-fn State.running(self) -> List<Bool> { @station.pumps.map(each => each.is_running) }
-
-// The running pumps that aren't held shut by the pressure.
-fn State.moving_water(self) -> List<Bool> {
-  lift = hydraulics.lift(@station.pit.level(), @weather.sea_level())
-  head = pipe_head(lift, @station.discharge)
-  @station.pumps.map(each => each.is_running and head < 1_000 * each.impeller.curve.shutoff)
-}
-
-// Returns false, and passes no more time, once a pump starts, stops, opens or shuts.
-fn State.run_steadily(edit self, seconds: Int) -> Bool {
-  before = (@running(), @moving_water())
-  for _ in 0..seconds {
-    @apply(:advance(1))
-    if (@running(), @moving_water()) != before { return false }
-  }
-
-  true
-}
-
 // Clean pumps, started together or apart, that have all been read. The last may have just stopped.
-fn steady_station(edit rng: random.Rng) -> State {
+fn steady_station(edit rng: random.Rng) -> Rig {
   loop {
-    var state = varied_station(edit rng)
-    count = state.station.pumps.size
+    var rig = varied_station(edit rng)
+    count = rig.station().pumps.size
     kept = max(count - rng.below(2), 2)
-    state.apply(state.rain_for(state.station.pumps[..kept]))
-    while state.station.pit.level() < 2_500 { state.apply(:advance(60)) }
+    rig.apply(rig.rain_for(rig.station().pumps[..kept]))
+    while rig.level() < 2_500 { rig.apply(:advance(60)) }
     for pump in 0..count {
-      state.play([:set_mode(u8(pump), :on), :advance(pick(edit rng, [0, 15, 200]))], hours: 0)
+      rig.play([:set_mode(u8(pump), :on), :advance(pick(edit rng, [0, 15, 200]))])
     }
 
-    state.apply(:advance(rng.between(0, 3_600)))
-    if not state.run_steadily(61) { continue }
+    rig.apply(:advance(rng.between(0, 3_600)))
+    if not rig.run_steadily(61) { continue }
 
-    moving = state.moving_water()
-    if kept < count { state.apply(:set_mode(u8(kept), :off)) }
-    state.apply(:advance(1))
-    if moving[..kept].count(each => each) > 1 and state.moving_water()[..kept] == moving[..kept] {
-      return state
+    moving = rig.moving_water()
+    if kept < count { rig.apply(:set_mode(u8(kept), :off)) }
+    rig.apply(:advance(1))
+    if moving[..kept].count(each => each) > 1 and rig.moving_water()[..kept] == moving[..kept] {
+      return rig
     }
   }
 }
 
 fn expect_fair_blame(seed: u32) {
   var rng = random.stream(seed, 0)
-  var state = steady_station(edit rng)
-  expect state.detector.estimates().all(each => each.clog == 0)
+  var rig = steady_station(edit rng)
+  expect rig.estimates().all(each => each.clog == 0)
 
-  moving = state.moving_water()
+  moving = rig.moving_water()
   culprit = pick(edit rng, List.filled_by(moving.size, pump => pump).filter(pump => moving[pump]))
   (step, seconds) = (pick(edit rng, [1, 3, 10, 40, 100]), pick(edit rng, [5, 60, 121, 300]))
 
@@ -203,13 +169,13 @@ fn expect_fair_blame(seed: u32) {
   peak = 100 / step
   for index in 1..=2 * peak {
     clog = step * (peak - (peak - index).abs())
-    state.apply(:set_clog(u8(culprit), clog))
-    if not state.run_steadily(if index == peak { 300 } else { seconds }) { return }
-    expect state.accused().all(pump => pump == culprit)
+    rig.apply(:set_clog(u8(culprit), clog))
+    if not rig.run_steadily(if index == peak { 300 } else { seconds }) { return }
+    expect rig.accused().all(pump => pump == culprit)
 
     // Any two minutes hold a whole reading.
     if seconds > 120 or index == peak {
-      for pump, shown in state.detector.estimates() {
+      for pump, shown in rig.estimates() {
         truth = if pump == culprit { clog } else { 0 }
         expect not moving[pump] or (shown.clog - truth).abs() <= shown.margin + 1
       }
@@ -224,50 +190,46 @@ test "at any pace, a clog gets no other pump reported, and the margins admit the
   expect_fair_blame(seed)
 }
 
-test "they admit a clog that goes on growing through a spill" { expect_fair_blame(seed: 3_600) }
+test "the margins admit a clog that goes on growing through a spill" {
+  expect_fair_blame(seed: 3_600)
+}
 
 test "a large pump isn't reported for a loss that three small ones could account for" {
   designs = [design(12_000, 800)] + List.filled(3, design(12_000, 200))
-  var state = by_hand(0, sea: 7_000, rate: 150, designs: designs)
-  state.apply(:advance(1_200))
+  var rig = by_hand(0, sea: 7_000, rate: 150, designs: designs)
+  rig.apply(:advance(1_200))
   pause = each(0, 61)
-  for pump in 0..4 {
-    state.play([:set_mode(u8(pump), :on), :advance(pause)], hours: 0)
-  }
+  for pump in 0..4 { rig.play([:set_mode(u8(pump), :on), :advance(pause)]) }
 
-  state.apply(:advance(120))
-  for pump in 1..4 { state.apply(:set_clog(u8(pump), 100)) }
-  expect state.run_steadily(300) and not state.station.pit.is_spilling
-  expect state.accused().is_empty()
-  expect state.detector.estimates()[1..].all(each => each.clog + each.margin >= 100)
+  rig.apply(:advance(120))
+  for pump in 1..4 { rig.apply(:set_clog(u8(pump), 100)) }
+  expect rig.run_steadily(300) and not rig.is_spilling()
+  expect rig.accused().is_empty()
+  expect rig.estimates()[1..].all(each => each.clog + each.margin >= 100)
 }
 
 test "a clog just after a stop isn't put down to a pump that had started with the one that stopped" {
-  var state = by_hand(1, sea: 7_000, rate: 220)
-  state.play([:advance(1_500), :set_mode(1, :on), :set_mode(2, :on), :advance(130)], hours: 0)
-  state.play([:set_mode(2, :off), :advance(1), :set_clog(0, 40)], hours: 0)
-  expect state.run_steadily(300) and not state.station.pit.is_spilling
-  expect state.accused().is_empty()
+  var rig = by_hand(1, sea: 7_000, rate: 220)
+  rig.play([:advance(1_500), :set_mode(1, :on), :set_mode(2, :on), :advance(130)])
+  rig.play([:set_mode(2, :off), :advance(1), :set_clog(0, 40)])
+  expect rig.run_steadily(300) and not rig.is_spilling()
+  expect rig.accused().is_empty()
 }
 
 // ## Alarms and the numbers that callers are shown
 
 // Plays each pause and then its clog, a second at a time. An alarm or an all-clear has to be borne
 // out by the estimate that's shown then, to within the 1% that rounding two numbers can cost.
-fn expect_alarms_match_estimates(take state: State, clogs: [(Int, u8, Percent)]) {
+fn expect_alarms_match_estimates(take rig: Rig, clogs: [(Int, u8, Percent)]) {
   for (seconds, target, clog) in clogs {
     for _ in 0..seconds {
-      before = state.clogged()
-      state.apply(:advance(1))
-      for pump, shown in state.detector.estimates() {
+      before = rig.reported()
+      rig.apply(:advance(1))
+      for pump, shown in rig.estimates() {
         if shown.is_clogged == before[pump] { continue }
 
         // A spill that has just begun hides the margin that the reading left.
-        margin = if state.station.pit.is_spilling and state.running()[pump] {
-          0
-        } else {
-          shown.margin
-        }
+        margin = if rig.is_spilling() and rig.running()[pump] { 0 } else { shown.margin }
 
         expect if shown.is_clogged {
           shown.clog - margin >= 14
@@ -277,13 +239,13 @@ fn expect_alarms_match_estimates(take state: State, clogs: [(Int, u8, Percent)])
       }
     }
 
-    state.apply(:set_clog(target, clog))
+    rig.apply(:set_clog(target, clog))
   }
 }
 
 test "no alarm is raised for an estimate of 100% give or take 87" {
-  var state = State.new(usual_designs)
-  state.play([still_sea(8_431), :set_rain(:steady(188))], hours: 0)
+  var rig = Rig.new(usual_designs)
+  rig.play([still_sea(8_431), :set_rain(:steady(188))])
   clogs: List<(Int, u8, Percent)> = [
     (1_299, 0, 100),
     (716, 3, 100),
@@ -291,16 +253,16 @@ test "no alarm is raised for an estimate of 100% give or take 87" {
     (552, 1, 100),
     (860, 0, 30),
   ]
-  expect_alarms_match_estimates(state, clogs)
+  expect_alarms_match_estimates(rig, clogs)
 }
 
 test "no all-clear is given for an estimate of 0% give or take 27" {
-  var state = State.new([
+  var rig = Rig.new([
     Design { ..design(13_840, 454), starts_per_hour: 4 },
     Design { ..design(15_212, 1_558), starts_per_hour: 5 },
   ])
 
-  state.play([still_sea(5_836), :set_rain(:steady(97))], hours: 0)
+  rig.play([still_sea(5_836), :set_rain(:steady(97))])
   clogs: List<(Int, u8, Percent)> = [
     (1_287, 0, 100),
     (712, 1, 60),
@@ -309,22 +271,22 @@ test "no all-clear is given for an estimate of 0% give or take 27" {
     (223, 0, 0),
     (527, 0, 30),
   ]
-  expect_alarms_match_estimates(state, clogs)
+  expect_alarms_match_estimates(rig, clogs)
 }
 
 test "alarms match the estimates that are shown, as clogs come and go" (seed: u32) {
   set_time_limit(120s)
   var rng = random.stream(seed, 0)
-  state = likely_station(edit rng)
+  rig = likely_station(edit rng)
   clogs: List<(Int, u8, Percent)> = List.filled_by(
     100,
     _ => (
       rng.between(60, 900),
-      u8(rng.below(state.station.pumps.size)),
+      u8(rng.below(rig.station().pumps.size)),
       [0, 0, 30, 60, 100][rng.below(5)],
     ),
   )
-  expect_alarms_match_estimates(state, clogs)
+  expect_alarms_match_estimates(rig, clogs)
 }
 
 // ## What each second may change
@@ -340,15 +302,15 @@ type Run {
 // Works out from NOTES.md when pumps are read, and checks every second against that.
 type Watcher { run: Run, unread_since_spill: List<Bool> }
 
-fn Watcher.play_second(edit self, edit state: State) {
-  before = state.detector.estimates()
-  lift = hydraulics.lift(state.station.pit.level(), state.weather.sea_level())
-  state.apply(:advance(1))
-  (running, is_spilling) = (state.running(), state.station.pit.is_spilling)
+fn Watcher.play_second(edit self, edit rig: Rig) {
+  before = rig.estimates()
+  lift = hydraulics.lift(rig.level(), rig.sea())
+  rig.apply(:advance(1))
+  (running, is_spilling) = (rig.running(), rig.is_spilling())
   has_ended = @run.seconds == 60 or @run.running != running or is_spilling
   is_read = has_ended and @run.seconds >= 10
 
-  for pump, shown in state.detector.estimates() {
+  for pump, shown in rig.estimates() {
     if is_read and @run.running[pump] { @unread_since_spill[pump] = false }
     if is_spilling and running[pump] { @unread_since_spill[pump] = true }
 
@@ -374,7 +336,7 @@ fn Watcher.play_second(edit self, edit state: State) {
   if is_spilling { return }
 
   @run.seconds += 1
-  for each in state.station.pumps {
+  for each in rig.station().pumps {
     if not each.is_running { continue }
     @run.least_clog = min(@run.least_clog, each.impeller.clog)
     if lift < each.impeller.curve.shutoff { @run.could_move_water = true }
@@ -382,11 +344,11 @@ fn Watcher.play_second(edit self, edit state: State) {
 }
 
 // Clogs come and go, often just as pumps start and stop, with spills and seas that stop the pumps.
-fn hectic_commands(edit rng: random.Rng, state: State) -> List<Command> {
-  count = state.station.pumps.size
+fn hectic_commands(edit rng: random.Rng, rig: Rig) -> List<Command> {
+  count = rig.station().pumps.size
   pump = rng.below(count)
   match rng.below(10) {
-    0 => [state.rain_for(state.station.pumps[pump..])]
+    0 => [rig.rain_for(rig.station().pumps[pump..])]
     1 => [still_sea(pick(edit rng, [5_000, 5_000, 8_000, rng.between(5_000, 20_000), 20_000]))]
     2 | 3 =>
       List.filled_by(count, each => :set_mode(u8(each), if each == pump { :on } else { :off }))
@@ -398,15 +360,15 @@ fn hectic_commands(edit rng: random.Rng, state: State) -> List<Command> {
 test "in a hectic run, spills and all-clears keep to their rules" (seed: u32) {
   set_time_limit(120s)
   var rng = random.stream(seed, 0)
-  var state = varied_station(edit rng)
-  state.apply(state.rain_for(state.station.pumps))
-  while state.station.pit.level() < 2_500 { state.apply(:advance(60)) }
+  var rig = varied_station(edit rng)
+  rig.apply(rig.rain_for(rig.station().pumps))
+  while rig.level() < 2_500 { rig.apply(:advance(60)) }
 
-  nobody = state.running()
+  nobody = rig.running()
   var watcher = Watcher { run: Run { running: nobody }, unread_since_spill: nobody }
   for _ in 0..300 {
-    state.play(hectic_commands(edit rng, state), hours: 0)
-    for _ in 0..pick(edit rng, [0, 0, 9, 10, 61, 130, 300]) { watcher.play_second(edit state) }
+    rig.play(hectic_commands(edit rng, rig))
+    for _ in 0..pick(edit rng, [0, 0, 9, 10, 61, 130, 300]) { watcher.play_second(edit rig) }
   }
 }
 
@@ -414,21 +376,21 @@ test "in a hectic run, spills and all-clears keep to their rules" (seed: u32) {
 
 // Pump 0 is stopped, and rightly reported. But it seems clean, since pump 1 was cleaned just as it
 // joined in.
-fn with_hidden_clog(clog: Percent, area: Area) -> State {
-  var state = State.new(usual_designs[..2], area: area)
-  state.play([still_sea(5_000), :set_rain(:steady(100))], hours: 0)
+fn with_hidden_clog(clog: Percent, area: Area) -> Rig {
+  var rig = Rig.new(usual_designs[..2], area: area)
+  rig.play([still_sea(5_000), :set_rain(:steady(100))])
   for pump in 0..2 {
-    state.play([:set_clog(u8(pump), clog), :set_mode(u8(pump), :off)], hours: 0)
+    rig.play([:set_clog(u8(pump), clog), :set_mode(u8(pump), :off)])
   }
 
-  while state.station.pit.level() < 4_000 { state.apply(:advance(10)) }
+  while rig.level() < 4_000 { rig.apply(:advance(10)) }
 
-  state.play([:set_mode(0, :on), :advance(120), :set_mode(0, :off)], hours: 0)
-  state.play([:set_mode(1, :on), :advance(120), :set_clog(1, 0), :set_mode(0, :on)], hours: 0)
-  state.play([:advance(120), :set_mode(0, :off), :set_mode(1, :off), :advance(1)], hours: 0)
-  shown = state.detector.estimates()[0]
+  rig.play([:set_mode(0, :on), :advance(120), :set_mode(0, :off)])
+  rig.play([:set_mode(1, :on), :advance(120), :set_clog(1, 0), :set_mode(0, :on)])
+  rig.play([:advance(120), :set_mode(0, :off), :set_mode(1, :off), :advance(1)])
+  shown = rig.estimates()[0]
   expect shown.is_clogged and shown.clog < 10 and shown.margin < 15
-  state
+  rig
 }
 
 test "a run alone that's too short or too weak to show a clog doesn't clear it" {
@@ -438,17 +400,17 @@ test "a run alone that's too short or too weak to show a clog doesn't clear it" 
   // The pump is shut at a lift of 12,000 mm.
   for lift in 9_000..12_200 by 50 {
     for seconds in [10, 11, 15, 30, 60, 130] {
-      var state = copy hidden
-      state.play([still_sea(state.station.pit.level() + lift), :set_mode(0, :on)], hours: 0)
-      state.play([:advance(seconds), :set_mode(0, :off), :advance(1)], hours: 0)
-      expect not state.log.after(0, 100).any(entry => entry.event is :clog_cleared(0, _))
+      var rig = copy hidden
+      rig.play([still_sea(rig.level() + lift), :set_mode(0, :on)])
+      rig.play([:advance(seconds), :set_mode(0, :off), :advance(1)])
+      expect not rig.log().any(entry => entry.event is :clog_cleared(0, _))
     }
   }
 }
 
 // Nothing is learned from a run of under ten seconds. Only one pump may have run.
-fn State.last_run_was_too_short(self) -> Bool {
-  log = @log.after(0, events.max_kept)
+fn Rig.last_run_was_too_short(self) -> Bool {
+  log = @log()
   end = log.find_last_where(entry => entry.event is :cut_out(_)) else return false
   start = log[..end].last_where(entry => entry.event is :started(_)) else panic("it had started")
   log[end].time - start.time < 10
@@ -456,14 +418,14 @@ fn State.last_run_was_too_short(self) -> Bool {
 
 fn expect_all_clear_after_cleaning(seed: u32) {
   var rng = random.stream(seed, 0)
-  var state = varied_station(edit rng)
-  state.play([:set_clog(0, rng.between(25, 70)), :set_mode(0, :on)], hours: 0)
-  state.apply(state.rain_for(state.station.pumps[..1]))
-  while not state.running()[0] { state.apply(:advance(60)) }
+  var rig = varied_station(edit rng)
+  rig.play([:set_clog(0, rng.between(25, 70)), :set_mode(0, :on)])
+  rig.apply(rig.rain_for(rig.station().pumps[..1]))
+  while not rig.running()[0] { rig.apply(:advance(60)) }
 
-  state.play([:advance(rng.between(600, 3_600)), :set_clog(0, 0)], hours: 2)
-  shown = state.detector.estimates()[0]
-  expect not shown.is_clogged or shown.margin >= 15 or state.last_run_was_too_short()
+  rig.play([:advance(rng.between(600, 3_600)), :set_clog(0, 0)], hours: 2)
+  shown = rig.estimates()[0]
+  expect not shown.is_clogged or shown.margin >= 15 or rig.last_run_was_too_short()
 }
 
 test "a cleaned pump that runs alone is cleared, unless it can't be read closely" (seed: u32) {
@@ -471,42 +433,26 @@ test "a cleaned pump that runs alone is cleared, unless it can't be read closely
   expect_all_clear_after_cleaning(seed)
 }
 
-test "its estimate doesn't stall just over 10%, where the gauges resolve only 13%" {
+test "a cleaned pump's estimate doesn't stall just over 10%, where the gauges resolve only 13%" {
   expect_all_clear_after_cleaning(seed: 480_371_665)
 }
 
 // ## The limits that NOTES.md gives for a false alarm
 
-fn still_sea(level: Int) -> Command {
-  :set_tide(Tide { low: level, high: level, seconds_to_high: 0 })
-}
-
-// The first `running` pumps are on, and the rest are off.
-fn by_hand(running: Int, sea: Int, rate: Int, designs: Designs = usual_designs) -> State {
-  var state = State.new(designs)
-  for pump in 0..designs.size {
-    state.apply(:set_mode(u8(pump), if pump < running { :on } else { :off }))
-  }
-
-  state.play([still_sea(sea), :set_rain(:steady(rate))], hours: 0)
-  state
-}
-
 // Starts the next pump at that time, and clogs pump 0 `offset` seconds later. Returns the clean
 // pumps that are blamed.
-fn misblamed(take state: State, start: Int, offset: Int, clog: Percent) -> Set<Size> {
-  newcomer = state.station.pumps.count(each => each.mode is :on)
-  while state.station.now < start + 1_200 {
-    if state.station.now == start + offset { state.apply(:set_clog(0, clog)) }
-    if state.station.now == start { state.apply(:set_mode(u8(newcomer), :on)) }
-    state.apply(:advance(1))
+fn misblamed(take rig: Rig, start: Int, offset: Int, clog: Percent) -> Set<Size> {
+  newcomer = rig.station().pumps.count(each => each.mode is :on)
+  while rig.station().now < start + 1_200 {
+    if rig.station().now == start + offset { rig.apply(:set_clog(0, clog)) }
+    if rig.station().now == start { rig.apply(:set_mode(u8(newcomer), :on)) }
+    rig.apply(:advance(1))
   }
 
   // Low water mustn't have put the start off, or caused another.
-  starts =
-    state.log.after(0, 100).filter(entry => entry.event is :started(_) and entry.time > start - 300)
+  starts = rig.log().filter(entry => entry.event is :started(_) and entry.time > start - 300)
   expect starts.map(entry => entry.time) == [start]
-  state.accused().difference(Set.of([Size(0)]))
+  rig.accused().difference(Set.of([Size(0)]))
 }
 
 test "a clog from a minute before a start to a minute after can be blamed on a clean pump" {
@@ -516,7 +462,7 @@ test "a clog from a minute before a start to a minute after can be blamed on a c
     == [3]
 }
 
-test "later than that, it isn't" {
+test "a clog that comes over a minute after a start isn't blamed on a clean pump" {
   expect misblamed(by_hand(3, sea: 7_784, rate: 394), start: 1_091, offset: 84, clog: 33).is_empty()
   expect misblamed(by_hand(3, sea: 13_725, rate: 140), start: 1_362, offset: 223, clog: 60)
     .is_empty()
@@ -526,172 +472,168 @@ test "later than that, it isn't" {
 }
 
 // The start is tried all through the minute that a reading takes.
-test "with the usual pumps and seas, a clog 70 seconds before or 60 after isn't" {
+test "in the usual station, a clog 70 seconds before a start or 60 after isn't misplaced" {
   (running, sea, clog) = (each(1..=3), each(5_000, 8_000), each(30, 100))
-  var state = by_hand(running, sea, rate: [260, 340, 400][running - 1])
-  state.apply(:advance(1_200))
+  var rig = by_hand(running, sea, rate: [260, 340, 400][running - 1])
+  rig.apply(:advance(1_200))
   for start in 1_300..1_360 by 5 {
-    for offset in [-70, 60, 120] { expect misblamed(state, start, offset, clog).is_empty() }
+    for offset in [-70, 60, 120] { expect misblamed(rig, start, offset, clog).is_empty() }
   }
 }
 
 test "a false alarm stands until the clean pump is read alone, whatever its estimate shows" {
-  var state = by_hand(1, sea: 7_000, rate: 180)
-  state.play([:advance(1_200), :set_clog(0, 50), :set_mode(1, :on)], hours: 12)
-  expect state.clogged() == [false, true, false, false]
+  var rig = by_hand(1, sea: 7_000, rate: 180)
+  rig.play([:advance(1_200), :set_clog(0, 50), :set_mode(1, :on)], hours: 12)
+  expect rig.reported() == [false, true, false, false]
 
-  state.play([:set_mode(1, :off), :advance(300)], hours: 0)
-  expect state.clogged() == [true, true, false, false]
+  rig.play([:set_mode(1, :off), :advance(300)])
+  expect rig.reported() == [true, true, false, false]
 
-  state.play([:set_mode(1, :on), :advance(61)], hours: 0)
-  shown = state.detector.estimates()[1]
+  rig.play([:set_mode(1, :on), :advance(61)])
+  shown = rig.estimates()[1]
   expect shown.is_clogged and shown.clog + shown.margin < 10
 
-  state.play([:set_mode(0, :off), :advance(61)], hours: 0)
-  expect state.clogged() == [true, false, false, false]
+  rig.play([:set_mode(0, :off), :advance(61)])
+  expect rig.reported() == [true, false, false, false]
 }
 
 test "a minute's run by itself clears a pump that was wrongly reported" {
-  var state = by_hand(1, sea: 7_000, rate: 180)
-  state.play([:advance(1_200), :set_clog(0, 50), :set_mode(1, :on)], hours: 1)
-  expect state.clogged()[1]
+  var rig = by_hand(1, sea: 7_000, rate: 180)
+  rig.play([:advance(1_200), :set_clog(0, 50), :set_mode(1, :on)], hours: 1)
+  expect rig.reported()[1]
 
-  state.play([:set_mode(0, :off), :advance(61)], hours: 0)
-  expect not state.clogged()[1]
+  rig.play([:set_mode(0, :off), :advance(61)])
+  expect not rig.reported()[1]
 }
 
 test "a clog is misplaced however early it came, if the sea hid it until the start" {
-  var state = by_hand(1, sea: 7_000, rate: 160)
-  state.play([:advance(1_200), :set_rain(:steady(0)), still_sea(20_000), :advance(600)], hours: 0)
-  state.play([:set_clog(0, 50)], hours: 2)
-  state.play([still_sea(7_000), :set_mode(1, :on), :advance(120)], hours: 0)
-  expect state.accused() == Set.of([Size(1)])
+  var rig = by_hand(1, sea: 7_000, rate: 160)
+  rig.play([:advance(1_200), :set_rain(:steady(0)), still_sea(20_000), :advance(600)])
+  rig.play([:set_clog(0, 50)], hours: 2)
+  rig.play([still_sea(7_000), :set_mode(1, :on), :advance(120)])
+  expect rig.accused() == Set.of([Size(1)])
 }
 
 test "a shared loss that's cleaned as a pump stops is put down to that pump" {
-  var state = by_hand(2, sea: 7_000, rate: 240)
-  state.play([:advance(1_500), :set_clog(0, 50), :advance(300)], hours: 0)
-  expect state.accused().is_empty()
+  var rig = by_hand(2, sea: 7_000, rate: 240)
+  rig.play([:advance(1_500), :set_clog(0, 50), :advance(300)])
+  expect rig.accused().is_empty()
 
-  state.play([:set_clog(0, 0), :set_mode(1, :off), :advance(120)], hours: 0)
-  expect state.accused() == Set.of([Size(1)])
+  rig.play([:set_clog(0, 0), :set_mode(1, :off), :advance(120)])
+  expect rig.accused() == Set.of([Size(1)])
 }
 
 test "a weak pump that only opens when a strong one clogs isn't blamed, with no start near" {
-  var state =
+  var rig =
     by_hand(2, sea: 10_000, rate: 270, designs: [design(20_000, 2_000), design(9_000, 1_000)])
-  state.play([], hours: 2)
-  state.play([:set_clog(0, 60), :advance(300)], hours: 0)
-  expect state.accused() == Set.of([Size(0)])
+  rig.play(hours: 2)
+  rig.play([:set_clog(0, 60), :advance(300)])
+  expect rig.accused() == Set.of([Size(0)])
 }
 
-test "it can be, if it opens at a stop just as the strong one clogs" {
+test "a weak pump can be blamed if it opens at a stop just as a strong one clogs" {
   designs = [design(20_000, 2_000), design(11_000, 1_000), design(20_000, 200)]
-  var state = by_hand(3, sea: 10_000, rate: 290, designs: designs)
-  state.play([], hours: 2)
-  expect state.moving_water() == [true, false, true]
+  var rig = by_hand(3, sea: 10_000, rate: 290, designs: designs)
+  rig.play(hours: 2)
+  expect rig.moving_water() == [true, false, true]
 
-  state.play([:set_clog(0, 25), :set_mode(2, :off), :advance(120)], hours: 0)
-  expect state.accused().has(1)
+  rig.play([:set_clog(0, 25), :set_mode(2, :off), :advance(120)])
+  expect rig.accused().has(1)
 }
 
 // ## When nothing is learned
 
 test "a run of ten seconds is read, and one of nine isn't" {
   seconds = each(9, 10)
-  var state = by_hand(0, sea: 7_000, rate: 100)
-  state.play([:set_clog(0, 50), :advance(1_200), :set_mode(0, :on), :advance(seconds)], hours: 0)
-  state.play([:set_mode(0, :off), :advance(1)], hours: 0)
-  expect state.clogged()[0] == (seconds == 10)
-  expect (state.detector.estimates()[0].margin == 100) == (seconds == 9)
+  var rig = by_hand(0, sea: 7_000, rate: 100)
+  rig.play([:set_clog(0, 50), :advance(1_200), :set_mode(0, :on), :advance(seconds)])
+  rig.play([:set_mode(0, :off), :advance(1)])
+  expect rig.reported()[0] == (seconds == 10)
+  expect (rig.estimates()[0].margin == 100) == (seconds == 9)
 }
 
 test "a stopped pump keeps its estimate, though it has been cleaned" {
-  var state = by_hand(1, sea: 7_000, rate: 100)
-  state.play([:set_clog(0, 30), :advance(1_800), :set_mode(0, :off), :advance(1)], hours: 0)
-  before = state.detector.estimates()[0]
-  state.play([:set_clog(0, 0), :set_mode(1, :on)], hours: 1)
-  expect before.is_clogged and state.detector.estimates()[0] == before
+  var rig = by_hand(1, sea: 7_000, rate: 100)
+  rig.play([:set_clog(0, 30), :advance(1_800), :set_mode(0, :off), :advance(1)])
+  before = rig.estimates()[0]
+  rig.play([:set_clog(0, 0), :set_mode(1, :on)], hours: 1)
+  expect before.is_clogged and rig.estimates()[0] == before
 }
 
 test "a clog that comes during a spill isn't seen, or blamed afterward on a pump that joined in" {
-  var state = by_hand(1, sea: 7_000, rate: 300)
-  while not state.station.pit.is_spilling { state.apply(:advance(1)) }
-  before = state.detector.estimates()
-  state.play([:set_clog(0, 50), :advance(600), :set_mode(1, :on), :advance(600)], hours: 0)
-  expect state.station.pit.spill_count == 1 and state.detector.estimates() == before
+  var rig = by_hand(1, sea: 7_000, rate: 300)
+  while not rig.is_spilling() { rig.apply(:advance(1)) }
+  before = rig.estimates()
+  rig.play([:set_clog(0, 50), :advance(600), :set_mode(1, :on), :advance(600)])
+  expect rig.station().pit.spill_count == 1 and rig.estimates() == before
 
-  state.play([:set_rain(:steady(150))], hours: 1)
-  expect not state.station.pit.is_spilling and state.accused().is_empty()
-  expect state.detector.estimates()[..2].all(each => each.clog > 15 and each.margin > 50)
+  rig.play([:set_rain(:steady(150))], hours: 1)
+  expect not rig.is_spilling() and rig.accused().is_empty()
+  expect rig.estimates()[..2].all(each => each.clog > 15 and each.margin > 50)
 }
 
 test "pumps that stop during a spill are still in doubt after it" {
-  var state = by_hand(1, sea: 7_000, rate: 400)
-  state.play([:advance(900), :set_mode(1, :on)], hours: 0)
-  while not state.station.pit.is_spilling { state.apply(:advance(1)) }
-  state.play([:set_mode(0, :off), :set_mode(1, :off), :set_rain(:steady(0))], hours: 3)
-  expect not state.station.pit.is_spilling
-  expect state.detector.estimates().all(each => each.margin == 100)
+  var rig = by_hand(1, sea: 7_000, rate: 400)
+  rig.play([:advance(900), :set_mode(1, :on)])
+  while not rig.is_spilling() { rig.apply(:advance(1)) }
+  rig.play([:set_mode(0, :off), :set_mode(1, :off), :set_rain(:steady(0))], hours: 3)
+  expect not rig.is_spilling()
+  expect rig.estimates().all(each => each.margin == 100)
 }
 
 test "the seconds just before a spill are read as it begins" {
-  var state = by_hand(0, sea: 7_000, rate: 100)
-  while state.station.pit.level() < 4_970 { state.apply(:advance(1)) }
-  state.play([:set_clog(0, 60), :set_mode(0, :on), :advance(50)], hours: 0)
-  expect state.station.pit.is_spilling and state.clogged()[0]
+  var rig = by_hand(0, sea: 7_000, rate: 100)
+  while rig.level() < 4_970 { rig.apply(:advance(1)) }
+  rig.play([:set_clog(0, 60), :set_mode(0, :on), :advance(50)])
+  expect rig.is_spilling() and rig.reported()[0]
 }
 
-test "they can clear an alarm too" {
-  var state = by_hand(1, sea: 7_000, rate: 170)
-  state.play([:set_clog(0, 60), :advance(1_200), :set_mode(0, :off), :set_clog(0, 0)], hours: 0)
-  while state.station.pit.level() < 4_990 { state.apply(:advance(1)) }
-  expect state.clogged()[0]
+test "the seconds just before a spill can clear an alarm" {
+  var rig = by_hand(1, sea: 7_000, rate: 170)
+  rig.play([:set_clog(0, 60), :advance(1_200), :set_mode(0, :off), :set_clog(0, 0)])
+  while rig.level() < 4_990 { rig.apply(:advance(1)) }
+  expect rig.reported()[0]
 
-  state.play([:set_mode(0, :on), :advance(50)], hours: 0)
-  expect state.station.pit.is_spilling
-  expect state.detector.estimates()[0] is Estimate { margin: 100, is_clogged: false, .. }
+  rig.play([:set_mode(0, :on), :advance(50)])
+  expect rig.is_spilling()
+  expect rig.estimates()[0] is Estimate { margin: 100, is_clogged: false, .. }
 }
 
 // ## Clean pumps
 
 test "neither a spill nor a sea that stops the pumps is taken for a clog" {
-  var state = State.new(usual_designs)
+  var rig = Rig.new(usual_designs)
   tide = Tide { low: 5_000, high: each(8_000, 16_000, 20_000), seconds_to_high: 7_200 }
-  state.play([:set_tide(tide), :set_rain(:storm(Storm { peak: 900, seconds: 14_400 }))], hours: 8)
-  expect state.station.pit.spill_count > 0 and state.accused().is_empty()
-}
-
-fn design(shutoff: hydraulics.ShutoffHead, free_flow: hydraulics.FreeFlow) -> Design {
-  Design { curve: Curve { shutoff, free_flow }, starts_per_hour: 6 }
+  rig.play([:set_tide(tide), :set_rain(:storm(Storm { peak: 900, seconds: 14_400 }))], hours: 8)
+  expect rig.station().pit.spill_count > 0 and rig.accused().is_empty()
 }
 
 test "a weak pump that comes to life as the sea drops isn't taken for clogged" {
-  var state = State.new([design(1_719, 314), design(20_076, 7), design(49_973, 31)])
+  var rig = Rig.new([design(1_719, 314), design(20_076, 7), design(49_973, 31)])
   ebb = Tide { low: 0, high: 0, seconds_to_high: 0 }
-  state.play([:set_rain(:steady(200)), :advance(1_200), :set_tide(ebb)], hours: 1)
-  expect state.accused().is_empty()
+  rig.play([:set_rain(:steady(200)), :advance(1_200), :set_tide(ebb)], hours: 1)
+  expect rig.accused().is_empty()
 }
 
 test "rounding isn't taken for a clog in a tiny pump, however long it runs" {
-  var state = State.new([design(12_000, each(1..=8))])
-  state.play([:set_mode(0, :on), :set_rain(:steady(2))], hours: 24)
-  expect state.accused().is_empty()
+  var rig = Rig.new([design(12_000, each(1..=8))])
+  rig.play([:set_mode(0, :on), :set_rain(:steady(2))], hours: 24)
+  expect rig.accused().is_empty()
 }
 
 test "rounding isn't taken for a clog in the weaker of two pumps that run together for a day" {
-  var state = State.new([design(18_859, 1_265), design(7_977, 1_247)])
+  var rig = Rig.new([design(18_859, 1_265), design(7_977, 1_247)])
   tide = Tide { low: 6_634, high: 9_634, seconds_to_high: 34_681 }
-  state.play([:set_tide(tide), :set_rain(:steady(248))], hours: 24)
-  expect state.accused().is_empty()
-  expect state.detector.estimates().all(each => each.clog == 0)
+  rig.play([:set_tide(tide), :set_rain(:steady(248))], hours: 24)
+  expect rig.accused().is_empty()
+  expect rig.estimates().all(each => each.clog == 0)
 }
 
-test "nor does it move a real clog's alarm to a clean pump" {
-  var state = State.new([design(9_207, 1_303), design(14_376, 1_783)])
+test "rounding doesn't move a real clog's alarm to a clean pump" {
+  var rig = Rig.new([design(9_207, 1_303), design(14_376, 1_783)])
   tide = Tide { low: 7_695, high: 13_695, seconds_to_high: 37_388 }
-  state.play([:set_tide(tide), :set_rain(:steady(275)), :set_clog(1, 20)], hours: 36)
-  expect state.clogged() == [false, true]
+  rig.play([:set_tide(tide), :set_rain(:steady(275)), :set_clog(1, 20)], hours: 36)
+  expect rig.reported() == [false, true]
 }
 
 type Pause = Int where 0 <= it <= 600
@@ -704,10 +646,10 @@ test "a clean pump is never reported, whatever the pumps, the weather and the ca
   steps: Steps,
   area: Area,
 ) {
-  var state = State.new(designs, area: each(200, area))
-  state.play([:set_clog(0, clog), :set_rain(:steady(200)), :advance(1_200)], hours: 0)
+  var rig = Rig.new(designs, area: each(200, area))
+  rig.play([:set_clog(0, clog), :set_rain(:steady(200)), :advance(1_200)])
   for step in steps {
-    state.apply(match step {
+    rig.apply(match step {
       :rain(rain) => :set_rain(rain)
       :tide(tide) => :set_tide(tide)
       :mode(pump, mode) => :set_mode(pump % u8(designs.size), mode)
@@ -715,26 +657,26 @@ test "a clean pump is never reported, whatever the pumps, the weather and the ca
     })
   }
 
-  expect state.accused().all(pump => pump == 0 and clog >= 15)
+  expect rig.accused().all(pump => pump == 0 and clog >= 15)
 }
 
 // Unequal pumps of a likely size in steady rain, which keeps the same ones running for hours. Half
 // of them are in the usual pit.
-fn likely_station(edit rng: random.Rng) -> State {
+fn likely_station(edit rng: random.Rng) -> Rig {
   count = rng.between(2, 5)
-  var state = State.new(
+  var rig = Rig.new(
     List.filled_by(count, _ => design(rng.between(6_000, 20_000), rng.between(200, 2_000))),
     area: [200, 200, 200, rng.between(2, 24), rng.between(25, 1_000), 1_000][rng.below(6)],
   )
   low = rng.between(5_000, 10_000)
   high = low + rng.between(0, 4_000)
-  state.apply(:set_tide(Tide { low, high, seconds_to_high: u32(rng.below(44_712)) }))
-  state.apply(:set_rain(:steady(rng.between(100, 400))))
+  rig.apply(:set_tide(Tide { low, high, seconds_to_high: u32(rng.below(44_712)) }))
+  rig.apply(:set_rain(:steady(rng.between(100, 400))))
   if rng.below(2) == 0 {
-    for pump in 0..count { state.apply(:set_mode(u8(pump), :on)) }
+    for pump in 0..count { rig.apply(:set_mode(u8(pump), :on)) }
   }
 
-  state
+  rig
 }
 
 test "however long pumps run, no loss is made up, and none moves to a clean pump" (seed: u32) {
@@ -744,12 +686,12 @@ test "however long pumps run, no loss is made up, and none moves to a clean pump
   var clogged = copy clean
   clogged.apply(:set_clog(0, rng.between(20, 100)))
 
-  clean.play([], hours: 36)
-  expect clean.accused().is_empty() and clean.detector.estimates().all(each => each.clog == 0)
+  clean.play(hours: 36)
+  expect clean.accused().is_empty() and clean.estimates().all(each => each.clog == 0)
 
-  clogged.play([], hours: 36)
+  clogged.play(hours: 36)
   expect clogged.accused().all(pump => pump == 0)
-  expect clogged.clogged()[0] == clogged.accused().has(0)
+  expect clogged.reported()[0] == clogged.accused().has(0)
 }
 
 test "neither a cut nor a trip is taken for a clog, with clean pumps or beside a real one" (
@@ -757,24 +699,24 @@ test "neither a cut nor a trip is taken for a clog, with clean pumps or beside a
 ) {
   set_time_limit(120s)
   var rng = random.stream(seed, 0)
-  var state = likely_station(edit rng)
+  var rig = likely_station(edit rng)
   clog = [0, 40][rng.below(2)]
-  state.apply(:set_clog(0, clog))
+  rig.apply(:set_clog(0, clog))
 
   // These lengths fall on each side of the shortest and the longest time that's read.
   lengths: List<u32> = [1, 9, 10, 11, 59, 60, 61, 300, 900]
   for _ in 0..300 {
-    pump = u8(rng.below(state.station.pumps.size))
+    pump = u8(rng.below(rig.station().pumps.size))
     seconds = lengths[rng.below(lengths.size)]
-    state.apply(match rng.below(4) {
+    rig.apply(match rng.below(4) {
       0 => :power_cut(Cut { wait: 0, seconds, capacity: rng.below(4), delay: rng.between(1, 15) })
       1 => :trip(pump, seconds)
       else => :reset(pump)
     })
 
-    state.apply(:advance(lengths[rng.below(lengths.size)]))
+    rig.apply(:advance(lengths[rng.below(lengths.size)]))
   }
 
-  expect state.accused().all(pump => pump == 0 and clog > 0)
-  expect clog > 0 or state.detector.estimates().all(each => each.clog == 0)
+  expect rig.accused().all(pump => pump == 0 and clog > 0)
+  expect clog > 0 or rig.estimates().all(each => each.clog == 0)
 }
