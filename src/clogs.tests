@@ -1,8 +1,10 @@
 // These tests play a whole station, and the detector sees it only through its gauges.
 import random
 import ./power { Cut }
-import ./protocol { Command }
 import ./pump { Design, Mode }
+import ./random_rigs {
+  hectic_commands, idle_station, pick, rain_for, rainy_station, steady_station,
+}
 import ./rig { by_hand, design, Rig, still_sea }
 import ./station { Designs, usual_designs }
 import ./weather { Rain, Storm, Tide }
@@ -102,59 +104,6 @@ test "a clog that comes just as another pump starts is blamed on it, until they'
 }
 
 // ## Flow that's lost while the same pumps run
-
-fn pick<T: Copy>(edit rng: random.Rng, choices: [T]) -> T { choices[rng.below(choices.size)] }
-
-// Equal or very unequal pumps, all switched off, in a pit of any area.
-fn varied_station(edit rng: random.Rng) -> Rig {
-  are_equal = rng.below(2) == 0
-  designs = List.filled_by(pick(edit rng, [2, 2, 3, 4, 5, 8]), _ => {
-    curve = Curve {
-      shutoff: if are_equal { 12_000 } else { rng.between(9_000, 16_000) },
-      free_flow: if are_equal { 850 } else { pick(edit rng, [60, 200, 400, 850, 2_000]) },
-    }
-
-    Design { curve, starts_per_hour: 255 }
-  })
-
-  var rig = Rig.new(designs, area: pick(edit rng, [200, 1_000, rng.between(2, 1_000), 2]))
-  for pump in 0..designs.size { rig.apply(:set_mode(u8(pump), :off)) }
-
-  low = rng.between(5_000, 8_000)
-  high = low + pick(edit rng, [0, 2_000])
-  rig.apply(:set_tide(Tide { low, high, seconds_to_high: u32(rng.below(44_712)) }))
-  rig
-}
-
-// The rain that would keep the pit half full, with those pumps running.
-fn Rig.rain_for(self, pumps: [pump.Pump]) -> Command {
-  lift = hydraulics.lift(2_500, @sea())
-  :set_rain(:steady(hydraulics.combined_flow(pumps.map(each => each.impeller), lift) / 5))
-}
-
-// Clean pumps, started together or apart, that have all been read. The last may have just stopped.
-fn steady_station(edit rng: random.Rng) -> Rig {
-  loop {
-    var rig = varied_station(edit rng)
-    count = rig.station().pumps.size
-    kept = max(count - rng.below(2), 2)
-    rig.apply(rig.rain_for(rig.station().pumps[..kept]))
-    while rig.level() < 2_500 { rig.apply(:advance(60)) }
-    for pump in 0..count {
-      rig.play([:set_mode(u8(pump), :on), :advance(pick(edit rng, [0, 15, 200]))])
-    }
-
-    rig.apply(:advance(rng.between(0, 3_600)))
-    if not rig.run_steadily(61) { continue }
-
-    moving = rig.moving_water()
-    if kept < count { rig.apply(:set_mode(u8(kept), :off)) }
-    rig.apply(:advance(1))
-    if moving[..kept].count(each => each) > 1 and rig.moving_water()[..kept] == moving[..kept] {
-      return rig
-    }
-  }
-}
 
 fn expect_fair_blame(seed: u32) {
   var rng = random.stream(seed, 0)
@@ -277,13 +226,13 @@ test "no all-clear is given for an estimate of 0% give or take 27" {
 test "alarms match the estimates that are shown, as clogs come and go" (seed: u32) {
   set_time_limit(120s)
   var rng = random.stream(seed, 0)
-  rig = likely_station(edit rng)
+  rig = rainy_station(edit rng)
   clogs: List<(Int, u8, Percent)> = List.filled_by(
     100,
     _ => (
       rng.between(60, 900),
       u8(rng.below(rig.station().pumps.size)),
-      [0, 0, 30, 60, 100][rng.below(5)],
+      pick(edit rng, [0, 0, 30, 60, 100]),
     ),
   )
   expect_alarms_match_estimates(rig, clogs)
@@ -343,25 +292,11 @@ fn Watcher.play_second(edit self, edit rig: Rig) {
   }
 }
 
-// Clogs come and go, often just as pumps start and stop, with spills and seas that stop the pumps.
-fn hectic_commands(edit rng: random.Rng, rig: Rig) -> List<Command> {
-  count = rig.station().pumps.size
-  pump = rng.below(count)
-  match rng.below(10) {
-    0 => [rig.rain_for(rig.station().pumps[pump..])]
-    1 => [still_sea(pick(edit rng, [5_000, 5_000, 8_000, rng.between(5_000, 20_000), 20_000]))]
-    2 | 3 =>
-      List.filled_by(count, each => :set_mode(u8(each), if each == pump { :on } else { :off }))
-    4 | 5 | 6 => [:set_mode(u8(pump), pick(edit rng, [Mode.on, :on, :auto, :off]))]
-    else => [:set_clog(u8(pump), pick(edit rng, [0, 0, 0, 10, 25, 25, 40, 100]))]
-  }
-}
-
 test "in a hectic run, spills and all-clears keep to their rules" (seed: u32) {
   set_time_limit(120s)
   var rng = random.stream(seed, 0)
-  var rig = varied_station(edit rng)
-  rig.apply(rig.rain_for(rig.station().pumps))
+  var rig = idle_station(edit rng)
+  rig.apply(rain_for(rig, rig.station().pumps))
   while rig.level() < 2_500 { rig.apply(:advance(60)) }
 
   nobody = rig.running()
@@ -418,9 +353,9 @@ fn Rig.last_run_was_too_short(self) -> Bool {
 
 fn expect_all_clear_after_cleaning(seed: u32) {
   var rng = random.stream(seed, 0)
-  var rig = varied_station(edit rng)
+  var rig = idle_station(edit rng)
   rig.play([:set_clog(0, rng.between(25, 70)), :set_mode(0, :on)])
-  rig.apply(rig.rain_for(rig.station().pumps[..1]))
+  rig.apply(rain_for(rig, rig.station().pumps[..1]))
   while not rig.running()[0] { rig.apply(:advance(60)) }
 
   rig.play([:advance(rng.between(600, 3_600)), :set_clog(0, 0)], hours: 2)
@@ -660,29 +595,10 @@ test "a clean pump is never reported, whatever the pumps, the weather and the ca
   expect rig.accused().all(pump => pump == 0 and clog >= 15)
 }
 
-// Unequal pumps of a likely size in steady rain, which keeps the same ones running for hours. Half
-// of them are in the usual pit.
-fn likely_station(edit rng: random.Rng) -> Rig {
-  count = rng.between(2, 5)
-  var rig = Rig.new(
-    List.filled_by(count, _ => design(rng.between(6_000, 20_000), rng.between(200, 2_000))),
-    area: [200, 200, 200, rng.between(2, 24), rng.between(25, 1_000), 1_000][rng.below(6)],
-  )
-  low = rng.between(5_000, 10_000)
-  high = low + rng.between(0, 4_000)
-  rig.apply(:set_tide(Tide { low, high, seconds_to_high: u32(rng.below(44_712)) }))
-  rig.apply(:set_rain(:steady(rng.between(100, 400))))
-  if rng.below(2) == 0 {
-    for pump in 0..count { rig.apply(:set_mode(u8(pump), :on)) }
-  }
-
-  rig
-}
-
 test "however long pumps run, no loss is made up, and none moves to a clean pump" (seed: u32) {
   set_time_limit(120s)
   var rng = random.stream(seed, 0)
-  var clean = likely_station(edit rng)
+  var clean = rainy_station(edit rng)
   var clogged = copy clean
   clogged.apply(:set_clog(0, rng.between(20, 100)))
 
@@ -699,22 +615,22 @@ test "neither a cut nor a trip is taken for a clog, with clean pumps or beside a
 ) {
   set_time_limit(120s)
   var rng = random.stream(seed, 0)
-  var rig = likely_station(edit rng)
-  clog = [0, 40][rng.below(2)]
+  var rig = rainy_station(edit rng)
+  clog = pick(edit rng, [0, 40])
   rig.apply(:set_clog(0, clog))
 
   // These lengths fall on each side of the shortest and the longest time that's read.
   lengths: List<u32> = [1, 9, 10, 11, 59, 60, 61, 300, 900]
   for _ in 0..300 {
     pump = u8(rng.below(rig.station().pumps.size))
-    seconds = lengths[rng.below(lengths.size)]
+    seconds = pick(edit rng, lengths)
     rig.apply(match rng.below(4) {
       0 => :power_cut(Cut { wait: 0, seconds, capacity: rng.below(4), delay: rng.between(1, 15) })
       1 => :trip(pump, seconds)
       else => :reset(pump)
     })
 
-    rig.apply(:advance(lengths[rng.below(lengths.size)]))
+    rig.apply(:advance(pick(edit rng, lengths)))
   }
 
   expect rig.accused().all(pump => pump == 0 and clog > 0)

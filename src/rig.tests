@@ -4,7 +4,7 @@ import ./events { Entry }
 import ./hydraulics { Curve, FreeFlow, pipe_head, ShutoffHead }
 import ./pit { Area, usual_area }
 import ./protocol { Command }
-import ./pump { Design }
+import ./pump { Design, Mode }
 import ./state { State }
 import ./station { Designs, Station, usual_designs }
 import ./weather { SeaLevel, Tide }
@@ -39,6 +39,10 @@ pub fn by_hand(running: Int, sea: Int, rate: Int, designs: Designs = usual_desig
 // ## Playing it
 
 pub fn Rig.apply(edit self, command: Command) { @state.apply(command) }
+
+pub fn Rig.switch_all(edit self, mode: Mode) {
+  for pump in 0..@state.station.pumps.size { @apply(:set_mode(u8(pump), mode)) }
+}
 
 // Sends the commands, and then lets those hours pass.
 pub fn Rig.play(edit self, commands: [Command] = [], hours: Int = 0) {
