@@ -1,13 +1,10 @@
-// These tests play a whole station, and the detector sees it only through its gauges.
-import random
-import ./power { Cut }
-import ./pump { Design, Mode }
-import ./random_rigs {
-  hectic_commands, idle_station, pick, rain_for, rainy_station, steady_station,
-}
+// Worked examples. Each plays a whole station, and the detector sees it only through its gauges.
+// Generated runs are in clog_runs.tests, and clog_model.tests checks a run second by second.
 import ./rig { by_hand, design, Rig, still_sea }
-import ./station { Designs, usual_designs }
-import ./weather { Rain, Storm, Tide }
+import ./station { usual_designs }
+import ./weather { Storm, Tide }
+
+// ## Finding a clog
 
 test "nothing is known of a pump that hasn't run" {
   expect Rig.new(usual_designs).estimates()
@@ -105,44 +102,6 @@ test "a clog that comes just as another pump starts is blamed on it, until they'
 
 // ## Flow that's lost while the same pumps run
 
-fn expect_fair_blame(seed: u32) {
-  var rng = random.stream(seed, 0)
-  var rig = steady_station(edit rng)
-  expect rig.estimates().all(each => each.clog == 0)
-
-  moving = rig.moving_water()
-  culprit = pick(edit rng, List.filled_by(moving.size, pump => pump).filter(pump => moving[pump]))
-  (step, seconds) = (pick(edit rng, [1, 3, 10, 40, 100]), pick(edit rng, [5, 60, 121, 300]))
-
-  // It grows until the pump is all but blocked, and then shrinks again.
-  peak = 100 / step
-  for index in 1..=2 * peak {
-    clog = step * (peak - (peak - index).abs())
-    rig.apply(:set_clog(u8(culprit), clog))
-    if not rig.run_steadily(if index == peak { 300 } else { seconds }) { return }
-    expect rig.accused().all(pump => pump == culprit)
-
-    // Any two minutes hold a whole reading.
-    if seconds > 120 or index == peak {
-      for pump, shown in rig.estimates() {
-        truth = if pump == culprit { clog } else { 0 }
-        expect not moving[pump] or (shown.clog - truth).abs() <= shown.margin + 1
-      }
-    }
-  }
-}
-
-test "at any pace, a clog gets no other pump reported, and the margins admit the truth" (
-  seed: u32,
-) {
-  set_time_limit(120s)
-  expect_fair_blame(seed)
-}
-
-test "the margins admit a clog that goes on growing through a spill" {
-  expect_fair_blame(seed: 3_600)
-}
-
 test "a large pump isn't reported for a loss that three small ones could account for" {
   designs = [design(12_000, 800)] + List.filled(3, design(12_000, 200))
   var rig = by_hand(0, sea: 7_000, rate: 150, designs: designs)
@@ -163,148 +122,6 @@ test "a clog just after a stop isn't put down to a pump that had started with th
   rig.play([:set_mode(2, :off), :advance(1), :set_clog(0, 40)])
   expect rig.run_steadily(300) and not rig.is_spilling()
   expect rig.accused().is_empty()
-}
-
-// ## Alarms and the numbers that callers are shown
-
-// Plays each pause and then its clog, a second at a time. An alarm or an all-clear has to be borne
-// out by the estimate that's shown then, to within the 1% that rounding two numbers can cost.
-fn expect_alarms_match_estimates(take rig: Rig, clogs: [(Int, u8, Percent)]) {
-  for (seconds, target, clog) in clogs {
-    for _ in 0..seconds {
-      before = rig.reported()
-      rig.apply(:advance(1))
-      for pump, shown in rig.estimates() {
-        if shown.is_clogged == before[pump] { continue }
-
-        // A spill that has just begun hides the margin that the reading left.
-        margin = if rig.is_spilling() and rig.running()[pump] { 0 } else { shown.margin }
-
-        expect if shown.is_clogged {
-          shown.clog - margin >= 14
-        } else {
-          shown.clog <= 10 and margin <= 15
-        }
-      }
-    }
-
-    rig.apply(:set_clog(target, clog))
-  }
-}
-
-test "no alarm is raised for an estimate of 100% give or take 87" {
-  var rig = Rig.new(usual_designs)
-  rig.play([still_sea(8_431), :set_rain(:steady(188))])
-  clogs: List<(Int, u8, Percent)> = [
-    (1_299, 0, 100),
-    (716, 3, 100),
-    (620, 2, 100),
-    (552, 1, 100),
-    (860, 0, 30),
-  ]
-  expect_alarms_match_estimates(rig, clogs)
-}
-
-test "no all-clear is given for an estimate of 0% give or take 27" {
-  var rig = Rig.new([
-    Design { ..design(13_840, 454), starts_per_hour: 4 },
-    Design { ..design(15_212, 1_558), starts_per_hour: 5 },
-  ])
-
-  rig.play([still_sea(5_836), :set_rain(:steady(97))])
-  clogs: List<(Int, u8, Percent)> = [
-    (1_287, 0, 100),
-    (712, 1, 60),
-    (363, 1, 100),
-    (412, 1, 0),
-    (223, 0, 0),
-    (527, 0, 30),
-  ]
-  expect_alarms_match_estimates(rig, clogs)
-}
-
-test "alarms match the estimates that are shown, as clogs come and go" (seed: u32) {
-  set_time_limit(120s)
-  var rng = random.stream(seed, 0)
-  rig = rainy_station(edit rng)
-  clogs: List<(Int, u8, Percent)> = List.filled_by(
-    100,
-    _ => (
-      rng.between(60, 900),
-      u8(rng.below(rig.station().pumps.size)),
-      pick(edit rng, [0, 0, 30, 60, 100]),
-    ),
-  )
-  expect_alarms_match_estimates(rig, clogs)
-}
-
-// ## What each second may change
-
-// Seconds in a row in which the same pumps ran, and nothing spilled.
-type Run {
-  running: List<Bool>,
-  seconds: Int = 0,
-  least_clog: Int = 100,  // Of any of them, in any of those seconds.
-  could_move_water: Bool = false,
-}
-
-// Works out from NOTES.md when pumps are read, and checks every second against that.
-type Watcher { run: Run, unread_since_spill: List<Bool> }
-
-fn Watcher.play_second(edit self, edit rig: Rig) {
-  before = rig.estimates()
-  lift = hydraulics.lift(rig.level(), rig.sea())
-  rig.apply(:advance(1))
-  (running, is_spilling) = (rig.running(), rig.is_spilling())
-  has_ended = @run.seconds == 60 or @run.running != running or is_spilling
-  is_read = has_ended and @run.seconds >= 10
-
-  for pump, shown in rig.estimates() {
-    if is_read and @run.running[pump] { @unread_since_spill[pump] = false }
-    if is_spilling and running[pump] { @unread_since_spill[pump] = true }
-
-    if @unread_since_spill[pump] {
-      expect shown.margin == 100
-      expect is_read or shown == Estimate { ..before[pump], margin: 100 }
-    } else {
-      expect is_read or shown == before[pump]
-    }
-
-    // The numbers that are shown are rounded, so 10 and 15 can go either way.
-    is_read_alone = is_read and @run.running[pump] and @run.running.count(each => each) == 1
-    if before[pump].is_clogged and not shown.is_clogged {
-      expect is_read_alone and @run.could_move_water
-      expect @run.least_clog < 25
-      expect shown.clog <= 10 and (shown.margin <= 15 or @unread_since_spill[pump])
-    } else if shown.is_clogged and is_read_alone and @run.could_move_water {
-      expect shown.clog >= 10 or shown.margin >= 15
-    }
-  }
-
-  if has_ended { @run = Run { running } }
-  if is_spilling { return }
-
-  @run.seconds += 1
-  for each in rig.station().pumps {
-    if not each.is_running { continue }
-    @run.least_clog = min(@run.least_clog, each.impeller.clog)
-    if lift < each.impeller.curve.shutoff { @run.could_move_water = true }
-  }
-}
-
-test "in a hectic run, spills and all-clears keep to their rules" (seed: u32) {
-  set_time_limit(120s)
-  var rng = random.stream(seed, 0)
-  var rig = idle_station(edit rng)
-  rig.apply(rain_for(rig, rig.station().pumps))
-  while rig.level() < 2_500 { rig.apply(:advance(60)) }
-
-  nobody = rig.running()
-  var watcher = Watcher { run: Run { running: nobody }, unread_since_spill: nobody }
-  for _ in 0..300 {
-    rig.play(hectic_commands(edit rng, rig))
-    for _ in 0..pick(edit rng, [0, 0, 9, 10, 61, 130, 300]) { watcher.play_second(edit rig) }
-  }
 }
 
 // ## All-clears
@@ -341,35 +158,6 @@ test "a run alone that's too short or too weak to show a clog doesn't clear it" 
       expect not rig.log().any(entry => entry.event is :clog_cleared(0, _))
     }
   }
-}
-
-// Nothing is learned from a run of under ten seconds. Only one pump may have run.
-fn Rig.last_run_was_too_short(self) -> Bool {
-  log = @log()
-  end = log.find_last_where(entry => entry.event is :cut_out(_)) else return false
-  start = log[..end].last_where(entry => entry.event is :started(_)) else panic("it had started")
-  log[end].time - start.time < 10
-}
-
-fn expect_all_clear_after_cleaning(seed: u32) {
-  var rng = random.stream(seed, 0)
-  var rig = idle_station(edit rng)
-  rig.play([:set_clog(0, rng.between(25, 70)), :set_mode(0, :on)])
-  rig.apply(rain_for(rig, rig.station().pumps[..1]))
-  while not rig.running()[0] { rig.apply(:advance(60)) }
-
-  rig.play([:advance(rng.between(600, 3_600)), :set_clog(0, 0)], hours: 2)
-  shown = rig.estimates()[0]
-  expect not shown.is_clogged or shown.margin >= 15 or rig.last_run_was_too_short()
-}
-
-test "a cleaned pump that runs alone is cleared, unless it can't be read closely" (seed: u32) {
-  set_time_limit(120s)
-  expect_all_clear_after_cleaning(seed)
-}
-
-test "a cleaned pump's estimate doesn't stall just over 10%, where the gauges resolve only 13%" {
-  expect_all_clear_after_cleaning(seed: 480_371_665)
 }
 
 // ## The limits that NOTES.md gives for a false alarm
@@ -569,70 +357,4 @@ test "rounding doesn't move a real clog's alarm to a clean pump" {
   tide = Tide { low: 7_695, high: 13_695, seconds_to_high: 37_388 }
   rig.play([:set_tide(tide), :set_rain(:steady(275)), :set_clog(1, 20)], hours: 36)
   expect rig.reported() == [false, true]
-}
-
-type Pause = Int where 0 <= it <= 600
-type Step = rain(Rain) | tide(Tide) | mode(u8, Mode) | pass(Pause)
-type Steps = List<Step> where it.size <= 24
-
-test "a clean pump is never reported, whatever the pumps, the weather and the callers" (
-  designs: Designs,
-  clog: Percent,
-  steps: Steps,
-  area: Area,
-) {
-  var rig = Rig.new(designs, area: each(200, area))
-  rig.play([:set_clog(0, clog), :set_rain(:steady(200)), :advance(1_200)])
-  for step in steps {
-    rig.apply(match step {
-      :rain(rain) => :set_rain(rain)
-      :tide(tide) => :set_tide(tide)
-      :mode(pump, mode) => :set_mode(pump % u8(designs.size), mode)
-      :pass(seconds) => :advance(seconds)
-    })
-  }
-
-  expect rig.accused().all(pump => pump == 0 and clog >= 15)
-}
-
-test "however long pumps run, no loss is made up, and none moves to a clean pump" (seed: u32) {
-  set_time_limit(120s)
-  var rng = random.stream(seed, 0)
-  var clean = rainy_station(edit rng)
-  var clogged = copy clean
-  clogged.apply(:set_clog(0, rng.between(20, 100)))
-
-  clean.play(hours: 36)
-  expect clean.accused().is_empty() and clean.estimates().all(each => each.clog == 0)
-
-  clogged.play(hours: 36)
-  expect clogged.accused().all(pump => pump == 0)
-  expect clogged.reported()[0] == clogged.accused().has(0)
-}
-
-test "neither a cut nor a trip is taken for a clog, with clean pumps or beside a real one" (
-  seed: u32,
-) {
-  set_time_limit(120s)
-  var rng = random.stream(seed, 0)
-  var rig = rainy_station(edit rng)
-  clog = pick(edit rng, [0, 40])
-  rig.apply(:set_clog(0, clog))
-
-  // These lengths fall on each side of the shortest and the longest time that's read.
-  lengths: List<u32> = [1, 9, 10, 11, 59, 60, 61, 300, 900]
-  for _ in 0..300 {
-    pump = u8(rng.below(rig.station().pumps.size))
-    seconds = pick(edit rng, lengths)
-    rig.apply(match rng.below(4) {
-      0 => :power_cut(Cut { wait: 0, seconds, capacity: rng.below(4), delay: rng.between(1, 15) })
-      1 => :trip(pump, seconds)
-      else => :reset(pump)
-    })
-
-    rig.apply(:advance(pick(edit rng, lengths)))
-  }
-
-  expect rig.accused().all(pump => pump == 0 and clog > 0)
-  expect clog > 0 or rig.estimates().all(each => each.clog == 0)
 }

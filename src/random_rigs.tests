@@ -1,12 +1,12 @@
 // Draws stations and commands for the clog detector's tests. Some tests keep a seed that once found
 // a bug, so the order of the draws matters.
 import random { Rng }
+import ./hydraulics
 import ./protocol { Command }
 import ./pump { Design, Mode, Pump }
 import ./rig { design, Rig, still_sea }
 import ./station { Designs }
 import ./weather { Tide }
-import ./hydraulics
 
 pub fn pick<T: Copy>(edit rng: Rng, choices: [T]) -> T { choices[rng.below(choices.size)] }
 
