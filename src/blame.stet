@@ -2,6 +2,7 @@
 //
 // A reading only gives the sum of what several pumps have lost. The filter remembers how its doubts
 // about them are linked, so a later reading with different pumps can settle which one it was.
+import ./reading { Reading }
 
 const unknown_variance = 0.5 * 0.5  // The doubt about a pump that may be in any state.
 const margin_deviations = 2.0
@@ -10,33 +11,6 @@ const surprise_deviations = 3.0
 // How many liters a second a pump's loss may have changed by, when a reading is a little off. This
 // lets the estimate of a pump that runs alone follow a clog that grows slowly.
 const drift = 3.0
-
-// Flows are in liters a second.
-pub data Reading {
-  clean_flows: List<F64>,  // What each pump should have moved, which is 0 if it was stopped.
-  shortfall: F64,          // How much less than that they moved together.
-  noise: F64,              // How far off the shortfall may be, which is more than 0.
-}
-
-// The pumps that should have moved some water.
-pub fn Reading.open_pumps(self) -> List<Size> {
-  List.filled_by(@clean_flows.size, pump => Size(pump)).filter(pump => @clean_flows[pump] > 0.0)
-}
-
-// The clog that would cost a pump that much flow, or else the nearest that it can have.
-pub fn Reading.share(self, pump: Size, loss: F64) -> F64 {
-  flow = @clean_flows[pump]
-  if max(loss, 0.0) >= flow { 1.0 } else { max(loss, 0.0) / flow }
-}
-
-// What a pump has lost even if all the others are blocked.
-pub fn Reading.least_clog(self, pump: Size) -> F64 {
-  @share(pump, @shortfall - @noise - (@clean_flows.sum() - @clean_flows[pump]))
-}
-
-pub fn Reading.beyond_noise(self, loss: F64) -> F64 {
-  if loss.abs() > @noise { loss } else { 0.0 }
-}
 
 pub type Blame {
   // The share of its flow that each pump is thought to have lost, which can stray outside 0 to 1.

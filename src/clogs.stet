@@ -1,13 +1,12 @@
 // Spots a clog from how slowly the water falls. It knows the pumps' curves, and reads only what a
 // real station's gauges would show, so it never sees a pump's real clog or the real discharge.
-import ./blame { Blame, Reading }
+import ./blame { Blame }
 import ./events { Event }
-import ./hydraulics { Curve, Impeller, Lift, Percent, pipe_head }
-import ./pit { Area, Level, Liters }
+import ./hydraulics { Curve, Percent }
+import ./pit { Area }
+import ./reading { Reading }
 import ./stretch { Stretch }
-
-const longest_window = 60
-const shortest_window = 10  // In less time than this, the level moves too little to read.
+import ./window { Gauges, Window }
 
 const alarm_share = 0.15  // A pump is reported once it has surely lost this share of its flow.
 
@@ -16,27 +15,7 @@ const alarm_share = 0.15  // A pump is reported once it has surely lost this sha
 const all_clear_share = 0.10
 const all_clear_margin = 0.15
 
-// What the gauges showed over one second.
-pub data Gauges {
-  running: List<Bool>,
-  level_before: Level,
-  level_after: Level,
-  lift: Lift,
-  inflow: Liters,
-  is_spilling: Bool,
-}
-
 pub data Estimate { clog: Percent, margin: Percent, is_clogged: Bool }
-
-// Up to a minute in which the same pumps ran.
-type Window {
-  running: List<Bool>,
-  seconds: Size = 0,
-  outflow: Int = 0,  // The inflow, and the water that the fall in level stands for.
-  lift_sum: Int = 0,
-  lowest_lift: Lift,
-  highest_lift: Lift,
-}
 
 pub type Detector {
   curves: List<Curve>,
@@ -76,11 +55,8 @@ pub fn Detector.observe(edit self, gauges: Gauges) -> List<Event> {
   }
 
   var events = List<Event>()
-  if @window is some(window)
-      and (window.seconds == longest_window
-        or window.running != gauges.running
-        or gauges.is_spilling) {
-    if window.seconds >= shortest_window { events = @read(window) }
+  if @window is some(window) and window.ends_before(gauges) {
+    if window.is_readable() { events = @read(window) }
     @window = none
   }
 
@@ -92,8 +68,7 @@ pub fn Detector.observe(edit self, gauges: Gauges) -> List<Event> {
       if is_running { @blame.doubt(pump) }
     }
   } else {
-    var window = @window.take()
-      else Window { running: gauges.running, lowest_lift: gauges.lift, highest_lift: gauges.lift }
+    var window = @window.take() else Window.new(gauges)
     window.add(gauges, @area)
     @window = window
   }
@@ -109,29 +84,6 @@ spec fn Detector.has_run_alone(self, pump: Int) -> Bool {
     and window.lowest_lift < curve.shutoff
     and window.running.get(pump) == true
     and every other, is_running in window.running { other == pump or not is_running }
-}
-
-fn Window.add(edit self, gauges: Gauges, area: Area) {
-  @seconds += 1
-  @outflow += gauges.inflow + (gauges.level_before - gauges.level_after) * area
-  @lift_sum += gauges.lift
-  @lowest_lift = min(@lowest_lift, gauges.lift)
-  @highest_lift = max(@highest_lift, gauges.lift)
-}
-
-// Whether only that pump ran, and would have moved some water if it were clean.
-fn Window.is_run_alone(self, pump: Size, curves: [Curve]) -> Bool {
-  claim result
-    == (@running.get(pump) == true
-      and (every other, is_running in @running { other == pump or not is_running })
-      and curves.get(pump) is some(curve)
-      and @lowest_lift < curve.shutoff)
-
-  for other, is_running in @running {
-    if is_running and other != pump { return false }
-  }
-
-  @running[pump] and @lowest_lift < curves[pump].shutoff
 }
 
 fn Detector.read(edit self, window: Window) -> List<Event> {
@@ -185,48 +137,6 @@ fn recheck(edit blame: Blame, pump: Size, reading: Reading) {
   // clog that this one allows, which an all-clear then keeps under 25%.
   worst = reading.share(pump, reading.shortfall + reading.noise)
   blame.widen(pump, worst - blame.clog(pump), among: [pump])
-}
-
-// The outflow gives the pressure in the pipe, and that gives what each pump should have moved.
-fn Window.reading(self, curves: [Curve], area: Area) -> Reading {
-  flow = @outflow / @seconds
-  lift = @lift_sum / @seconds
-
-  // The level is read to a millimeter, flows are rounded, and the lift doesn't hold still.
-  flow_error = area.ceil_div(@seconds) + 2
-  lift_error = (@highest_lift - @lowest_lift) / 4 + 1
-  most = @clean_flows(curves, max(flow - flow_error, 0), max(lift - lift_error, 0)).sum()
-  least = @clean_flows(curves, flow + flow_error, lift + lift_error).sum()
-  clean_flows = @clean_flows(curves, flow, lift)
-
-  Reading {
-    clean_flows,
-    shortfall: clean_flows.sum() - F64(flow),
-    noise: F64(flow_error) + (most - least) / 2.0 + @shutoff_noise(curves, flow, flow_error),
-  }
-}
-
-// Near its shutoff a curve bends sharply, so the average lift doesn't give a pump's average flow.
-// Returns how far the flows of such pumps may have ranged.
-fn Window.shutoff_noise(self, curves: [Curve], flow: Int, flow_error: Int) -> F64 {
-  highest = @clean_flows(curves, max(flow - flow_error, 0), @lowest_lift)
-  var noise = 0.0
-  for pump, lowest in @clean_flows(curves, flow + flow_error, @highest_lift) {
-    if highest[pump] > 1.5 * lowest { noise += highest[pump] - lowest }
-  }
-
-  noise
-}
-
-fn Window.clean_flows(self, curves: [Curve], flow: Int, lift: Size) -> List<F64> {
-  head = pipe_head(lift, flow)
-  List.filled_by(curves.size, pump => {
-    if @running[pump] {
-      F64(Impeller { curve: curves[pump] }.delivery(head)) / 1_000.0
-    } else {
-      0.0
-    }
-  })
 }
 
 fn Detector.update_alarms(edit self, window: Window) -> List<Event> {

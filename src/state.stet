@@ -1,7 +1,7 @@
 // The simulation that all connections share. A change runs on a draft, so if it fails or panics,
 // the state stays as it was and the other connections carry on.
 import shared_state { SharedState, Visitor }
-import ./clogs { Detector, Gauges }
+import ./clogs { Detector }
 import ./events { EventLog }
 import ./hydraulics
 import ./pace { Pace, Speed }
@@ -11,6 +11,7 @@ import ./pump { Pump }
 import ./rules
 import ./station { Designs, Station }
 import ./weather { SeaLevel, Weather }
+import ./window { Gauges }
 
 pub shared port Shared = SharedState<State>
 

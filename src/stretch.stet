@@ -3,7 +3,8 @@
 // Their readings can't show which of them has changed. Learning from each in turn would share out a
 // slow loss in small steps, and end up sure of those shares. So each reading is compared with what
 // was known when the stretch began, and a loss looks the same however slowly it came.
-import ./blame { Blame, Reading }
+import ./blame { Blame }
+import ./reading { Reading }
 
 pub type Stretch {
   opening: Blame,      // Its estimates never move.
