@@ -2,6 +2,7 @@
 //
 // A reading only gives the sum of what several pumps have lost. The filter remembers how its doubts
 // about them are linked, so a later reading with different pumps can settle which one it was.
+import ./hydraulics { Percent }
 import ./reading { Reading }
 
 const unknown_variance = 0.5 * 0.5  // The doubt about a pump that may be in any state.
@@ -38,6 +39,8 @@ pub fn Blame.clog(self, pump: Size) -> F64 {
 }
 
 pub fn Blame.margin(self, pump: Size) -> F64 { margin_deviations * @covariance[pump][pump].sqrt() }
+
+pub fn nearest_percent(share: F64) -> Percent { (100.0 * share).round().to_int_clamped(0, 100) }
 
 // Keeps the estimate for a pump, but stops trusting it.
 pub fn Blame.doubt(edit self, pump: Size) {

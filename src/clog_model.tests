@@ -18,12 +18,12 @@ fn expect_alarms_match_estimates(take rig: Rig, clogs: [(Int, u8, Percent)]) {
       before = rig.reported()
       rig.apply(:advance(1))
       for pump, shown in rig.estimates() {
-        if shown.is_clogged == before[pump] { continue }
+        if shown.is_reported == before[pump] { continue }
 
         // A spill that has just begun hides the margin that the reading left.
         margin = if rig.is_spilling() and rig.running()[pump] { 0 } else { shown.margin }
 
-        expect if shown.is_clogged {
+        expect if shown.is_reported {
           shown.clog - margin >= 14
         } else {
           shown.clog <= 10 and margin <= 15
@@ -115,11 +115,11 @@ fn Watcher.play_second(edit self, edit rig: Rig) {
 
     // The numbers that are shown are rounded, so 10 and 15 can go either way.
     is_read_alone = is_read and @run.running[pump] and @run.running.count(each => each) == 1
-    if before[pump].is_clogged and not shown.is_clogged {
+    if before[pump].is_reported and not shown.is_reported {
       expect is_read_alone and @run.could_move_water
       expect @run.least_clog < 25
       expect shown.clog <= 10 and (shown.margin <= 15 or @unread_since_spill[pump])
-    } else if shown.is_clogged and is_read_alone and @run.could_move_water {
+    } else if shown.is_reported and is_read_alone and @run.could_move_water {
       expect shown.clog >= 10 or shown.margin >= 15
     }
   }

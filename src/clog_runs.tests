@@ -68,7 +68,7 @@ fn expect_all_clear_after_cleaning(seed: u32) {
 
   rig.play([:advance(rng.between(600, 3_600)), :set_clog(0, 0)], hours: 2)
   shown = rig.estimates()[0]
-  expect not shown.is_clogged or shown.margin >= 15 or rig.last_run_was_too_short()
+  expect not shown.is_reported or shown.margin >= 15 or rig.last_run_was_too_short()
 }
 
 test "a cleaned pump that runs alone is cleared, unless it can't be read closely" (seed: u32) {

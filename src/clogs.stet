@@ -1,6 +1,7 @@
 // Spots a clog from how slowly the water falls. It knows the pumps' curves, and reads only what a
 // real station's gauges would show, so it never sees a pump's real clog or the real discharge.
-import ./blame { Blame }
+import ./alarms { Alarms, all_clear_share, is_reported }
+import ./blame { Blame, nearest_percent }
 import ./events { Event }
 import ./hydraulics { Curve, Percent }
 import ./pit { Area }
@@ -8,14 +9,7 @@ import ./reading { Reading }
 import ./stretch { Stretch }
 import ./window { Gauges, Window }
 
-const alarm_share = 0.15  // A pump is reported once it has surely lost this share of its flow.
-
-// It stays reported until a run alone leaves its estimate under this share, with a margin no wider
-// than this.
-const all_clear_share = 0.10
-const all_clear_margin = 0.15
-
-pub data Estimate { clog: Percent, margin: Percent, is_clogged: Bool }
+pub data Estimate { clog: Percent, margin: Percent, is_reported: Bool }
 
 pub type Detector {
   curves: List<Curve>,
@@ -25,30 +19,35 @@ pub type Detector {
   stretch: Stretch? = none,    // This is none unless the latest reading was of several pumps.
   last_flows: List<F64> = [],  // The clean flows of the latest reading.
   watched: List<Bool>,         // The pumps that have been read without a break until now.
-  clogged: List<Bool>,
+  alarms: Alarms,
 }
 
 pub fn Detector.new(curves: List<Curve>, area: Area) -> Detector {
   nobody = List.filled(curves.size, false)
-  Detector { curves, area, blame: Blame.new(curves.size), watched: nobody, clogged: nobody }
+  Detector {
+    curves,
+    area,
+    blame: Blame.new(curves.size),
+    watched: nobody,
+    alarms: Alarms.new(curves.size),
+  }
 }
 
 pub fn Detector.estimates(self) -> List<Estimate> {
   List.filled_by(@curves.size, pump => Estimate {
     clog: nearest_percent(@blame.clog(pump)),
     margin: nearest_percent(@blame.margin(pump)),
-    is_clogged: @clogged[pump],
+    is_reported: @alarms.reported[pump],
   })
 }
-
-fn nearest_percent(share: F64) -> Percent { (100.0 * share).round().to_int_clamped(0, 100) }
 
 // Takes in one second, and returns the clogs that have just been found or cleared.
 pub fn Detector.observe(edit self, gauges: Gauges) -> List<Event> {
   // **All-clears.** No alarm is cleared, or said to be, except by a reading of that pump alone.
-  claim @clogged.size == old @clogged.size and every pump, was_clogged in old @clogged {
-    if was_clogged and not @clogged[pump] { (old self).has_run_alone(pump) }
-  }
+  claim @alarms.reported.size == old @alarms.reported.size
+    and every pump, was_reported in old @alarms.reported {
+      if was_reported and not @alarms.reported[pump] { (old self).has_run_alone(pump) }
+    }
 
   claim every event in result {
     if event is :clog_cleared(pump, _) { (old self).has_run_alone(pump) }
@@ -87,6 +86,17 @@ spec fn Detector.has_run_alone(self, pump: Int) -> Bool {
 }
 
 fn Detector.read(edit self, window: Window) -> List<Event> {
+  // The alarms are judged by this window, and by the estimates that it leaves.
+  claim @alarms.reported.size == old @alarms.reported.size
+    and every pump, reported in @alarms.reported {
+      reported == is_reported(
+        (old @alarms.reported)[pump],
+        window.lone_pump(@curves) == pump,
+        @blame.clog(pump),
+        @blame.margin(pump),
+      )
+    }
+
   // Anything may have happened to a pump while it wasn't being watched.
   for pump, is_running in window.running {
     if is_running and not @watched[pump] { @blame.doubt(pump) }
@@ -102,13 +112,12 @@ fn Detector.read(edit self, window: Window) -> List<Event> {
     @blame.learn(reading)
   }
 
-  for pump, is_clogged in @clogged {
-    if is_clogged and window.is_run_alone(pump, @curves) { recheck(edit @blame, pump, reading) }
-  }
+  lone_pump = window.lone_pump(@curves)
+  if lone_pump is some(pump) and @alarms.reported[pump] { recheck(edit @blame, pump, reading) }
 
   @watched = window.running
   @last_flows = reading.clean_flows
-  @update_alarms(window)
+  @alarms.judge(@blame, lone_pump)
 }
 
 fn Detector.begin_stretch(edit self, reading: Reading) {
@@ -137,43 +146,4 @@ fn recheck(edit blame: Blame, pump: Size, reading: Reading) {
   // clog that this one allows, which an all-clear then keeps under 25%.
   worst = reading.share(pump, reading.shortfall + reading.noise)
   blame.widen(pump, worst - blame.clog(pump), among: [pump])
-}
-
-fn Detector.update_alarms(edit self, window: Window) -> List<Event> {
-  claim @clogged.size == old @clogged.size and every pump, is_clogged in @clogged {
-    is_clogged == is_reported(
-      (old @clogged)[pump],
-      window.is_run_alone(pump, @curves),
-      @blame.clog(pump),
-      @blame.margin(pump),
-    )
-  }
-
-  var events = List<Event>()
-  for pump, edit is_clogged in @clogged {
-    clog = @blame.clog(pump)
-    was_clogged = is_clogged
-    is_clogged =
-      is_reported(was_clogged, window.is_run_alone(pump, @curves), clog, @blame.margin(pump))
-    if is_clogged and not was_clogged {
-      events.push(:clog_found(pump, nearest_percent(clog)))
-    } else if was_clogged and not is_clogged {
-      events.push(:clog_cleared(pump, nearest_percent(clog)))
-    }
-  }
-
-  events
-}
-
-fn is_reported(was_reported: Bool, ran_alone: Bool, clog: F64, margin: F64) -> Bool {
-  // **Alarms.** One is raised exactly when the loss is surely 15%, and cleared exactly when a run
-  // alone leaves an estimate under 10% and a margin of at most 15.
-  claim if not was_reported { result == (clog - margin >= 0.15) }
-  claim if was_reported { result != (ran_alone and clog < 0.10 and margin <= 0.15) }
-
-  if was_reported {
-    not (ran_alone and clog < all_clear_share and margin <= all_clear_margin)
-  } else {
-    clog - margin >= alarm_share
-  }
 }

@@ -8,7 +8,7 @@ import ./weather { Storm, Tide }
 
 test "nothing is known of a pump that hasn't run" {
   expect Rig.new(usual_designs).estimates()
-    == List.filled(4, Estimate { clog: 0, margin: 100, is_clogged: false })
+    == List.filled(4, Estimate { clog: 0, margin: 100, is_reported: false })
 }
 
 test "the clogged pump is found and measured, in rain that takes one, two or three pumps" {
@@ -28,23 +28,11 @@ test "a clog is measured by the pit's own area, and a wider pit gives a wider ma
     var rig = Rig.new(usual_designs[..1], area: area)
     rig.play([:set_clog(0, 40), :set_mode(0, :on), :set_rain(:steady(80))], hours: 2)
     estimate = rig.estimates()[0]
-    expect estimate.is_clogged and (estimate.clog - 40).abs() <= estimate.margin <= 5
+    expect estimate.is_reported and (estimate.clog - 40).abs() <= estimate.margin <= 5
     estimate.margin
   })
 
   expect margins.is_sorted() and margins[0] < margins[2]
-}
-
-test is_reported {
-  false, false, 0.151, 0.0  => true
-  false, true, 0.149, 0.0   => false
-  false, true, 0.50, 0.349  => true
-  false, false, 0.50, 0.351 => false
-  true, true, 0.099, 0.0    => false
-  true, true, 0.10, 0.0     => true
-  true, true, 0.099, 0.15   => false
-  true, true, 0.02, 0.151   => true
-  true, false, 0.0, 0.0     => true
 }
 
 // With one pump left on, the estimate's margin is between 1% and 2%.
@@ -141,7 +129,7 @@ fn with_hidden_clog(clog: Percent, area: Area) -> Rig {
   rig.play([:set_mode(1, :on), :advance(120), :set_clog(1, 0), :set_mode(0, :on)])
   rig.play([:advance(120), :set_mode(0, :off), :set_mode(1, :off), :advance(1)])
   shown = rig.estimates()[0]
-  expect shown.is_clogged and shown.clog < 10 and shown.margin < 15
+  expect shown.is_reported and shown.clog < 10 and shown.margin < 15
   rig
 }
 
@@ -214,7 +202,7 @@ test "a false alarm stands until the clean pump is read alone, whatever its esti
 
   rig.play([:set_mode(1, :on), :advance(61)])
   shown = rig.estimates()[1]
-  expect shown.is_clogged and shown.clog + shown.margin < 10
+  expect shown.is_reported and shown.clog + shown.margin < 10
 
   rig.play([:set_mode(0, :off), :advance(61)])
   expect rig.reported() == [true, false, false, false]
@@ -280,7 +268,7 @@ test "a stopped pump keeps its estimate, though it has been cleaned" {
   rig.play([:set_clog(0, 30), :advance(1_800), :set_mode(0, :off), :advance(1)])
   before = rig.estimates()[0]
   rig.play([:set_clog(0, 0), :set_mode(1, :on)], hours: 1)
-  expect before.is_clogged and rig.estimates()[0] == before
+  expect before.is_reported and rig.estimates()[0] == before
 }
 
 test "a clog that comes during a spill isn't seen, or blamed afterward on a pump that joined in" {
@@ -319,7 +307,7 @@ test "the seconds just before a spill can clear an alarm" {
 
   rig.play([:set_mode(0, :on), :advance(50)])
   expect rig.is_spilling()
-  expect rig.estimates()[0] is Estimate { margin: 100, is_clogged: false, .. }
+  expect rig.estimates()[0] is Estimate { margin: 100, is_reported: false, .. }
 }
 
 // ## Clean pumps

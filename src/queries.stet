@@ -135,7 +135,7 @@ fn estimates(detector: Detector) -> List<u8> {
   for estimate in detector.estimates() {
     body.push(u8(estimate.clog))
     body.push(u8(estimate.margin))
-    body.push(if estimate.is_clogged { 1 } else { 0 })
+    body.push(if estimate.is_reported { 1 } else { 0 })
   }
 
   body

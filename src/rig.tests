@@ -84,7 +84,7 @@ pub fn Rig.moving_water(self) -> List<Bool> {
   @state.station.pumps.map(each => each.is_running and head < 1_000 * each.impeller.curve.shutoff)
 }
 
-pub fn Rig.reported(self) -> List<Bool> { @estimates().map(each => each.is_clogged) }
+pub fn Rig.reported(self) -> List<Bool> { @estimates().map(each => each.is_reported) }
 
 // The pumps that have ever been reported as clogged.
 pub fn Rig.accused(self) -> Set<Size> {

@@ -50,19 +50,22 @@ pub fn Window.ends_before(self, gauges: Gauges) -> Bool {
 
 pub fn Window.is_readable(self) -> Bool { @seconds >= shortest_window }
 
-// Whether only that pump ran, and would have moved some water if it were clean.
-pub fn Window.is_run_alone(self, pump: Size, curves: [Curve]) -> Bool {
-  claim result
-    == (@running.get(pump) == true
-      and (every other, is_running in @running { other == pump or not is_running })
-      and curves.get(pump) is some(curve)
-      and @lowest_lift < curve.shutoff)
-
-  for other, is_running in @running {
-    if is_running and other != pump { return false }
+// The pump that ran alone, if it would have moved some water had it been clean.
+pub fn Window.lone_pump(self, curves: [Curve]) -> Size? {
+  claim every pump: Size {
+    (result == pump)
+      == (@running.get(pump) == true
+        and (every other, is_running in @running { other == pump or not is_running })
+        and curves.get(pump) is some(curve)
+        and @lowest_lift < curve.shutoff)
   }
 
-  @running[pump] and @lowest_lift < curves[pump].shutoff
+  first = try @running.find(true)
+  for other, is_running in @running {
+    if is_running and other != first { return none }
+  }
+
+  if @lowest_lift < curves[first].shutoff { first } else { none }
 }
 
 // The outflow gives the pressure in the pipe, and that gives what each pump should have moved.
