@@ -13,6 +13,12 @@ const surprise_deviations = 3.0
 // lets the estimate of a pump that runs alone follow a clog that grows slowly.
 const drift = 3.0
 
+// How a reading compares with the estimates.
+pub type Fit =
+  | as_expected   // They agree, to within the reading's noise.
+  | a_little_off  // They differ by more, but the doubts about the pumps could account for it.
+  | surprise      // A running pump has changed, and there's no telling yet which.
+
 pub type Blame {
   // The share of its flow that each pump is thought to have lost, which can stray outside 0 to 1.
   clogs: List<F64>,
@@ -53,6 +59,7 @@ pub fn Blame.doubt(edit self, pump: Size) {
 }
 
 // Keeps the estimate for a pump, though its clog may since have changed by that share of its flow.
+// A change of a half or more is as much doubt as there can be.
 pub fn Blame.allow_change(edit self, pump: Size, share: F64) {
   variance = share * share
   if variance >= unknown_variance { @doubt(pump) } else { @covariance[pump][pump] += variance }
@@ -89,38 +96,38 @@ pub fn Blame.unexplained(self, reading: Reading) -> F64 {
   reading.shortfall - dot(reading.clean_flows, @clogs)
 }
 
-// A surprise means that a running pump has changed, and there's no telling yet which.
-pub fn Blame.is_surprise(self, reading: Reading) -> Bool {
-  @unexplained(reading).abs() > surprise_deviations * @expected_variance(reading).sqrt()
+pub fn Blame.fit(self, reading: Reading) -> Fit {
+  gap = @unexplained(reading).abs()
+  if gap <= reading.noise { return :as_expected }
+  is_surprise = gap > surprise_deviations * @expected_variance(reading).sqrt()
+  if is_surprise { :surprise } else { :a_little_off }
 }
 
+// Doubts the running pumps as much as the reading calls for, and then takes it in.
 pub fn Blame.learn(edit self, reading: Reading) {
-  unexplained = @unexplained(reading)
-
-  // Rounding doesn't average out, since the same rounded level gives both the shortfall and the
-  // clean flows. So a reading that's as expected, to within its noise, moves no estimate, and such
-  // readings only narrow the margins down to that noise.
-  if unexplained.abs() <= reading.noise {
-    margin = margin_deviations * @loss_variance(reading).sqrt()
-    if margin > reading.noise { @update(reading, 0.0) }
-    return
+  match @fit(reading) {
+    :as_expected => if not @can_narrow(reading) { return }
+    :a_little_off => for pump in reading.open_pumps() { @allow_drift(pump, reading) }
+    :surprise => for pump in reading.open_pumps() { @doubt(pump) }
   }
 
-  is_surprise = @is_surprise(reading)
-  for pump, flow in reading.clean_flows {
-    if flow == 0.0 { continue }
-    if is_surprise {
-      @doubt(pump)
-    } else {
-      @covariance[pump][pump] += min((drift / flow).powi(2), unknown_variance)
-    }
-  }
-
-  @update(reading, unexplained)
+  @update(reading)
 }
 
-// Shares out `unexplained` by how much each pump is in doubt, and narrows those doubts.
-pub fn Blame.update(edit self, reading: Reading, unexplained: F64) {
+// Rounding doesn't average out, since the same rounded level gives both the shortfall and the clean
+// flows. So readings that are as expected only narrow the margins down to their noise.
+fn Blame.can_narrow(self, reading: Reading) -> Bool {
+  margin_deviations * @loss_variance(reading).sqrt() > reading.noise
+}
+
+fn Blame.allow_drift(edit self, pump: Size, reading: Reading) {
+  @covariance[pump][pump] += min((drift / reading.clean_flows[pump]).powi(2), unknown_variance)
+}
+
+// Shares out what's unexplained by how much each pump is in doubt, and narrows those doubts. A
+// reading that's as expected moves no estimate.
+pub fn Blame.update(edit self, reading: Reading) {
+  unexplained = reading.beyond_noise(@unexplained(reading))
   links = @links(reading)
   variance = @expected_variance(reading)
   for pump, link in links {

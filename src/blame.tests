@@ -31,3 +31,14 @@ test "a sudden shortfall puts the running pumps back in doubt, and only those" {
   blame.see([500.0, 500.0, 0.0], 200.0)
   expect blame.margin(0) > 0.5 and blame.margin(1) > 0.5 and blame.is_sure_of(2, 0.0)
 }
+
+test "a reading is as expected within its noise, and a surprise far beyond it, either way" {
+  var blame = Blame.new(1)
+  blame.see([600.0], 0.0)
+  sign = each(1.0, -1.0)
+  fits = [5.0, 5.1, 21.0, 22.0].map(gap => {
+    blame.fit(Reading { clean_flows: [600.0], shortfall: sign * gap, noise: 5.0 })
+  })
+
+  expect fits == [:as_expected, :a_little_off, :a_little_off, :surprise]
+}

@@ -127,8 +127,7 @@ fn Detector.begin_stretch(edit self, reading: Reading) {
     @blame.learn(reading)
     @stretch = Stretch.new(@blame)
   } else {
-    var stretch = Stretch.new(@blame)
-    stretch.doubt(reading.open_pumps())
+    var stretch = Stretch.new(@blame, unknown: reading.open_pumps())
     @blame = stretch.learn(reading)
     @stretch = stretch
   }

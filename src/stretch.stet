@@ -6,51 +6,80 @@
 import ./blame { Blame }
 import ./reading { Reading }
 
+// How far a pump's clog may have moved since the stretch began. It never shrinks, even when the
+// flow is back as it was, since one pump may have cleared as another clogged.
+type Change = unchanged | up_to(share: F64) | unknown
+
+fn Change.widened_to(self, share: F64) -> Change {
+  match self {
+    :unchanged => :up_to(share)
+    :up_to(earlier) => :up_to(max(earlier, share))
+    :unknown => :unknown
+  }
+}
+
 pub type Stretch {
-  opening: Blame,      // Its estimates never move.
-  changes: List<F64>,  // The most that each pump's clog may have changed by since then.
+  opening: Blame,  // Its estimates never move.
+  changes: List<Change>,
 }
 
-pub fn Stretch.new(opening: Blame) -> Stretch {
-  Stretch { opening, changes: List.filled(opening.pump_count(), 0.0) }
-}
-
-// For the rest of the stretch, those pumps may be in any state.
-pub fn Stretch.doubt(edit self, pumps: [Size]) {
-  for pump in pumps { @changes[pump] = 1.0 }
+// The pumps in `unknown` may be in any state, for the whole of the stretch.
+pub fn Stretch.new(opening: Blame, unknown: [Size] = []) -> Stretch {
+  var changes = List.filled(opening.pump_count(), Change.unchanged)
+  for pump in unknown { changes[pump] = :unknown }
+  Stretch { opening, changes }
 }
 
 // Returns what's known after this reading.
 pub fn Stretch.learn(edit self, reading: Reading) -> Blame {
   pumps = reading.open_pumps()
-  unexplained = @opening.unexplained(reading)
-  change = reading.beyond_noise(unexplained)
-
-  // Doubt stays when the flow is back as it was, since one pump may have cleared as another
-  // clogged.
-  if @opening.is_surprise(reading) { @doubt(pumps) }
-  for pump in pumps {
-    @changes[pump] = max(@changes[pump], reading.share(pump, change.abs()))
-  }
+  @note_changes(pumps, reading)
 
   var blame = @opening
-  if @changes.any(share => share > 0.0) {
-    for pump, share in @changes { blame.allow_change(pump, share) }
-    blame.update(reading, change)
-  } else {
+  if @changes.all(change => change is :unchanged) {
     // Every reading has been as expected, which only narrows the margins.
     blame.learn(reading)
     @opening = blame
+  } else {
+    @allow_changes(edit blame)
+    blame.update(reading)
   }
 
-  // Any pump may be the whole cause, even of a loss that the noise hides. Or it may have lost only
-  // what the others couldn't account for.
+  @widen_margins(edit blame, pumps, reading)
+  blame
+}
+
+fn Stretch.note_changes(edit self, pumps: [Size], reading: Reading) {
+  match @opening.fit(reading) {
+    :as_expected => {}
+    :a_little_off => {
+      gap = @opening.unexplained(reading).abs()
+      for pump in pumps {
+        @changes[pump] = @changes[pump].widened_to(reading.share(pump, gap))
+      }
+    }
+    :surprise => for pump in pumps { @changes[pump] = :unknown }
+  }
+}
+
+fn Stretch.allow_changes(self, edit blame: Blame) {
+  for pump, change in @changes {
+    match change {
+      :unchanged => {}
+      :up_to(share) => blame.allow_change(pump, share)
+      :unknown => blame.doubt(pump)
+    }
+  }
+}
+
+// Any pump may be the whole cause, even of a loss that the noise hides. Or it may have lost only
+// what the others couldn't account for.
+fn Stretch.widen_margins(self, edit blame: Blame, pumps: [Size], reading: Reading) {
+  unexplained = @opening.unexplained(reading)
   for pump in pumps {
     before = @opening.clog(pump)
     most = min(before + reading.share(pump, unexplained + reading.noise), 1.0)
     least = max(before - @opening.margin(pump), reading.least_clog(pump))
     blame.widen(pump, max(most - blame.clog(pump), blame.clog(pump) - least), among: pumps)
   }
-
-  blame
 }
