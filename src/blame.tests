@@ -1,5 +1,10 @@
+fn reading_of(clean_flows: List<F64>, shortfall: F64) -> Reading {
+  running = clean_flows.map(flow => flow > 0.0)
+  Reading { running, lone_pump: none, clean_flows, shortfall, noise: 5.0 }
+}
+
 fn Blame.see(edit self, clean_flows: List<F64>, shortfall: F64) {
-  @learn(Reading { clean_flows, shortfall, noise: 5.0 })
+  @learn(reading_of(clean_flows, shortfall))
 }
 
 fn Blame.is_sure_of(self, pump: Size, clog: F64) -> Bool {
@@ -36,9 +41,7 @@ test "a reading is as expected within its noise, and a surprise far beyond it, e
   var blame = Blame.new(1)
   blame.see([600.0], 0.0)
   sign = each(1.0, -1.0)
-  fits = [5.0, 5.1, 21.0, 22.0].map(gap => {
-    blame.fit(Reading { clean_flows: [600.0], shortfall: sign * gap, noise: 5.0 })
-  })
+  fits = [5.0, 5.1, 21.0, 22.0].map(gap => { blame.fit(reading_of([600.0], sign * gap)) })
 
   expect fits == [:as_expected, :a_little_off, :a_little_off, :surprise]
 }

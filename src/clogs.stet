@@ -1,12 +1,14 @@
 // Spots a clog from how slowly the water falls. It knows the pumps' curves, and reads only what a
 // real station's gauges would show, so it never sees a pump's real clog or the real discharge.
-import ./alarms { Alarms, all_clear_share, is_reported }
-import ./blame { Blame, nearest_percent }
+//
+// Each reading passes through three modules. window.stet gathers it from the gauges, estimator.stet
+// learns from it, and alarms.stet judges the estimates that it leaves.
+import ./alarms { Alarms, is_reported }
+import ./blame { nearest_percent }
+import ./estimator { Estimator }
 import ./events { Event }
 import ./hydraulics { Curve, Percent }
 import ./pit { Area }
-import ./reading { Reading }
-import ./stretch { Stretch }
 import ./window { Gauges, Window }
 
 pub data Estimate { clog: Percent, margin: Percent, is_reported: Bool }
@@ -14,34 +16,24 @@ pub data Estimate { clog: Percent, margin: Percent, is_reported: Bool }
 pub type Detector {
   curves: List<Curve>,
   area: Area,
-  blame: Blame,
   window: Window? = none,
-  stretch: Stretch? = none,    // This is none unless the latest reading was of several pumps.
-  last_flows: List<F64> = [],  // The clean flows of the latest reading.
-  watched: List<Bool>,         // The pumps that have been read without a break until now.
+  estimator: Estimator,
   alarms: Alarms,
 }
 
 pub fn Detector.new(curves: List<Curve>, area: Area) -> Detector {
-  nobody = List.filled(curves.size, false)
-  Detector {
-    curves,
-    area,
-    blame: Blame.new(curves.size),
-    watched: nobody,
-    alarms: Alarms.new(curves.size),
-  }
+  Detector { curves, area, estimator: Estimator.new(curves.size), alarms: Alarms.new(curves.size) }
 }
 
 pub fn Detector.estimates(self) -> List<Estimate> {
   List.filled_by(@curves.size, pump => Estimate {
-    clog: nearest_percent(@blame.clog(pump)),
-    margin: nearest_percent(@blame.margin(pump)),
+    clog: nearest_percent(@estimator.blame.clog(pump)),
+    margin: nearest_percent(@estimator.blame.margin(pump)),
     is_reported: @alarms.reported[pump],
   })
 }
 
-// Takes in one second, and returns the clogs that have just been found or cleared.
+// Takes in one second, and returns any alarms and all-clears.
 pub fn Detector.observe(edit self, gauges: Gauges) -> List<Event> {
   // **All-clears.** No alarm is cleared, or said to be, except by a reading of that pump alone.
   claim @alarms.reported.size == old @alarms.reported.size
@@ -60,12 +52,7 @@ pub fn Detector.observe(edit self, gauges: Gauges) -> List<Event> {
   }
 
   if gauges.is_spilling {
-    // The level is stuck at the weir, so it says nothing about the pumps.
-    @stretch = none
-    for pump, is_running in gauges.running {
-      @watched[pump] = false
-      if is_running { @blame.doubt(pump) }
-    }
+    @estimator.lose_sight(gauges.running)
   } else {
     var window = @window.take() else Window.new(gauges)
     window.add(gauges, @area)
@@ -92,57 +79,13 @@ fn Detector.read(edit self, window: Window) -> List<Event> {
       reported == is_reported(
         (old @alarms.reported)[pump],
         window.lone_pump(@curves) == pump,
-        @blame.clog(pump),
-        @blame.margin(pump),
+        @estimator.blame.clog(pump),
+        @estimator.blame.margin(pump),
       )
     }
 
-  // Anything may have happened to a pump while it wasn't being watched.
-  for pump, is_running in window.running {
-    if is_running and not @watched[pump] { @blame.doubt(pump) }
-  }
-
   reading = window.reading(@curves, @area)
-  if window.running != @watched { @stretch = none }
-  if edit @stretch is some(stretch) {
-    @blame = stretch.learn(reading)
-  } else if window.running.count(is_running => is_running) > 1 {
-    @begin_stretch(reading)
-  } else {
-    @blame.learn(reading)
-  }
-
-  lone_pump = window.lone_pump(@curves)
-  if lone_pump is some(pump) and @alarms.reported[pump] { recheck(edit @blame, pump, reading) }
-
-  @watched = window.running
-  @last_flows = reading.clean_flows
-  @alarms.judge(@blame, lone_pump)
-}
-
-fn Detector.begin_stretch(edit self, reading: Reading) {
-  if reading.open_pumps().any(pump => @watched[pump]) {
-    // Some ran on through a start or a stop, so this one reading tells them apart from the rest.
-    @blame.allow_new_loss(@last_flows, reading)
-    @blame.learn(reading)
-    @stretch = Stretch.new(@blame)
-  } else {
-    var stretch = Stretch.new(@blame, unknown: reading.open_pumps())
-    @blame = stretch.learn(reading)
-    @stretch = stretch
-  }
-}
-
-// Takes a closer look at a reported pump that has run alone, since it may be due its all-clear.
-fn recheck(edit blame: Blame, pump: Size, reading: Reading) {
-  // Readings that are within their noise usually move no estimate, so that of a cleaned pump could
-  // stall just short of the all-clear.
-  if blame.clog(pump) - reading.share(pump, reading.noise) < all_clear_share {
-    blame.follow(pump, reading)
-  }
-
-  // Earlier readings may have been shared, or be out of date. So the margin has to reach the worst
-  // clog that this one allows, which an all-clear then keeps under 25%.
-  worst = reading.share(pump, reading.shortfall + reading.noise)
-  blame.widen(pump, worst - blame.clog(pump), among: [pump])
+  lone_pump = reading.lone_pump
+  @estimator.learn(reading, @alarms.reported)
+  @alarms.judge(@estimator.blame, lone_pump)
 }

@@ -2,6 +2,8 @@
 
 // Flows are in liters a second.
 pub data Reading {
+  running: List<Bool>,
+  lone_pump: Size?,        // The only one that ran, unless the sea was too high for it throughout.
   clean_flows: List<F64>,  // What each pump should have moved, which is 0 if it was stopped.
   shortfall: F64,          // How much less than that they moved together.
   noise: F64,              // How far off the shortfall may be, which is more than 0.

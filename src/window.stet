@@ -74,7 +74,13 @@ pub fn Window.reading(self, curves: [Curve], area: Area) -> Reading {
   lift = @lift_sum / @seconds
   clean_flows = @clean_flows(curves, flow, lift)
   shortfall = clean_flows.sum() - F64(flow)
-  Reading { clean_flows, shortfall, noise: @noise(curves, flow, lift, area) }
+  Reading {
+    running: @running,
+    lone_pump: @lone_pump(curves),
+    clean_flows,
+    shortfall,
+    noise: @noise(curves, flow, lift, area),
+  }
 }
 
 // How far off the shortfall may be, given the average flow and lift.
