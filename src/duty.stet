@@ -1,7 +1,7 @@
 // Automatic control. The level decides how many pumps should run, and running hours decide which.
 import ./hydraulics { max_pumps }
 import ./pit { Level }
-import ./power { Supply }
+import ./power { Share, Supply }
 import ./pump { Pump }
 import ./rules
 import ./weather { Second }
@@ -46,41 +46,51 @@ pub fn decide(pumps: [Pump], supply: Supply, stages: Stages, level: Level, now: 
   }
 
   claim if rules.needs_one_fewer(pumps, supply, stages, level, now)
-      and any pump in pumps { rules.is_on_duty(pump, now) } {
+      and any pump in pumps { rules.is_running_in_auto(pump, now) } {
     result is :stop(chosen) and chosen < pumps.size
   }
 
   // Pumps that are on by hand count too, since they move the same water, but not while they wait.
   share = supply.share(pumps, level, now)
-  var running = 0
+  var filled = 0
   for index, pump in pumps {
-    invariant running
+    invariant filled
       == range_list(0, index).count(i => rules.fills_a_stage(pumps, i, supply, level, now))
 
-    if pump.will_run(pump.is_running, share.covers(index, pump), level, now) { running += 1 }
+    if is_called(index, pump, :keep, share, level, now) { filled += 1 }
   }
 
-  prove running == rules.in_service(pumps, supply, level, now)
-  if running < stages.size and level >= stages[running].start {
+  prove filled == rules.stages_filled(pumps, supply, level, now)
+  if filled < stages.size and level >= stages[filled].start {
     return :start(next_to_start(pumps, level, now) else return :keep)
   }
 
-  if running > 0 and level <= stages[running - 1].stop {
+  if filled > 0 and level <= stages[filled - 1].stop {
     return :stop(next_to_stop(pumps, now) else return :keep)
   }
 
   :keep
 }
 
-// Whether automatic control wants the pump at this index to run.
-pub fn Change.calls_for(self, index: Size, pump: Pump) -> Bool {
-  if pump.is_running { self != :stop(index) } else { self == :start(index) }
+// A pump is called if it's wanted, has power and is able. It then runs in the coming second, unless
+// intake.stet holds it back.
+pub fn is_called(
+  index: Size,
+  pump: Pump,
+  change: Change,
+  share: Share,
+  level: Level,
+  now: Second,
+) -> Bool {
+  is_wanted(index, pump, change) and share.covers(index, pump) and pump.is_able(level, now)
 }
 
-fn is_available(pump: Pump, level: Level, now: Second) -> Bool {
-  pump.mode is :auto
-    and not pump.is_running
-    and pump.will_run(is_on_duty: true, has_power: true, level, now)
+fn is_wanted(index: Size, pump: Pump, change: Change) -> Bool {
+  match pump.mode {
+    :auto => if pump.is_running { change != :stop(index) } else { change == :start(index) }
+    :on => true
+    :off => false
+  }
 }
 
 fn next_to_start(pumps: [Pump], level: Level, now: Second) -> Size? {
@@ -90,14 +100,14 @@ fn next_to_start(pumps: [Pump], level: Level, now: Second) -> Size? {
     none => level < 900 or every pump in pumps { not rules.is_available(pump, now) }
   }
 
-  indexes_where(pumps, pump => is_available(pump, level, now))
+  indexes_where(pumps, pump => pump.mode is :auto and pump.can_start(level, now))
     .min_by(index => pumps[index].running_seconds)
 }
 
 fn next_to_stop(pumps: [Pump], now: Second) -> Size? {
   claim match result {
     some(index) => rules.is_next_to_stop(pumps, index, now)
-    none => every pump in pumps { not rules.is_on_duty(pump, now) }
+    none => every pump in pumps { not rules.is_running_in_auto(pump, now) }
   }
 
   indexes_where(

@@ -56,10 +56,7 @@ pub fn Supply.share(self, pumps: [Pump], level: Level, now: Second) -> Share {
   if not @allows_start(pumps, now) { return :running }
 
   // If no pump takes this start by hand, it's left to automatic control, which starts one at most.
-  first_by_hand = pumps.find_where(pump => {
-    not pump.is_running and pump.will_run(is_on_duty: false, has_power: true, level, now)
-  })
-
+  first_by_hand = pumps.find_where(pump => pump.mode is :on and pump.can_start(level, now))
   if first_by_hand is some(index) { :running_and(index) } else { :all }
 }
 

@@ -31,6 +31,8 @@ pub type Pump {
 
 pub fn is_low_water(level: Level) -> Bool { level < cutout_level }
 
+fn is_deep_enough_to_start(level: Level) -> Bool { level >= restart_level }
+
 pub fn Pump.new(design: Design) -> Pump {
   Pump { impeller: Impeller { curve: design.curve }, starts: StartLog.new(design.starts_per_hour) }
 }
@@ -41,32 +43,32 @@ pub fn Pump.reset(edit self) { @is_tripped = false }
 
 pub fn Pump.will_be_tripped(self, now: Second) -> Bool { @is_tripped or @trips_at == now }
 
+// Whether its own interlocks would let it run in the coming second. Whether it's wanted, and has
+// power, are for duty.stet and power.stet.
+pub fn Pump.is_able(self, level: Level, now: Second) -> Bool {
+  if @will_be_tripped(now) { return false }
+  if @is_running {
+    not is_low_water(level)
+  } else {
+    is_deep_enough_to_start(level) and @starts.has_room(now)
+  }
+}
+
+pub fn Pump.can_start(self, level: Level, now: Second) -> Bool {
+  not @is_running and @is_able(level, now)
+}
+
+// This is only for telling callers, so it leaves out a trip that has yet to come.
 pub fn Pump.hold(self, has_power: Bool, has_water: Bool, level: Level, now: Second) -> Hold? {
   if @is_running { return none }
   if @is_tripped { return :tripped }
   if not has_power { return :no_power }
-  if level < restart_level or not has_water { return :low_water }
+  if not (has_water and is_deep_enough_to_start(level)) { return :low_water }
   if not @starts.has_room(now) { return :no_starts_left }
   none
 }
 
-// Whether it will run in the coming second, unless it's held back to keep the intakes covered.
-// `is_on_duty` is what automatic control wants of it.
-pub fn Pump.will_run(self, is_on_duty: Bool, has_power: Bool, level: Level, now: Second) -> Bool {
-  is_wanted = match @mode {
-    :auto => is_on_duty
-    :on => true
-    :off => false
-  }
-
-  is_wanted
-    and has_power
-    and not @will_be_tripped(now)
-    and not is_low_water(level)
-    and @hold(has_power, has_water: true, level, now) is none
-}
-
-// Lets one second pass. `is_called` is what `will_run` said.
+// Lets one second pass. A pump that's called runs, or is held back if there's no water for it.
 pub fn Pump.tick(edit self, is_called: Bool, has_water: Bool, now: Second) {
   proved require every start in @starts.history { start <= now }
   proved require if is_called and not @is_running { @starts.has_room(now) }

@@ -28,7 +28,7 @@ pub spec fn is_available(pump: Pump, now: Int) -> Bool {
 }
 
 // Whether a pump runs in the coming second, if it has power and automatic control changes nothing.
-pub spec fn is_in_service(pump: Pump, level: Int, now: Int) -> Bool {
+pub spec fn is_ready(pump: Pump, level: Int, now: Int) -> Bool {
   not is_tripped(pump, now)
     and if pump.is_running {
       pump.mode is not :off and level >= 700
@@ -60,7 +60,7 @@ pub spec fn generator_has_room(pumps: [Pump], capacity: Int, now: Int) -> Bool {
 }
 
 pub spec fn is_ready_by_hand(pump: Pump, level: Int, now: Int) -> Bool {
-  not pump.is_running and is_in_service(pump, level, now)
+  not pump.is_running and is_ready(pump, level, now)
 }
 
 // Whether the supply lets a pump run in the coming second. The generator carries those that are
@@ -78,11 +78,11 @@ pub spec fn has_power(pumps: [Pump], index: Int, supply: Supply, level: Int, now
 
 pub spec fn fills_a_stage(pumps: [Pump], index: Int, supply: Supply, level: Int, now: Int) -> Bool {
   pumps.get(index) is some(pump)
-    and is_in_service(pump, level, now)
+    and is_ready(pump, level, now)
     and has_power(pumps, index, supply, level, now)
 }
 
-pub spec fn in_service(pumps: [Pump], supply: Supply, level: Int, now: Int) -> Int {
+pub spec fn stages_filled(pumps: [Pump], supply: Supply, level: Int, now: Int) -> Int {
   range_list(0, pumps.size).count(index => fills_a_stage(pumps, index, supply, level, now))
 }
 
@@ -93,7 +93,7 @@ pub spec fn needs_one_more(
   level: Int,
   now: Int,
 ) -> Bool {
-  stages.get(in_service(pumps, supply, level, now)) is some(next) and level >= next.start
+  stages.get(stages_filled(pumps, supply, level, now)) is some(next) and level >= next.start
 }
 
 pub spec fn needs_one_fewer(
@@ -103,7 +103,8 @@ pub spec fn needs_one_fewer(
   level: Int,
   now: Int,
 ) -> Bool {
-  stages.get(in_service(pumps, supply, level, now) - 1) is some(current) and level <= current.stop
+  stages.get(stages_filled(pumps, supply, level, now) - 1) is some(current)
+    and level <= current.stop
 }
 
 // The available pump with the fewest hours. A tie goes to the lowest number.
@@ -117,14 +118,14 @@ pub spec fn is_next_to_start(pumps: [Pump], index: Int, now: Int) -> Bool {
 }
 
 // It's running in automatic, and isn't about to trip.
-pub spec fn is_on_duty(pump: Pump, now: Int) -> Bool {
+pub spec fn is_running_in_auto(pump: Pump, now: Int) -> Bool {
   pump.mode is :auto and pump.is_running and not is_tripped(pump, now)
 }
 
 // The running automatic pump with the most hours. A tie goes to the lowest number.
 pub spec fn is_next_to_stop(pumps: [Pump], index: Int, now: Int) -> Bool {
-  pumps.get(index) is some(chosen) and is_on_duty(chosen, now) and every i, other in pumps {
-    if is_on_duty(other, now) {
+  pumps.get(index) is some(chosen) and is_running_in_auto(chosen, now) and every i, other in pumps {
+    if is_running_in_auto(other, now) {
       chosen.running_seconds > other.running_seconds
         or (chosen.running_seconds == other.running_seconds and index <= i)
     }

@@ -7,8 +7,8 @@ import ./pit { Area, Level, Liters, Pit, usual_area }
 import ./power { Cut, Power, Share }
 import ./pump { Design, Hold, Mode, Pump }
 import ./rules {
-  has_power, has_start_left, is_available, is_in_service, is_next_to_start, is_next_to_stop,
-  is_tripped, needs_one_fewer, needs_one_more, was_called,
+  has_power, has_start_left, is_available, is_ready, is_next_to_start, is_next_to_stop, is_tripped,
+  needs_one_fewer, needs_one_more, was_called,
 }
 import ./weather { SeaLevel, Second }
 
@@ -218,7 +218,7 @@ pub fn Station.tick(edit self, inflow: Liters, sea: SeaLevel) {
   claim every i, each in old @pumps {
     if each.mode is not :auto {
       was_called(@pumps[i])
-        == (is_in_service(each, old @pit.level(), old @now)
+        == (is_ready(each, old @pit.level(), old @now)
           and has_power(old @pumps, i, @power.supply, old @pit.level(), old @now))
     }
   }
@@ -292,13 +292,13 @@ pub fn Station.tick(edit self, inflow: Liters, sea: SeaLevel) {
   share = @power.supply.share(@pumps, level, @now)
   change = duty.decide(@pumps, @power.supply, @stages, level, @now)
   prove if any each in @pumps { is_available(each, @now) } {
-    rules.in_service(@pumps, @power.supply, level, @now) < @pumps.size
+    rules.stages_filled(@pumps, @power.supply, level, @now) < @pumps.size
   }
 
   prove if level >= 700
       and @power.supply.source is not :nothing
-      and any each in @pumps { rules.is_on_duty(each, @now) } {
-    rules.in_service(@pumps, @power.supply, level, @now) > 0
+      and any each in @pumps { rules.is_running_in_auto(each, @now) } {
+    rules.stages_filled(@pumps, @power.supply, level, @now) > 0
   }
 
   called = who_is_called(@pumps, change, share, level, @now)
@@ -348,13 +348,12 @@ pub fn Station.tick(edit self, inflow: Liters, sea: SeaLevel) {
 fn who_is_called(pumps: [Pump], change: Change, share: Share, level: Level, now: Second) -> Choice {
   require pumps.size <= max_pumps
   claim every i, each in pumps {
-    result[i] == each.will_run(change.calls_for(i, each), share.covers(i, each), level, now)
+    result[i] == duty.is_called(i, each, change, share, level, now)
   }
 
   var called = intake.nobody
   for index, each in pumps {
-    called[index] =
-      each.will_run(change.calls_for(index, each), share.covers(index, each), level, now)
+    called[index] = duty.is_called(index, each, change, share, level, now)
   }
 
   called
