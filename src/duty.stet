@@ -1,5 +1,7 @@
-// Automatic control. The level decides how many pumps should run, and running hours decide which.
+// Decides which pumps are called to run. In automatic, the level decides how many, and running
+// hours decide which.
 import ./hydraulics { max_pumps }
+import ./intake { Choice }
 import ./pit { Level }
 import ./power { Share, Supply }
 import ./pump { Pump }
@@ -13,7 +15,7 @@ pub data Stage { start: Level, stop: Level } where stop < start
 pub type Stages = List<Stage> where every i in 1..it.size { it[i - 1].start <= it[i].start }
 
 // At most one pump is started or stopped in each second.
-pub type Change = start(Size) | stop(Size) | keep
+type Change = start(Size) | stop(Size) | keep
 
 pub fn usual_stages(count: Size) -> Stages {
   require count <= max_pumps
@@ -22,7 +24,82 @@ pub fn usual_stages(count: Size) -> Stages {
   List.filled_by(count, index => Stage { start: 2_000 + 400 * index, stop: 1_000 + 300 * index })
 }
 
-pub fn decide(pumps: [Pump], supply: Supply, stages: Stages, level: Level, now: Second) -> Change {
+// The pumps that will run in the coming second, if there's water for them all.
+pub fn who_is_called(
+  pumps: [Pump],
+  supply: Supply,
+  stages: Stages,
+  level: Level,
+  now: Second,
+) -> Choice {
+  require 1 <= pumps.size <= max_pumps and stages.size == pumps.size
+  proved require every pump in pumps { rules.is_up_to_date(pump, now) }
+  claim every i in 0..pumps.size {
+    result[i] == rules.should_be_called(pumps, i, supply, stages, level, now)
+  }
+
+  // At the last start level, there's always a stage for an available pump to fill.
+  claim if level >= max(stages[stages.size - 1].start, 900) and any i, pump in pumps {
+    rules.is_available(pump, now) and rules.has_power(pumps, i, supply, level, now)
+  } {
+    any i, pump in pumps { rules.is_available(pump, now) and result[i] }
+  }
+
+  // A running pump always fills one, so there's a stop level that applies.
+  claim if (every stage in stages { level <= stage.stop })
+      and any pump in pumps { pump.mode is :auto and pump.is_running } {
+    any i, pump in pumps { pump.mode is :auto and pump.is_running and not result[i] }
+  }
+
+  prove if any pump in pumps { rules.is_available(pump, now) } {
+    rules.stages_filled(pumps, supply, level, now) < pumps.size
+  }
+
+  prove if level >= 700
+      and supply.source is not :nothing
+      and any pump in pumps { rules.is_running_in_auto(pump, now) } {
+    rules.stages_filled(pumps, supply, level, now) > 0
+  }
+
+  share = supply.share(pumps, level, now)
+  change = decide(pumps, supply, stages, level, now)
+  var called = intake.nobody
+  for index, pump in pumps {
+    called[index] = is_called(index, pump, change, share, level, now)
+  }
+
+  prove if change is :start(chosen) {
+    rules.is_available(pumps[chosen], now)
+      and called[chosen] == rules.has_power(pumps, chosen, supply, level, now)
+  }
+
+  prove if change is :stop(chosen) and chosen < pumps.size { not called[chosen] }
+  called
+}
+
+// A pump is called if it's wanted, has power and is able. It then runs in the coming second, unless
+// intake.stet holds it back.
+fn is_called(
+  index: Size,
+  pump: Pump,
+  change: Change,
+  share: Share,
+  level: Level,
+  now: Second,
+) -> Bool {
+  is_wanted(index, pump, change) and share.covers(index, pump) and pump.is_able(level, now)
+}
+
+fn is_wanted(index: Size, pump: Pump, change: Change) -> Bool {
+  match pump.mode {
+    :auto => if pump.is_running { change != :stop(index) } else { change == :start(index) }
+    :on => true
+    :off => false
+  }
+}
+
+// What automatic control does in the coming second.
+fn decide(pumps: [Pump], supply: Supply, stages: Stages, level: Level, now: Second) -> Change {
   require stages.size == pumps.size
   proved require every pump in pumps { rules.is_up_to_date(pump, now) }
   claim every i in 0..pumps.size {
@@ -70,27 +147,6 @@ pub fn decide(pumps: [Pump], supply: Supply, stages: Stages, level: Level, now: 
   }
 
   :keep
-}
-
-// A pump is called if it's wanted, has power and is able. It then runs in the coming second, unless
-// intake.stet holds it back.
-pub fn is_called(
-  index: Size,
-  pump: Pump,
-  change: Change,
-  share: Share,
-  level: Level,
-  now: Second,
-) -> Bool {
-  is_wanted(index, pump, change) and share.covers(index, pump) and pump.is_able(level, now)
-}
-
-fn is_wanted(index: Size, pump: Pump, change: Change) -> Bool {
-  match pump.mode {
-    :auto => if pump.is_running { change != :stop(index) } else { change == :start(index) }
-    :on => true
-    :off => false
-  }
 }
 
 fn next_to_start(pumps: [Pump], level: Level, now: Second) -> Size? {

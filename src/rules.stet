@@ -132,6 +132,37 @@ pub spec fn is_next_to_stop(pumps: [Pump], index: Int, now: Int) -> Bool {
   }
 }
 
+// Whether a pump runs in the coming second, if the intakes allow.
+pub spec fn should_be_called(
+  pumps: [Pump],
+  index: Int,
+  supply: Supply,
+  stages: [Stage],
+  level: Int,
+  now: Int,
+) -> Bool {
+  pump = pumps.get(index) else return false
+  if pump.mode is not :auto {
+    // **Manual control.** A pump that's on or off does exactly as it's told, within the interlocks.
+    is_ready(pump, level, now) and has_power(pumps, index, supply, level, now)
+  } else if not pump.is_running {
+    // **Start levels.** An automatic pump is called exactly when there's water and power for it,
+    // the level calls for one more, and it's the next in line.
+    level >= 900
+      and has_power(pumps, index, supply, level, now)
+      and needs_one_more(pumps, supply, stages, level, now)
+      and is_next_to_start(pumps, index, now)
+  } else {
+    // **Stop levels.** Its call ends exactly when the water is low, it trips or there's no supply,
+    // or when the level calls for one fewer and it's the next in line.
+    not (level < 700
+      or is_tripped(pump, now)
+      or supply.source is :nothing
+      or (needs_one_fewer(pumps, supply, stages, level, now)
+        and is_next_to_stop(pumps, index, now)))
+  }
+}
+
 // This one does use the code's hydraulics, which hydraulics.tests checks against a plain model. It
 // says which pumps and what lift they're given.
 pub fn flow_of(pumps: [Pump], level: Int, sea: Int) -> Int {

@@ -1,16 +1,16 @@
 // The pit and its pumps. Settings take effect in the next second, so `tick` is the only place where
 // a pump starts or stops.
-import ./duty { Change, Stages }
+import ./duty { Stages }
 import ./hydraulics { Curve, Flow, Impeller, max_pumps, Percent }
 import ./intake { Choice }
-import ./pit { Area, Level, Liters, Pit, usual_area }
-import ./power { Cut, Power, Share }
+import ./pit { Area, Liters, Pit, usual_area }
+import ./power { Cut, Power }
 import ./pump { Design, Hold, Mode, Pump }
-import ./rules {
-  has_power, has_start_left, is_available, is_ready, is_next_to_start, is_next_to_stop, is_tripped,
-  needs_one_fewer, needs_one_more, was_called,
-}
+import ./rules { is_available, was_called }
+import ./tick_rules
 import ./weather { SeaLevel, Second }
+
+part proofs/station
 
 pub type Designs = List<Design> where 1 <= it.size <= max_pumps
 
@@ -133,9 +133,14 @@ pub fn Station.hold(self, index: Size, sea: SeaLevel) -> Hold? {
   @pumps[index].hold(@power.supply.allows_start(@pumps, @now), has_water, @pit.level(), @now)
 }
 
-// Lets one second pass.
+// Lets one second pass. The rules that must always hold are spelled out here, and the finer ones in
+// tick_rules.stet.
 pub fn Station.tick(edit self, inflow: Liters, sea: SeaLevel) {
-  claim @now == old @now + 1 and @stages == old @stages
+  claim @now == old @now + 1 and tick_rules.keeps_settings(old self, self)
+
+  // **Flow.** The discharge is that of all the running pumps, as clogged as they are, against the
+  // sea. The pit accounts for it, and for the inflow.
+  claim @discharge == rules.flow_of(@pumps, old @pit.level(), sea) and @inflow == inflow
   claim @pit.inflow == old @pit.inflow + inflow and @pit.pumped == old @pit.pumped + @discharge
 
   // **Dry running.** Only running pumps move water, and they'd leave their intakes covered even if
@@ -157,52 +162,14 @@ pub fn Station.tick(edit self, inflow: Liters, sea: SeaLevel) {
     }
   }
 
-  // **Flow.** The discharge is that of all the running pumps, as clogged as they are, against the
-  // sea.
-  claim @discharge == rules.flow_of(@pumps, old @pit.level(), sea) and @inflow == inflow
-
-  // **Supply.** It follows the latest cut alone.
-  claim @power.cut == old @power.cut and @power.elapsed == old @power.elapsed + 1
-  claim rules.follows(@power.supply, @power.cut, old @power.elapsed)
-
-  // **Trips.** A pump trips exactly when its time comes, and stays tripped.
-  claim every i, each in old @pumps {
-    @pumps[i].is_tripped == is_tripped(each, old @now)
-      and if each.trips_at == old @now {
-        @pumps[i].trips_at is none
-      } else {
-        @pumps[i].trips_at == each.trips_at
-      }
-  }
-
-  // **On the generator.** Pumps start one at a time, ten seconds after any other, and only if it
-  // wasn't full.
-  claim if @power.supply.source is :generator {
-    every i, each in old @pumps {
-      if @pumps[i].is_running and not each.is_running {
-        rules.generator_has_room(old @pumps, @power.supply.capacity, old @now)
-          and every j, other in old @pumps {
-            j == i or other.is_running or not @pumps[j].is_running
-          }
-      }
-    }
-  }
-
-  // **Switched on.** On the mains, a pump that's on is called, if there's water for it, it isn't
-  // tripped and it has a start left.
-  claim every i, each in old @pumps {
-    if each.mode is :on
-        and @power.supply.source is :mains
-        and not @pumps[i].is_tripped
-        and old @pit.level() >= 900
-        and (each.is_running or has_start_left(each, old @now)) {
-      was_called(@pumps[i])
-    }
-  }
+  // **Power and trips.**
+  claim tick_rules.follows_the_cut(old self, self)
+  claim tick_rules.trips_when_due(old self, self)
+  claim tick_rules.spares_the_generator(old self, self)
 
   // **Switched off.** A pump that's off doesn't run.
-  claim every i, each in @pumps {
-    each.mode == (old @pumps)[i].mode and if each.mode is :off { not each.is_running }
+  claim every each in @pumps {
+    if each.mode is :off { not each.is_running }
   }
 
   // **Duty.** A pump that starts by itself was available, and none that was had fewer hours.
@@ -214,184 +181,27 @@ pub fn Station.tick(edit self, inflow: Liters, sea: SeaLevel) {
     }
   }
 
-  // **Manual control.** A pump that's on or off does exactly as it's told, within the interlocks.
-  claim every i, each in old @pumps {
-    if each.mode is not :auto {
-      was_called(@pumps[i])
-        == (is_ready(each, old @pit.level(), old @now)
-          and has_power(old @pumps, i, @power.supply, old @pit.level(), old @now))
-    }
-  }
+  claim tick_rules.counts_running_hours(old self, self)
 
-  // **Start levels.** An automatic pump is called exactly when there's water and power for it, the
-  // level calls for one more, and it's the next in line.
-  claim every i, each in old @pumps {
-    if each.mode is :auto and not each.is_running {
-      was_called(@pumps[i])
-        == (old @pit.level() >= 900
-          and has_power(old @pumps, i, @power.supply, old @pit.level(), old @now)
-          and needs_one_more(old @pumps, @power.supply, @stages, old @pit.level(), old @now)
-          and is_next_to_start(old @pumps, i, old @now))
-    }
-  }
-
-  // **Stop levels.** Its call ends exactly when the water is low, it trips or there's no supply, or
-  // when the level calls for one fewer and it's the next in line.
-  claim every i, each in old @pumps {
-    if each.mode is :auto and each.is_running {
-      was_called(@pumps[i])
-        != (old @pit.level() < 700
-          or @pumps[i].is_tripped
-          or @power.supply.source is :nothing
-          or (needs_one_fewer(old @pumps, @power.supply, @stages, old @pit.level(), old @now)
-            and is_next_to_stop(old @pumps, i, old @now)))
-    }
-  }
-
-  // **Falling water.** Once the water is down to every stop level, the station never leaves all of
-  // its automatic pumps running.
-  claim if (every stage in @stages { old @pit.level() <= stage.stop })
-      and any each in old @pumps { each.mode is :auto and each.is_running } {
-    any i, each in old @pumps {
-      each.mode is :auto and each.is_running and not @pumps[i].is_running
-    }
-  }
-
-  // While the water is above every stop level and the cutout, no pump stops unless it's switched
-  // off, trips, has no supply or is held back. So none is stopped to make room on the generator.
-  claim if old @pit.level() >= 700 and every stage in @stages { old @pit.level() > stage.stop } {
-    every i, each in old @pumps {
-      if each.is_running
-          and each.mode is not :off
-          and not @pumps[i].is_tripped
-          and @power.supply.source is not :nothing {
-        was_called(@pumps[i])
-      }
-    }
-  }
-
-  // Running hours count exactly the seconds in which a pump runs.
-  claim every i, each in @pumps {
-    each.running_seconds == (old @pumps)[i].running_seconds + Int(each.is_running)
-  }
-
-  // **High water.** Once the water is at the last start level, the station never leaves all of its
-  // available pumps uncalled, if there's power for one.
-  claim if old @pit.level() >= max(@stages[@stages.size - 1].start, 900)
-      and any i, each in old @pumps {
-        is_available(each, old @now)
-          and has_power(old @pumps, i, @power.supply, old @pit.level(), old @now)
-      } {
-    any i in 0..@pumps.size {
-      is_available((old @pumps)[i], old @now) and was_called(@pumps[i])
-    }
-  }
+  // **Modes and levels.** The first says exactly which pumps are called. The rest rule out the harm
+  // that a mistake in that rule could do.
+  claim tick_rules.calls_the_right_pumps(old self, self)
+  claim tick_rules.calls_a_pump_in_high_water(old self, self)
+  claim tick_rules.stops_a_pump_in_low_water(old self, self)
+  claim tick_rules.stops_no_pump_needlessly(old self, self)
 
   level = @pit.level()
   @power.tick()
-  share = @power.supply.share(@pumps, level, @now)
-  change = duty.decide(@pumps, @power.supply, @stages, level, @now)
-  prove if any each in @pumps { is_available(each, @now) } {
-    rules.stages_filled(@pumps, @power.supply, level, @now) < @pumps.size
-  }
-
-  prove if level >= 700
-      and @power.supply.source is not :nothing
-      and any each in @pumps { rules.is_running_in_auto(each, @now) } {
-    rules.stages_filled(@pumps, @power.supply, level, @now) > 0
-  }
-
-  called = who_is_called(@pumps, change, share, level, @now)
+  called = duty.who_is_called(@pumps, @power.supply, @stages, level, @now)
   admitted = intake.admit(@pumps, called, @pit, sea)
   for index, edit each in @pumps { each.tick(called[index], admitted[index], @now) }
 
-  prove every i, each in @pumps {
-    each.is_running == admitted[i]
-      and each.is_held_back == (called[i] and not admitted[i])
-      and was_called(each) == called[i]
-      and each.impeller == (old @pumps)[i].impeller
-  }
-
-  prove if change is :start(chosen) {
-    is_available((old @pumps)[chosen], @now)
-      and was_called(@pumps[chosen]) == has_power(old @pumps, chosen, @power.supply, level, @now)
-  }
-
-  prove if change is :stop(chosen) and chosen < @pumps.size { not @pumps[chosen].is_running }
-
-  // On the generator, this is the only pump that may have started.
-  spec starter = if share is :running_and(by_hand) {
-    by_hand
-  } else if change is :start(chosen) {
-    chosen
-  } else {
-    0
-  }
-
-  prove if @power.supply.source is :generator {
-    every i in 0..@pumps.size {
-      i == starter or (old @pumps)[i].is_running or not @pumps[i].is_running
-    }
-  }
-
-  proof at_most_one_more(old @pumps, @pumps, starter)
   proof same_impellers(old @pumps, @pumps, called, admitted)
+  proof at_most_one_more(old @pumps, @pumps)
 
   running = @pumps.filter(each => each.is_running).map(each => each.impeller)
   @inflow = inflow
   @discharge = hydraulics.combined_flow(running, hydraulics.lift(level, sea))
   @pit.exchange(inflow, @discharge)
   @now += 1
-}
-
-// The pumps that will run in the coming second, if there's water for them all.
-fn who_is_called(pumps: [Pump], change: Change, share: Share, level: Level, now: Second) -> Choice {
-  require pumps.size <= max_pumps
-  claim every i, each in pumps {
-    result[i] == duty.is_called(i, each, change, share, level, now)
-  }
-
-  var called = intake.nobody
-  for index, each in pumps {
-    called[index] = duty.is_called(index, each, change, share, level, now)
-  }
-
-  called
-}
-
-// The flows that the intakes were judged by are those of the pumps as they then ran.
-proof fn same_impellers(before: [Pump], after: [Pump], called: Choice, admitted: Choice) {
-  require before.size == after.size <= max_pumps
-  require every i, each in after {
-    each.impeller == before[i].impeller
-      and each.is_running == admitted[i]
-      and was_called(each) == called[i]
-  }
-
-  claim intake.chosen_impellers(before, admitted)
-    == after.filter(each => each.is_running).map(each => each.impeller)
-  claim intake.chosen_impellers(before, called)
-    == after.filter(each => each.is_running or each.is_held_back).map(each => each.impeller)
-
-  if after.size > 0 {
-    same_impellers(before[..after.size - 1], after[..after.size - 1], called, admitted)
-  }
-}
-
-// If no two pumps start together, the count rises by one at most, and only if one does start.
-proof fn at_most_one_more(before: [Pump], after: [Pump], starter: Int) {
-  require before.size == after.size
-  claim if every i in 0..after.size { before[i].is_running or not after[i].is_running } {
-    rules.running_count(after) <= rules.running_count(before)
-  }
-
-  claim if every i in 0..after.size {
-    i == starter or before[i].is_running or not after[i].is_running
-  } {
-    rules.running_count(after) <= rules.running_count(before) + 1
-  }
-
-  if after.size > 0 {
-    at_most_one_more(before[..after.size - 1], after[..after.size - 1], starter)
-  }
 }
