@@ -38,27 +38,37 @@ pub fn who_is_called(
     result[i] == rules.should_be_called(pumps, i, supply, stages, level, now)
   }
 
-  // At the last start level, there's always a stage for an available pump to fill.
+  // At the last start level, an available pump is called, since there's a stage for it to fill.
   claim if level >= max(stages[stages.size - 1].start, 900) and any i, pump in pumps {
     rules.is_available(pump, now) and rules.has_power(pumps, i, supply, level, now)
   } {
     any i, pump in pumps { rules.is_available(pump, now) and result[i] }
+  } by {
+    prove if any pump in pumps { rules.is_available(pump, now) } {
+      rules.stages_filled(pumps, supply, level, now) < pumps.size
+    }
+
+    prove if decide(pumps, supply, stages, level, now) is :start(chosen) {
+      rules.is_available(pumps[chosen], now)
+        and result[chosen] == rules.has_power(pumps, chosen, supply, level, now)
+    }
   }
 
-  // A running pump always fills one, so there's a stop level that applies.
+  // Once the water is down to every stop level, an automatic pump stops, since it fills a stage.
   claim if (every stage in stages { level <= stage.stop })
       and any pump in pumps { pump.mode is :auto and pump.is_running } {
     any i, pump in pumps { pump.mode is :auto and pump.is_running and not result[i] }
-  }
+  } by {
+    prove if level >= 700
+        and supply.source is not :nothing
+        and any pump in pumps { rules.is_running_in_auto(pump, now) } {
+      rules.stages_filled(pumps, supply, level, now) > 0
+    }
 
-  prove if any pump in pumps { rules.is_available(pump, now) } {
-    rules.stages_filled(pumps, supply, level, now) < pumps.size
-  }
-
-  prove if level >= 700
-      and supply.source is not :nothing
-      and any pump in pumps { rules.is_running_in_auto(pump, now) } {
-    rules.stages_filled(pumps, supply, level, now) > 0
+    // This names the pump that stops, which saves a long search.
+    prove if decide(pumps, supply, stages, level, now) is :stop(chosen) and chosen < pumps.size {
+      rules.is_running_in_auto(pumps[chosen], now) and not result[chosen]
+    }
   }
 
   share = supply.share(pumps, level, now)
@@ -68,12 +78,6 @@ pub fn who_is_called(
     called[index] = is_called(index, pump, change, share, level, now)
   }
 
-  prove if change is :start(chosen) {
-    rules.is_available(pumps[chosen], now)
-      and called[chosen] == rules.has_power(pumps, chosen, supply, level, now)
-  }
-
-  prove if change is :stop(chosen) and chosen < pumps.size { not called[chosen] }
   called
 }
 
