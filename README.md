@@ -1,78 +1,80 @@
 # Stormwater pump station
-A binary TCP server for rehearsing a storm in a control room. It plays a collecting pit, fed by made-up rain, and pumps that share one discharge pipe against the tide. The flow comes from where their pressure curves meet the pipe's, so against a lift of 3 m, one pump moves 695 liters a second and four move only 1,721.
+This server lets drainage engineers test their control room against a storm before one comes. It plays a collecting pit that's fed by made-up rain, and pumps that empty it through one shared pipe against the tide. Each pump raises the pressure that the others push against, so an extra one may add little. Against a lift of 3 m, one of the usual pumps moves 695 liters a second, and four move only 1,721.
 
-Callers set start levels, take manual control, and read events, overflow totals and estimates of which pump is clogged. They also stage the rain, the tide, clogs, tripped pumps and power cuts, with or without a standby generator, and can pause time or speed it up. PROTOCOL.md lists the requests, and NOTES.md has the finer rules.
+A control room connects by TCP. It can set the levels at which pumps start and stop, take manual control, and read events, overflow totals and estimates of which pump is clogged. It can also stage rain, tides, clogs, tripped pumps and power cuts, and pause time or speed it up. PROTOCOL.md lists the binary requests, and NOTES.md has the finer rules.
 
-## Running it
+## Rehearsing a storm
+Build the server, and start it with its clock paused:
+
     stet build
-    tmp/main --listen 127.0.0.1:7400
+    tmp/main --listen 127.0.0.1:7400 --speed 0
 
-In another terminal, this rehearses a storm at high tide with one pump clogged:
+In another terminal, run the demo. It clogs pump 2 by 45%, and then plays a three-hour storm at high tide.
 
     python3 demo/storm.py 127.0.0.1 7400
 
-By default there are four equal pumps, and time passes at its real speed. For up to eight pumps of your own, give each one's shutoff head in millimeters, its flow at no head in liters a second, and its allowed starts an hour. This station has two, and plays a minute each second:
+Here is some of what it prints:
+
+     time  rain mm/h  sea m  level m  in L/s  out L/s  pumps
+     0:15       11.2   8.61     0.45     269        0  ....
+     0:30       22.5   8.75     2.18     767      540  #...
+     0:45       33.7   8.86     2.83    1314     1145  ###.
+           ! pump 2 is clogged, by about 45%
+     1:00       45.0   8.94     4.03    1874     1461  ####
+           ! the pit is overflowing
+     1:15       39.3   8.98     5.00    2029     1554  ####
+    …
+    12,125,250 L in = 11,186,773 pumped + 202,936 stored + 735,541 overflowed
+    …
+    pump 2 has lost 45% of its flow, give or take 1
+
+Each row shows the station after another quarter of an hour. The sea and the pit's level are both measured from the pit's floor. The last column has a mark for each of pumps 0 to 3, and `#` means that it's running. A line with `!` is an alarm that came between two rows.
+
+By 1:00 all four pumps are running, but more water comes in than goes out, so the pit soon overflows at its depth of 5 m. The station isn't told of the clog, and finds it from how the level moves. The last lines account for every liter, and give each pump's estimated loss with its margin of error.
+
+A pump stays reported as clogged until it gets an all-clear, which takes a run alone. So once you've cleaned a pump, or if you doubt its alarm, run it by hand for a minute or so with the others off.
+
+To rehearse a storm of your own, copy demo/storm.py and change the requests that it sends.
+
+## Choosing a station
+Usually there are four equal pumps, and without `--speed`, time passes as it really does. For up to eight pumps of your own, give each one's shutoff head (the lift at which its flow ends) in millimeters, its flow against no pressure in liters a second, and its allowed starts an hour. This station has two, and plays a minute each second:
 
     tmp/main --listen 127.0.0.1:7400 --speed 60 --pump 9000 400 10 --pump 15000 1200 4
 
-The pit is 5 m deep, and its floor is 200 m² unless `--area` gives another whole number from 2 to 1,000. This one is a manhole:
+The pit's floor is 200 m², unless `--area` gives another whole number from 2 to 1,000. This one is a manhole:
 
     tmp/main --listen 127.0.0.1:7400 --area 2 --pump 9000 60 20 --pump 9000 60 20
 
-Pumps that are too big for their pit are accepted, but are held back in any second when they'd uncover their intakes.
+The catchment doesn't shrink with the pit, and nor do the pipe, the tide or the start and stop levels. So in the showers that the server begins with, this manhole spills 15 of its first day's 20 million liters. A request of STEADY_RAIN 4 suits it.
 
-A clog alarm's all-clear takes a run alone. The pump has to be read with no other running, which takes from ten seconds to a minute, and that has to leave its estimate under 10% and its margin at most 15. So once a pump has been cleaned, or if you doubt its alarm, run it by hand with the others off. A pump that can't be read that closely stays reported, such as a small one in a wide pit, or one that empties its pit in under ten seconds.
+Any pumps are accepted in any pit, but those that are too big for it stand still in any second when they'd run dry. The demo needs a station with at least three pumps.
 
-There's no sign-in, so listen only where you trust every caller. Nothing is saved when the server stops.
+## Limits
+- There's no sign-in, so listen only where you trust every caller. Nothing is saved when the server stops.
+- Flow is rounded down to whole liters in each second, so a pump of 1 liter a second moves nothing by itself.
+- A clog can go unreported in a small pump in a wide pit, or in one that empties its pit in under ten seconds. At 1,000 m², a clog in a pump of under 200 liters a second is seldom reported. Such a pump may also never get its all-clear.
+- A stopped pump's first alarm can come after it was cleaned.
+- A clean pump can be blamed for a clog that comes or goes near a start or a stop, as NOTES.md describes. These false alarms can be commoner in a small pit. With the usual pumps and a clog that came mid-storm, one was seen in 17 of 400 storms at 20 m², against 2 at 200 m².
 
 ## What's proved
-These hold for any area, pumps, rain, tide, cuts, trips and settings, in every simulated second.
+The compiler proves SPEC.md's promises for every station, in every simulated second:
+- No pump runs dry or exceeds its allowed starts in any hour, even under manual control.
+- When the station starts a pump by itself, it's the available one with the fewest running hours.
+- Inflow equals the water pumped, stored and overflowed, to the liter.
 
-**Pumps** (src/station.stet, src/intake.stet and src/starts.stet, with the rules spelled out in src/rules.stet)
-- No pump runs dry, in any mode. The water covers the intakes throughout every second in which a pump runs.
-- A pump is held back only if the pumps that would otherwise run would together uncover the intakes in that second, with nothing flowing in. That never happens in a pit of 25 m² or more, or from 3,000 mm up. Which of them are held back is only tested. Where the lines below say that a pump starts or keeps running, they mean unless it's held back.
-- No pump has more than its allowed starts in any 3,600 seconds, in any mode.
-- A pump that starts automatically is the available one with the fewest running hours, and a tie goes to the lowest number. A pump is available if it's in automatic, is stopped, isn't tripped and has a start left.
-- That pump starts exactly when there's power for it, and the water has reached both 900 mm and the next stage's start level. While it's held back, no other starts in its stead, even one that safely could.
-- An automatic pump stops exactly when the water is under 700 mm, when it's held back, trips or has no supply, or when it's next to stop and the water is down to the current stage's stop level. The next to stop is the running automatic pump with the most hours, leaving out any that's tripping.
-- So at the last start level, given 900 mm and power, an available pump does start, unless the next one is held back. Once the water is down to every stop level, a running automatic pump does stop. Above them all, and from 700 mm up, a pump stops only if it's switched off, trips, has no supply or is held back.
-- A pump that's off doesn't run. One that's on by hand, has power and isn't tripped keeps running down to 700 mm, and starts exactly when there's 900 mm of water and it has a start left.
+It also proves these:
+- Pumps start and stop as their modes and the set levels require. A small pit can prevent a run, but only when the pumps together would run dry.
+- No pump runs while it's switched off, tripped or without power, and no more run than the standby generator carries.
+- No rain is lost on its way to the pit, which never holds more than its capacity, and overflows only when it's full.
+- A well-formed command that the station refuses changes nothing.
+- No clog alarm is cleared unless that pump has just run alone for ten seconds or more.
 
-**Power and trips** (src/power.stet, src/station.stet and src/state.stet)
-- No pump runs while it's tripped or has no supply, and no more run than the generator carries, in any mode.
-- In each second, the supply is the one that the latest POWER_CUT gives.
-- On the generator, pumps start one at a time, at least 10 seconds after any other, and only if fewer than it carries ran in the second before. Those that are on by hand and able to start go first, lowest number first, and one that's waiting for power doesn't count toward a stage.
-- A pump trips exactly when its latest TRIP comes due, and stays tripped until it's reset. A reset doesn't cancel a waiting trip.
-
-**Water** (src/state.stet, src/weather.stet and src/pit.stet)
-- All the rain that has fallen is still on the streets, or was pumped, stored or overflowed, to the liter. At least a 600th of what's on the streets reaches the pit each second.
-- A pit of N m² never stores more than 5,000 × N liters, and overflows only when it holds exactly that. Its level is what it stores divided by N, rounded down, and no command changes N.
-- Inflow equals the water pumped, stored and overflowed. Only running pumps move water. Each unbroken run of overflowing seconds is counted as one spill.
-- The discharge is worked out for the pumps that run, against the sea that STATUS showed. The formula for it is only tested.
-
-**Commands** (src/state.stet). These begin once a request has been read, which is only tested.
-- The station refuses a command exactly when it names a pump that isn't there or has the wrong number of stages, and then nothing changes.
-- Modes, start levels and stop levels change only when a caller sets them, and to what was asked. ADVANCE passes exactly the seconds that it names.
-
-**What callers are told** (src/queries.stet, src/events.stet and src/clogs.stet). These stop at a reply's body. Picking the body for a request, and framing it, are only tested.
-- STATUS has the station's real numbers. TOTALS has its real liters, and those add up as they're sent.
-- Every start, stop and cut-out gives its event, and none is made up. No two different events have the same kind, pump and value. Keeping them in the log and writing them out are only tested.
-- No clog alarm is cleared except by a reading of that pump running alone, for ten seconds or more, against a lift that it could overcome at some point.
-- At each reading, an alarm is raised exactly when the estimate less its margin reaches 15%. One is cleared exactly when the reading is of such a run alone, and leaves the estimate under 10% and its margin at most 15. That's before they're rounded to whole percents. Gathering seconds into readings is only tested, and so is that CLOGS shows those same numbers.
-- Nothing proves that an estimate or its margin is right. A clog can be missed, or blamed on a clean pump around a start or a stop.
+The proofs don't rule out an internal error, since some numbers and indexes are only checked as the program runs. `stet prove` checks the proofs, and `stet prove --list-claims` lists all that they say.
 
 ## What's only tested
-- The combined flow, against a plain model in floating point.
-- Which pumps are held back in a small pit, and that the rest run, against a plain model in every second.
-- The clog estimates, and the events for alarms, spills, settings, used-up starts, trips, resets and the supply, with their order. In generated storms and 36-hour runs of unequal pumps, in pits from 2 to 1,000 m², with no clog or one that's there from the beginning, no clean pump is reported. One can be if a clog comes or goes around a start or a stop. NOTES.md says when, and src/clogs.tests has examples.
-- That while the same clean pumps go on moving water, a clog in one gets no other reported, and every margin reaches the truth. That's tried at many paces, with equal and unequal pumps, in pits of every area.
-- That a pump that has lost 25% gets no all-clear, and that a cleaned one does if it can be read closely, in generated runs.
-- That a pump that runs during a spill shows a margin of 100 until it's next read, in every second of generated runs.
-- That neither a cut nor a trip is taken for a clog, in generated runs of both.
-- The shapes of the rain and the tide, the clock, and that commands for those and for clogs take effect.
-- Reading flags and requests, refusing malformed ones without changing anything, and closing connections.
-- The replies to PUMPS, with its holds, and to LEVELS, EVENTS, CLOGS and POWER, and the spill counts in TOTALS.
-- That the demo prints just the alarms of its own storm, in test/demo.py.
-- Load: test/run.stet drives the built server with 200 callers, eight of the largest pumps, a full event log and the longest power cut, and runs those pumps in the smallest and widest pits.
+- Nothing proves that a clog's estimate or its margin is right. Examples and generated storms test those, that no power cut or trip is taken for a clog, and NOTES.md's rules on wrong alarms and wrong all-clears.
+- The pumps' combined flow is compared with a plain model, and so is the choice of which pumps stand still in a small pit.
+- Tests cover the rain, the tide, the clock, the flags and the demo. They also cover reading requests, refusing malformed ones without changing anything, keeping the event log and sending replies.
+- A load test drives the built server with 200 callers and the largest station.
 
-The ranges of numbers and indexes are checked at run time where they aren't proved. The proofs are about calls that return, and don't rule out a failed check.
+`stet test --scripts` runs all the tests.
