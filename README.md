@@ -54,7 +54,7 @@ Any pumps are accepted in any pit, but those that are too big for it stand still
 - Flow is rounded down to whole liters in each second, so a pump of 1 liter a second moves nothing by itself.
 - A clog can go unreported in a small pump in a wide pit, or in one that empties its pit in under ten seconds. At 1,000 m², a clog in a pump of under 200 liters a second is seldom reported. Such a pump may also never get its all-clear.
 - A stopped pump's first alarm can come after it was cleaned.
-- A clean pump can be blamed for a clog that comes or goes near a start or a stop, as NOTES.md describes. These false alarms can be commoner in a small pit. With the usual pumps and a clog that came mid-storm, one was seen in 17 of 400 storms at 20 m², against 2 at 200 m².
+- A clean pump can be blamed for a clog that comes or goes near a start or a stop, as NOTES.md describes. False alarms can be commoner in a small pit. With the usual pumps and a clog that came mid-storm, one was seen in 17 of 400 storms at 20 m², against 2 at 200 m².
 
 ## What's proved
 The compiler proves SPEC.md's promises for every station, in every simulated second:
@@ -63,8 +63,8 @@ The compiler proves SPEC.md's promises for every station, in every simulated sec
 - Inflow equals the water pumped, stored and overflowed, to the liter.
 
 It also proves these:
-- Pumps start and stop as their modes and the set levels require. A small pit can prevent a run, but only when the pumps together would run dry.
 - No pump runs while it's switched off, tripped or without power, and no more run than the standby generator carries.
+- Apart from such safeguards, which NOTES.md lists, pumps start and stop exactly as manual control and the set levels require.
 - No rain is lost on its way to the pit, which never holds more than its capacity, and overflows only when it's full.
 - A well-formed command that the station refuses changes nothing.
 - No clog alarm is cleared unless that pump has just run alone for ten seconds or more.
